@@ -1,0 +1,16 @@
+import keys
+import server/scenarios { anonymous }
+import ./studio { admin, hire, with_server }
+
+with scenarios
+with Keys, keys.KeyChecks = studio.test_keys()
+
+test "only a supervisor hands out tokens, and a new token ends the last one" {
+  with_server(() => {
+    ann = hire("ann")
+    expect anonymous().post("/accounts/2/token", "").status() == 401
+    expect ann.post("/accounts/2/token", "").status() == 403
+    expect hire("sue", "supervisor").post("/accounts/2/token", "").status() == 201
+    expect ann.post("/accounts/2/token", "").status() == 401
+  })
+}

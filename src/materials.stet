@@ -1,0 +1,44 @@
+// The routes for the workshop's materials.
+import error
+import json { Json }
+import server/db { Tx }
+import server/http { Created, SignedIn }
+import server/verbs { Verbs }
+import ./access
+import ./workshop/material { Material, Minutes, Product, Uses }
+import ./workshop/sizes { Shrinkage }
+
+pub fn add_routes(edit router: http.Router<Text>) { router.change("POST /materials", add_material) }
+
+pub type Name = Text
+  where not it.is_blank() and it.char_count() <= 200,
+    "must have 1 to 200 characters, and not be blank"
+
+data NewMaterial is Json {
+  name: Name,
+  makes: Product,
+  shrinkage_percent: Shrinkage,
+  minutes: Minutes,
+  uses: Uses?,
+}
+
+fn add_material(_: SignedIn<Text>, edit tx: Tx, new: NewMaterial) -> Created<Material> {
+  match new.makes {
+    :mold =>
+      error.check(new.uses is some(uses) and uses > 0, "a mold material needs 1 or more uses")
+    :cast => error.check(new.uses is none, "only a mold material has uses")
+  }
+
+  added = tx.execute_one<Material>("""
+    insert into {access.materials()} (name, makes, shrinkage_percent, minutes, uses)
+    values ({new.name}, {new.makes}, {new.shrinkage_percent}, {new.minutes}, {new.uses})
+    on conflict do nothing returning *
+    """)
+    else fail name_taken()
+
+  Created(added)
+}
+
+fn name_taken() -> error.Error {
+  error.conflict("a material of that name is already in stock", code: "name_taken")
+}
