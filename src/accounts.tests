@@ -14,3 +14,11 @@ test "only a supervisor hands out tokens, and a new token ends the last one" {
     expect ann.post("/accounts/2/token", "").status() == 401
   })
 }
+
+test "only a supervisor lists the accounts, and the list has no tokens" {
+  with_server(() => {
+    expect hire("ann").get("/accounts").status() == 403
+    expect admin().get("/accounts").json_at("items.1")
+      == `{"id":2,"name":"ann","role":"technician"}`
+  })
+}

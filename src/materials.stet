@@ -1,14 +1,19 @@
 // The routes for the workshop's materials.
 import error
 import json { Json }
-import server/db { Tx }
+import server/db { Page, Tx }
 import server/http { Created, SignedIn }
+import server/owned
 import server/verbs { Verbs }
 import ./access
 import ./workshop/material { Material, Minutes, Product, Uses }
 import ./workshop/sizes { Shrinkage }
 
-pub fn add_routes(edit router: http.Router<Text>) { router.change("POST /materials", add_material) }
+pub fn add_routes(edit router: http.Router<Text>) {
+  router.change("POST /materials", add_material)
+  router.read("GET /materials", list_materials)
+  router.change("PATCH /materials/:id", set_stock)
+}
 
 pub type Name = Text
   where not it.is_blank() and it.char_count() <= 200,
@@ -37,6 +42,26 @@ fn add_material(_: SignedIn<Text>, edit tx: Tx, new: NewMaterial) -> Created<Mat
     else fail name_taken()
 
   Created(added)
+}
+
+fn list_materials(_: SignedIn<Text>, paging: owned.Wanted<100>) -> Page<Material> {
+  db.page<Material>(access.materials(), "id", paging.page())
+}
+
+data Stock is Json { in_stock: Bool }
+
+// A material that was entered wrongly is taken out of stock, and added again.
+fn set_stock(_: SignedIn<Text>, edit tx: Tx, id: Int, stock: Stock) -> Material {
+  before = error.found(tx.find<Material>(access.materials(), id))
+  namesake = tx.one<Int>("""
+    select id from {access.materials()}
+    where in_stock and name = {before.name} and makes = {before.makes} and id <> {id}
+    """)
+  if stock.in_stock and namesake is not none { fail name_taken() }
+
+  after = Material { ..copy before, in_stock: stock.in_stock }
+  tx.save(access.materials(), before, after)
+  after
 }
 
 fn name_taken() -> error.Error {

@@ -35,3 +35,18 @@ test "a material that makes no sense is refused" {
     }
   })
 }
+
+test "a material that's out of stock is still listed, and its name is free" {
+  with_server(() => {
+    ann = hire("ann")
+    path = "/materials/{ann.post("/materials", plaster).int_at("id")}"
+    expect ann.patch(path, `{"in_stock":false}`).json_at("in_stock") == "false"
+    expect ann.patch(path, `{"in_stock":true}`).json_at("in_stock") == "true"
+
+    _ = ann.patch(path, `{"in_stock":false}`)
+    expect ann.post("/materials", plaster).status() == 201
+    expect is_conflict(ann.patch(path, `{"in_stock":true}`), "name_taken")
+    expect ann.get("/materials").int_at("items.size") == 2
+    expect ann.patch("/materials/99", `{"in_stock":true}`).status() == 404
+  })
+}
