@@ -63,3 +63,13 @@ pub Materials is row_ids.Table {
 }
 
 pub fn materials() -> sql.Writable<Materials, sql.Everyone> { Materials.rows() }
+
+pub type Pieces {}
+Pieces is tables.Shared { name = "piece" }
+
+pub Pieces is row_ids.Table {
+  Key = Int
+  fn column() -> row_ids.Column { Pieces.whole().ids_in("id") }
+}
+
+pub fn pieces() -> sql.Writable<Pieces, sql.Everyone> { Pieces.rows() }

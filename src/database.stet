@@ -1,5 +1,6 @@
 // The tables, and the rules that the database keeps whichever route writes to them.
 import server/db
+import server/db_rules
 import server/idempotency_sql
 
 pub type Migrations {}
@@ -36,6 +37,43 @@ pub Migrations is db.Schema {
           in_stock boolean not null default true,
           constraint only_molds_wear check ((makes = 'mold') = (uses is not null)));
         create unique index material_in_stock_by_name on material (name, makes) where in_stock
+        """,
+    ),
+    db.step(
+      "create_piece",
+      """
+        create table piece (
+          id bigserial primary key,
+          name text not null,
+          kind text not null check (kind in ('sculpture', 'mold', 'cast')),
+          design_id bigint not null references piece,
+          parent_id bigint references piece,
+          material_id bigint references material,
+          size_mm numeric(9, 3) not null check (size_mm > 0),
+          uses_left bigint check (uses_left >= 0),
+          constraint only_molds_have_uses check ((kind = 'mold') = (uses_left is not null)),
+          constraint a_sculpture_is_its_own_design check ((kind = 'sculpture') = (design_id = id)));
+        create index piece_by_design on piece (design_id, id)
+        """,
+    ),
+    db_rules.on_insert(
+      "piece_follows_its_parent",
+      "piece",
+      """
+        new.kind = 'sculpture' or exists (
+          select 1 from piece parent, material
+          where parent.id = new.parent_id and material.id = new.material_id
+            and parent.design_id = new.design_id
+            and (parent.kind = 'mold') <> (new.kind = 'mold')
+            and material.makes = new.kind)
+        """,
+    ),
+    db_rules.on_update(
+      "lineage_is_final",
+      "piece",
+      """
+        (new.kind, new.design_id, new.parent_id, new.material_id, new.size_mm)
+          is not distinct from (old.kind, old.design_id, old.parent_id, old.material_id, old.size_mm)
         """,
     ),
   ]

@@ -15,10 +15,12 @@ import ./access { Role }
 import ./accounts
 import ./database
 import ./materials
+import ./pieces
 
 fn add_routes(edit router: http.Router<Text>) {
   accounts.add_routes(edit router)
   materials.add_routes(edit router)
+  pieces.add_routes(edit router)
   router.health("/healthz", () => true)
 }
 

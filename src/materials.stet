@@ -4,8 +4,9 @@ import json { Json }
 import server/db { Page, Tx }
 import server/http { Created, SignedIn }
 import server/owned
+import server/row_ids { Id }
 import server/verbs { Verbs }
-import ./access
+import ./access { Materials }
 import ./workshop/material { Material, Minutes, Product, Uses }
 import ./workshop/sizes { Shrinkage }
 
@@ -13,6 +14,11 @@ pub fn add_routes(edit router: http.Router<Text>) {
   router.change("POST /materials", add_material)
   router.read("GET /materials", list_materials)
   router.change("PATCH /materials/:id", set_stock)
+}
+
+// Returns the material that a request's `material_id` names.
+pub fn named(edit tx: Tx, id: Id<Materials>) -> Material {
+  error.check_field("material_id", tx.find<Material>(access.materials(), id), "isn't a material")
 }
 
 pub type Name = Text

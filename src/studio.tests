@@ -6,6 +6,7 @@ import server/scenarios { Reply, TestClient, as_user }
 import server/test_db
 import ./database
 import ./main
+import ./workshop/sizes { Length, Percent }
 
 const admin_token: Str = "the admin's token for tests"
 
@@ -30,4 +31,37 @@ pub fn hire(name: Str, role: Str = "technician") -> TestClient {
 
 pub fn is_conflict(reply: Reply, code: Str) -> Bool {
   reply.status() == 409 and reply.text_at("code") == code
+}
+
+// ## Setting up a workshop
+// Each of these returns the id of what it adds.
+
+pub fn stock(makes: Str, shrinkage: Percent, minutes: Int = 60, uses: Int = 10) -> Int {
+  var body = json.object()
+    .text("name", "{shrinkage}% in {minutes} minutes, {uses} uses")
+    .text("makes", makes)
+    .put("shrinkage_percent", shrinkage)
+    .int("minutes", minutes)
+  if makes == "mold" { body = body.int("uses", uses) }
+  admin().post("/materials", body.finish()).int_at("id")
+}
+
+pub fn sculpt(size: Length) -> Int {
+  body = json.object().text("name", "Goblin").put("size_mm", size).finish()
+  admin().post("/sculptures", body).int_at("id")
+}
+
+pub fn mold(parent: Int, material_id: Int) -> Int {
+  try_to_take(parent, "molds", material_id).int_at("id")
+}
+
+pub fn cast(parent: Int, material_id: Int) -> Int {
+  try_to_take(parent, "casts", material_id).int_at("id")
+}
+
+// ## Requests
+
+pub fn try_to_take(parent: Int, products: Str, material_id: Int) -> Reply {
+  body = json.object().text("name", "Goblin").int("material_id", material_id).finish()
+  admin().post("/pieces/{parent}/{products}", body)
 }

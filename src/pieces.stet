@@ -1,0 +1,101 @@
+// The routes that record sculptures, and the molds and casts that descend from them.
+import error
+import json { Json }
+import server/db { Page, Tx }
+import server/http { Created, SignedIn }
+import server/owned
+import server/row
+import server/row_ids { Id }
+import server/verbs { Verbs }
+import ./access { Materials, Pieces }
+import ./materials { Name }
+import ./workshop/material { Material, Product }
+import ./workshop/piece { Kind, Obstacle, Piece, gives }
+import ./workshop/sizes { Millimeters }
+
+pub fn add_routes(edit router: http.Router<Text>) {
+  router.change("POST /sculptures", add_sculpture)
+  router.change("POST /pieces/:id/molds", add_mold)
+  router.change("POST /pieces/:id/casts", add_cast)
+  router.read("GET /pieces", list_pieces)
+  router.query("GET /pieces/:id", show_piece)
+}
+
+pub fn find(edit tx: Tx, id: Id<Pieces>) -> Piece {
+  tx.find<Piece>(access.pieces(), id) else fail error.not_found("there's no such piece")
+}
+
+pub fn refusal(obstacle: Obstacle) -> error.Error {
+  match obstacle {
+    :worn_out => error.conflict("the mold has no casts left", code: "worn_out")
+  }
+}
+
+// ## Reading
+
+fn show_piece(_: SignedIn<Text>, edit tx: Tx, id: Id<Pieces>) -> Piece { find(edit tx, id) }
+
+data Filter is http.Query { design_id: Int?, kind: Kind? }
+
+fn list_pieces(_: SignedIn<Text>, filter: Filter, paging: owned.Wanted<100>) -> Page<Piece> {
+  var rows = access.pieces()
+  if filter.design_id is some(design_id) { rows = rows.where("design_id = {design_id}") }
+  if filter.kind is some(kind) { rows = rows.where("kind = {kind}") }
+  db.page<Piece>(rows, "id", paging.page())
+}
+
+// ## Sculptures
+
+data NewSculpture is Json { name: Name, size_mm: Millimeters }
+
+fn add_sculpture(_: SignedIn<Text>, edit tx: Tx, new: NewSculpture) -> Created<Piece> {
+  // A sculpture is its own design, so its id is needed before its row.
+  id = row.required(tx.execute_one<Id<Pieces>>("select nextval('piece_id_seq')"))
+  tx.execute("""
+    insert into {access.pieces()} (id, name, kind, design_id, size_mm)
+    values ({id}, {new.name}, 'sculpture', {id}, {new.size_mm})
+    """)
+  Created(find(edit tx, id))
+}
+
+// ## Molds and casts
+
+data NewPiece is Json { name: Name, material_id: Id<Materials> }
+
+fn add_mold(_: SignedIn<Text>, edit tx: Tx, id: Id<Pieces>, new: NewPiece) -> Created<Piece> {
+  Created(record(edit tx, id, :mold, new))
+}
+
+fn add_cast(_: SignedIn<Text>, edit tx: Tx, id: Id<Pieces>, new: NewPiece) -> Created<Piece> {
+  Created(record(edit tx, id, :cast, new))
+}
+
+fn record(edit tx: Tx, parent_id: Id<Pieces>, product: Product, new: NewPiece) -> Piece {
+  material = materials.named(edit tx, new.material_id)
+  error.check(material.makes == product, "that isn't a {product} material")
+  take_from(edit tx, parent_id, material, new.name)
+}
+
+// Records a new mold or cast. A cast takes one of its mold's uses.
+pub fn take_from(edit tx: Tx, parent_id: Id<Pieces>, material: Material, name: Str) -> Piece {
+  parent = find(edit tx, parent_id)
+  if gives(parent.kind) != material.makes {
+    fail error.conflict("a {parent.kind} doesn't give a {material.makes}", code: "wrong_kind")
+  }
+
+  if parent.obstacle() is some(obstacle) { fail refusal(obstacle) }
+  size = sizes.shrink(parent.size_mm, material.shrinkage_percent)
+    else fail error.conflict("the piece would be under 0.001 mm or over 100 m", code: "wrong_size")
+
+  if parent.kind == :mold {
+    tx.must_change("update {access.pieces()} set uses_left = uses_left - 1 where id = {parent.id}")
+  }
+
+  id = row.required(tx.execute_one<Id<Pieces>>("""
+    insert into {access.pieces()} (name, kind, design_id, parent_id, material_id, size_mm, uses_left)
+    values (
+      {name}, {material.makes}, {parent.design_id}, {parent.id}, {material.id}, {size}, {material.uses})
+    returning id
+    """))
+  find(edit tx, id)
+}

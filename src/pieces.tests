@@ -1,0 +1,59 @@
+import keys
+import tasks
+import server/scenarios
+import ./studio { admin, cast, is_conflict, mold, sculpt, stock, try_to_take, with_server }
+
+with scenarios
+with Keys, keys.KeyChecks = studio.test_keys()
+
+test "shrinkage builds up through the generations, and each has the sculpture's design" {
+  with_server(() => {
+    (silicone, resin) = (stock("mold", 1), stock("cast", 10))
+    goblin = sculpt(300)
+    master = cast(mold(goblin, silicone), resin)
+    second = admin().get("/pieces/{cast(mold(master, silicone), resin)}")
+    expect admin().get("/pieces/{master}").json_at("size_mm") == "267.300"
+    expect second.json_at("size_mm") == "238.164" and second.int_at("design_id") == goblin
+
+    _ = mold(sculpt(80), silicone)
+    expect admin().get("/pieces").int_at("items.size") == 7
+    expect admin().get("/pieces?design_id={goblin}&kind=mold").int_at("items.size") == 2
+  })
+}
+
+test "molds come from positives, and casts from molds" {
+  with_server(() => {
+    (silicone, resin) = (stock("mold", 1), stock("cast", 10))
+    goblin = sculpt(300)
+    first_mold = mold(goblin, silicone)
+    expect is_conflict(try_to_take(goblin, "casts", resin), "wrong_kind")
+    expect is_conflict(try_to_take(first_mold, "molds", silicone), "wrong_kind")
+    expect is_conflict(try_to_take(cast(first_mold, resin), "casts", resin), "wrong_kind")
+    expect try_to_take(goblin, "molds", resin).status() == 400
+    expect try_to_take(goblin, "molds", 99).status() == 400
+    expect try_to_take(99, "molds", silicone).status() == 404
+    expect is_conflict(try_to_take(sculpt(100000), "molds", stock("mold", -1)), "wrong_size")
+  })
+}
+
+test "when five technicians cast from a mold with two uses, two succeed" {
+  with_server(() => {
+    resin = stock("cast", 0)
+    id = mold(sculpt(300), stock("mold", 0, uses: 2))
+    replies = tasks.map_index(5, _ => try_to_take(id, "casts", resin))
+    expect replies.count(reply => reply.status() == 201) == 2
+    expect replies.count(reply => is_conflict(reply, "worn_out")) == 3
+    expect admin().get("/pieces/{id}").int_at("uses_left") == 0
+  })
+}
+
+test "a retry doesn't wear a mold twice, even if a reply is lost" {
+  with_server(() => {
+    id = mold(sculpt(300), stock("mold", 0, uses: 2))
+    body = json.object().text("name", "Mask").int("material_id", stock("cast", 0)).finish()
+    ann = admin().with_header("idempotency-key", "k")
+    _ = simulate(only: [:lost_reply], () => ann.post("/pieces/{id}/casts", body))
+    expect ann.post("/pieces/{id}/casts", body).status() == 201
+    expect admin().get("/pieces/{id}").int_at("uses_left") == 1
+  })
+}

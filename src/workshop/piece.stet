@@ -1,0 +1,39 @@
+// A sculpture, a mold or a cast, and what can still be taken from it.
+import json { Json }
+import sql { Row }
+import server/row_ids { Id }
+import /src/access { Materials, Pieces }
+import ./material { Product, Uses }
+import ./sizes { Millimeters }
+
+// Sculptures and casts are the positive forms.
+pub type Kind = sculpture | mold | cast
+pub Kind is Json
+pub Kind is Row
+
+pub data Piece {
+  id: Id<Pieces>,
+  name: Text,
+  kind: Kind,
+  design_id: Id<Pieces>,  // The sculpture whose shape it has. For a sculpture, that's itself.
+  parent_id: Id<Pieces>?,
+  material_id: Id<Materials>?,
+  size_mm: Millimeters,
+  uses_left: Uses?,  // Only a mold has these.
+}
+
+pub Piece is Json
+pub Piece is Row
+
+// What can be taken from a piece of this kind.
+pub table gives(kind: Kind) -> Product {
+  :sculpture or :cast => :mold
+  :mold               => :cast
+}
+
+// Why nothing can be taken from a piece.
+pub type Obstacle = worn_out
+
+pub fn Piece.obstacle(self) -> Obstacle? {
+  if @uses_left == 0 { :worn_out } else { none }
+}
