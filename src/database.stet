@@ -76,5 +76,12 @@ pub Migrations is db.Schema {
           is not distinct from (old.kind, old.design_id, old.parent_id, old.material_id, old.size_mm)
         """,
     ),
+    db.step(
+      "add_condition",
+      """
+        alter table piece add column condition text not null default 'intact'
+          constraint known_condition check (condition in ('intact', 'damaged', 'lost'))
+        """,
+    ),
   ]
 }

@@ -9,8 +9,8 @@ import server/row_ids { Id }
 import server/verbs { Verbs }
 import ./access { Materials, Pieces }
 import ./materials { Name }
-import ./workshop/material { Material, Product }
-import ./workshop/piece { Kind, Obstacle, Piece, gives }
+import ./workshop/material { Material, Product, Uses }
+import ./workshop/piece { Condition, Kind, Obstacle, Piece, gives }
 import ./workshop/sizes { Millimeters }
 
 pub fn add_routes(edit router: http.Router<Text>) {
@@ -19,6 +19,7 @@ pub fn add_routes(edit router: http.Router<Text>) {
   router.change("POST /pieces/:id/casts", add_cast)
   router.read("GET /pieces", list_pieces)
   router.query("GET /pieces/:id", show_piece)
+  router.change("PATCH /pieces/:id", report)
 }
 
 pub fn find(edit tx: Tx, id: Id<Pieces>) -> Piece {
@@ -27,6 +28,7 @@ pub fn find(edit tx: Tx, id: Id<Pieces>) -> Piece {
 
 pub fn refusal(obstacle: Obstacle) -> error.Error {
   match obstacle {
+    :not_intact(condition) => error.conflict("the piece is {condition}", code: "not_intact")
     :worn_out => error.conflict("the mold has no casts left", code: "worn_out")
   }
 }
@@ -35,12 +37,13 @@ pub fn refusal(obstacle: Obstacle) -> error.Error {
 
 fn show_piece(_: SignedIn<Text>, edit tx: Tx, id: Id<Pieces>) -> Piece { find(edit tx, id) }
 
-data Filter is http.Query { design_id: Int?, kind: Kind? }
+data Filter is http.Query { design_id: Int?, kind: Kind?, condition: Condition? }
 
 fn list_pieces(_: SignedIn<Text>, filter: Filter, paging: owned.Wanted<100>) -> Page<Piece> {
   var rows = access.pieces()
   if filter.design_id is some(design_id) { rows = rows.where("design_id = {design_id}") }
   if filter.kind is some(kind) { rows = rows.where("kind = {kind}") }
+  if filter.condition is some(condition) { rows = rows.where("condition = {condition}") }
   db.page<Piece>(rows, "id", paging.page())
 }
 
@@ -97,5 +100,25 @@ pub fn take_from(edit tx: Tx, parent_id: Id<Pieces>, material: Material, name: S
       {name}, {material.makes}, {parent.design_id}, {parent.id}, {material.id}, {size}, {material.uses})
     returning id
     """))
+  find(edit tx, id)
+}
+
+// ## Damage and wear
+
+data Report { name: Name?, condition: Condition?, uses_left: Uses? }
+Report is Json { null_is_none = false }
+
+fn report(_: SignedIn<Text>, edit tx: Tx, id: Id<Pieces>, seen: Report) -> Piece {
+  before = find(edit tx, id)
+  error.check(seen.uses_left is none or before.kind == :mold, "only a mold has uses")
+
+  after = Piece {
+    ..copy before,
+    name: seen.name else before.name,
+    condition: seen.condition else before.condition,
+    uses_left: seen.uses_left else before.uses_left,
+  }
+
+  tx.save(access.pieces(), before, after)
   find(edit tx, id)
 }

@@ -1,7 +1,9 @@
 import keys
 import tasks
 import server/scenarios
-import ./studio { admin, cast, is_conflict, mold, sculpt, stock, try_to_take, with_server }
+import ./studio {
+  admin, cast, is_conflict, mark, mold, sculpt, set_uses, stock, try_to_take, with_server,
+}
 
 with scenarios
 with Keys, keys.KeyChecks = studio.test_keys()
@@ -55,5 +57,36 @@ test "a retry doesn't wear a mold twice, even if a reply is lost" {
     _ = simulate(only: [:lost_reply], () => ann.post("/pieces/{id}/casts", body))
     expect ann.post("/pieces/{id}/casts", body).status() == 201
     expect admin().get("/pieces/{id}").int_at("uses_left") == 1
+  })
+}
+
+test "nothing is taken from a damaged or lost piece until it's back" {
+  with_server(() => {
+    (goblin, silicone) = (sculpt(300), stock("mold", 1))
+    for condition in ["damaged", "lost"] {
+      expect mark(goblin, condition).text_at("condition") == condition
+      expect is_conflict(try_to_take(goblin, "molds", silicone), "not_intact")
+      expect admin().get("/pieces?condition={condition}").int_at("items.size") == 1
+      expect admin().get("/pieces?condition=intact").int_at("items.size") == 0
+    }
+
+    _ = mark(goblin, "intact")
+    expect try_to_take(goblin, "molds", silicone).status() == 201
+  })
+}
+
+test "a technician corrects a mold's uses and its name, and nothing else changes" {
+  with_server(() => {
+    (goblin, resin) = (sculpt(300), stock("cast", 1))
+    id = mold(goblin, stock("mold", 1))
+    _ = set_uses(id, 0)
+    expect is_conflict(try_to_take(id, "casts", resin), "worn_out")
+
+    _ = set_uses(id, 3)
+    renamed = admin().patch("/pieces/{id}", `{"name":"Shelf 4"}`)
+    expect renamed.text_at("name") == "Shelf 4" and renamed.int_at("uses_left") == 3
+    expect admin().patch("/pieces/{id}", "\{}").body == renamed.body
+    expect admin().patch("/pieces/{id}", `{"design_id":1}`).status() == 400
+    expect set_uses(id, -1).status() == 400 and set_uses(goblin, 1).status() == 400
   })
 }

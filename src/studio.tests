@@ -65,3 +65,11 @@ pub fn try_to_take(parent: Int, products: Str, material_id: Int) -> Reply {
   body = json.object().text("name", "Goblin").int("material_id", material_id).finish()
   admin().post("/pieces/{parent}/{products}", body)
 }
+
+pub fn mark(id: Int, condition: Str) -> Reply {
+  admin().patch("/pieces/{id}", json.object().text("condition", condition).finish())
+}
+
+pub fn set_uses(id: Int, uses: Int) -> Reply {
+  admin().patch("/pieces/{id}", json.object().int("uses_left", uses).finish())
+}

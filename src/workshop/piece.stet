@@ -11,6 +11,10 @@ pub type Kind = sculpture | mold | cast
 pub Kind is Json
 pub Kind is Row
 
+pub type Condition = intact | damaged | lost
+pub Condition is Json
+pub Condition is Row
+
 pub data Piece {
   id: Id<Pieces>,
   name: Text,
@@ -19,6 +23,7 @@ pub data Piece {
   parent_id: Id<Pieces>?,
   material_id: Id<Materials>?,
   size_mm: Millimeters,
+  condition: Condition,
   uses_left: Uses?,  // Only a mold has these.
 }
 
@@ -32,8 +37,10 @@ pub table gives(kind: Kind) -> Product {
 }
 
 // Why nothing can be taken from a piece.
-pub type Obstacle = worn_out
+pub type Obstacle = not_intact(Condition) | worn_out
 
 pub fn Piece.obstacle(self) -> Obstacle? {
-  if @uses_left == 0 { :worn_out } else { none }
+  if @condition != :intact { return :not_intact(@condition) }
+  if @uses_left == 0 { return :worn_out }
+  none
 }
