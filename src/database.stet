@@ -83,5 +83,18 @@ pub Migrations is db.Schema {
           constraint known_condition check (condition in ('intact', 'damaged', 'lost'))
         """,
     ),
+    db.step(
+      "add_altered",
+      """
+        alter table piece
+          drop constraint known_condition,
+          add constraint known_condition check (condition in ('intact', 'damaged', 'lost', 'altered'))
+        """,
+    ),
+    db_rules.on_update(
+      "alteration_is_final",
+      "piece",
+      "old.condition <> 'altered' or new.condition = 'altered'",
+    ),
   ]
 }

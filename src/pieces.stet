@@ -15,6 +15,7 @@ import ./workshop/sizes { Millimeters }
 
 pub fn add_routes(edit router: http.Router<Text>) {
   router.change("POST /sculptures", add_sculpture)
+  router.change("POST /pieces/:id/alterations", alter)
   router.change("POST /pieces/:id/molds", add_mold)
   router.change("POST /pieces/:id/casts", add_cast)
   router.read("GET /pieces", list_pieces)
@@ -52,13 +53,34 @@ fn list_pieces(_: SignedIn<Text>, filter: Filter, paging: owned.Wanted<100>) -> 
 data NewSculpture is Json { name: Name, size_mm: Millimeters }
 
 fn add_sculpture(_: SignedIn<Text>, edit tx: Tx, new: NewSculpture) -> Created<Piece> {
+  Created(start_design(edit tx, new, reworked_from: none))
+}
+
+data Alteration is Json { name: Name, size_mm: Millimeters? }
+
+// The reworked piece gets a new id and a new design. Whatever was taken from it before keeps the
+// earlier design, and nothing more can be taken under the old id.
+fn alter(_: SignedIn<Text>, edit tx: Tx, id: Id<Pieces>, change: Alteration) -> Created<Piece> {
+  before = find(edit tx, id)
+  if before.kind == :mold {
+    fail error.conflict("a mold can't be resculpted", code: "wrong_kind")
+  }
+
+  if before.condition is :lost | :altered { fail refusal(:not_intact(before.condition)) }
+
+  tx.save(access.pieces(), before, Piece { ..copy before, condition: :altered })
+  new = NewSculpture { name: change.name, size_mm: change.size_mm else before.size_mm }
+  Created(start_design(edit tx, new, reworked_from: id))
+}
+
+fn start_design(edit tx: Tx, new: NewSculpture, reworked_from: Id<Pieces>?) -> Piece {
   // A sculpture is its own design, so its id is needed before its row.
   id = row.required(tx.execute_one<Id<Pieces>>("select nextval('piece_id_seq')"))
   tx.execute("""
-    insert into {access.pieces()} (id, name, kind, design_id, size_mm)
-    values ({id}, {new.name}, 'sculpture', {id}, {new.size_mm})
+    insert into {access.pieces()} (id, name, kind, design_id, parent_id, size_mm)
+    values ({id}, {new.name}, 'sculpture', {id}, {reworked_from}, {new.size_mm})
     """)
-  Created(find(edit tx, id))
+  find(edit tx, id)
 }
 
 // ## Molds and casts
@@ -111,6 +133,10 @@ Report is Json { null_is_none = false }
 fn report(_: SignedIn<Text>, edit tx: Tx, id: Id<Pieces>, seen: Report) -> Piece {
   before = find(edit tx, id)
   error.check(seen.uses_left is none or before.kind == :mold, "only a mold has uses")
+  error.check(seen.condition != :altered, "record an alteration at /pieces/:id/alterations")
+  if before.condition == :altered and seen.condition is not none {
+    fail refusal(:not_intact(:altered))
+  }
 
   after = Piece {
     ..copy before,

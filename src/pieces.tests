@@ -2,7 +2,7 @@ import keys
 import tasks
 import server/scenarios
 import ./studio {
-  admin, cast, is_conflict, mark, mold, sculpt, set_uses, stock, try_to_take, with_server,
+  admin, cast, is_conflict, mark, mold, rework, sculpt, set_uses, stock, try_to_take, with_server,
 }
 
 with scenarios
@@ -88,5 +88,38 @@ test "a technician corrects a mold's uses and its name, and nothing else changes
     expect admin().patch("/pieces/{id}", "\{}").body == renamed.body
     expect admin().patch("/pieces/{id}", `{"design_id":1}`).status() == 400
     expect set_uses(id, -1).status() == 400 and set_uses(goblin, 1).status() == 400
+  })
+}
+
+test "an alteration starts a design, and what was taken before it keeps the earlier one" {
+  with_server(() => {
+    (goblin, silicone, clay) = (sculpt(300), stock("mold", 0), stock("cast", 10))
+    early_mold = mold(goblin, silicone)
+    long_ears = rework(goblin).int_at("id")
+    expect long_ears != goblin
+    expect admin().get("/pieces/{long_ears}").int_at("parent_id") == goblin
+    expect try_to_take(mold(long_ears, silicone), "casts", clay).int_at("design_id") == long_ears
+    expect try_to_take(early_mold, "casts", clay).int_at("design_id") == goblin
+
+    reworked_cast = rework(cast(early_mold, clay))
+    expect reworked_cast.int_at("design_id") == reworked_cast.int_at("id")
+    expect reworked_cast.text_at("kind") == "sculpture"
+    expect reworked_cast.json_at("size_mm") == "270.000"
+    expect is_conflict(rework(early_mold), "wrong_kind")
+  })
+}
+
+test "an altered piece never comes back" {
+  with_server(() => {
+    goblin = sculpt(300)
+    expect mark(goblin, "altered").status() == 400
+    _ = mark(goblin, "lost")
+    expect is_conflict(rework(goblin), "not_intact")
+    _ = mark(goblin, "damaged")
+    expect rework(goblin).status() == 201
+
+    expect is_conflict(try_to_take(goblin, "molds", stock("mold", 0)), "not_intact")
+    expect is_conflict(mark(goblin, "intact"), "not_intact")
+    expect is_conflict(rework(goblin), "not_intact")
   })
 }

@@ -73,3 +73,7 @@ pub fn mark(id: Int, condition: Str) -> Reply {
 pub fn set_uses(id: Int, uses: Int) -> Reply {
   admin().patch("/pieces/{id}", json.object().int("uses_left", uses).finish())
 }
+
+pub fn rework(id: Int) -> Reply {
+  admin().post("/pieces/{id}/alterations", `{"name":"Goblin, with longer ears"}`)
+}

@@ -11,7 +11,8 @@ pub type Kind = sculpture | mold | cast
 pub Kind is Json
 pub Kind is Row
 
-pub type Condition = intact | damaged | lost
+// An altered piece has been reworked into a new sculpture, so its own shape is gone for good.
+pub type Condition = intact | damaged | lost | altered
 pub Condition is Json
 pub Condition is Row
 
@@ -19,8 +20,8 @@ pub data Piece {
   id: Id<Pieces>,
   name: Text,
   kind: Kind,
-  design_id: Id<Pieces>,  // The sculpture whose shape it has. For a sculpture, that's itself.
-  parent_id: Id<Pieces>?,
+  design_id: Id<Pieces>,   // The sculpture whose shape it has. For a sculpture, that's itself.
+  parent_id: Id<Pieces>?,  // What it was taken from, or for a sculpture, reworked from.
   material_id: Id<Materials>?,
   size_mm: Millimeters,
   condition: Condition,
