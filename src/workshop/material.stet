@@ -9,6 +9,10 @@ pub type Product = mold | cast
 pub Product is Json
 pub Product is Row
 
+pub fn Product.other(self) -> Product {
+  if self == :mold { :cast } else { :mold }
+}
+
 pub type Minutes = Int where 1 <= it <= 1_000_000
 pub type Uses = Int where 0 <= it <= 1_000_000
 

@@ -1,0 +1,90 @@
+// A way to remake a piece, and the rules that every one has to keep. A plan is only saved or
+// approved from a Recipe, and `vet` is the only way to get one.
+import server/row_ids { Id }
+import /src/access { Materials }
+import ./material { Material }
+import ./piece { Obstacle, Piece, gives }
+import ./sizes { Millimeters, Tolerance }
+
+// What's wanted in place of `piece`.
+pub data Order { piece: Piece, material_id: Id<Materials>, size: Millimeters, tolerance: Tolerance }
+
+// Each step makes one piece from the one before, and the first makes one from the source.
+pub data Step { material: Material, size: Millimeters }
+
+pub type Recipe {
+  pub readonly order: Order,
+  pub readonly source: Piece,
+  pub readonly steps: List<Step>,
+}
+  claim @steps.size > 0
+
+  // Molds and positive forms alternate.
+  claim (@source.kind == :mold) != (@steps[0].material.makes == :mold)
+  claim every i in 1..@steps.size { @steps[i - 1].material.makes != @steps[i].material.makes }
+
+  // Shrinkage builds up from the source's size, and ends within the tolerance.
+  claim follows(@source.size_mm, @steps[0])
+  claim every i in 1..@steps.size { follows(@steps[i - 1].size, @steps[i]) }
+  claim sizes.is_within(
+    @steps[@steps.size - 1].size.units,
+    @order.size.units,
+    @order.tolerance.units,
+  )
+
+  // It gives the design and the material that were asked for.
+  claim @source.design_id == @order.piece.design_id
+  claim @steps[@steps.size - 1].material.id == @order.material_id
+
+  // All that it needs is there to be used.
+  claim @source.condition == :intact and @source.uses_left != 0
+  claim every step in @steps { step.material.in_stock }
+
+spec fn follows(size_before: Millimeters, step: Step) -> Bool {
+  sizes.shrinks_to(size_before.units, step.material.shrinkage_percent.units, step.size.units)
+}
+
+pub type Flaw =
+  | other_design
+  | source(Obstacle)
+  | out_of_stock
+  | out_of_turn
+  | wrong_material
+  | wrong_size
+
+// Returns the recipe that starts from `source` and uses these materials in turn, or fails with a
+// rule that it would break.
+pub fn vet(order: Order, source: Piece, materials: [Material]) -> Recipe {
+  claim if succeeds { result.order == order and result.source == source }
+  claim if succeeds { result.steps.size == materials.size }
+  claim if succeeds { every i in 0..materials.size { result.steps[i].material == materials[i] } }
+
+  if source.design_id != order.piece.design_id { fail Flaw.other_design }
+  if source.obstacle() is some(obstacle) { fail Flaw.source(obstacle) }
+  if materials.last()?.id != order.material_id { fail Flaw.wrong_material }
+
+  var steps = List<Step>(), size = source.size_mm, due = gives(source.kind)
+  for at, material in materials {
+    invariant steps.size == at and every i in 0..at { steps[i].material == materials[i] }
+    invariant if at == 0 { size == source.size_mm and due == gives(source.kind) }
+    invariant if at > 0 { size == steps[at - 1].size and due != materials[at - 1].makes }
+    invariant if at > 0 { materials[0].makes == gives(source.kind) and follows(source.size_mm, steps[0]) }
+    invariant every i in 1..at { materials[i - 1].makes != materials[i].makes }
+    invariant every i in 1..at { follows(steps[i - 1].size, steps[i]) }
+    invariant every i in 0..at { materials[i].in_stock }
+
+    if not material.in_stock { fail Flaw.out_of_stock }
+    if material.makes != due { fail Flaw.out_of_turn }
+    size = sizes.shrink(size, material.shrinkage_percent) else fail Flaw.wrong_size
+    steps.push(Step { material, size })
+    due = due.other()
+  }
+
+  if not sizes.acceptable(order.size, order.tolerance).has(size) { fail Flaw.wrong_size }
+  Recipe { order, source, steps }
+}
+
+pub fn Recipe.minutes(self) -> Int { @steps.sum(step => step.material.minutes) }
+
+// The size of the finished piece.
+pub fn Recipe.size(self) -> Millimeters { @steps[@steps.size - 1].size }

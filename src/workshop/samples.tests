@@ -1,0 +1,40 @@
+// Pieces, materials and orders for tests that use no database.
+import server/row_ids { Id }
+import /src/access { Materials, Pieces }
+import ./material { Material, Minutes, Product }
+import ./piece { Kind, Piece }
+import ./recipe { Order }
+import ./sizes { Millimeters, Shrinkage, Tolerance }
+
+pub fn a_material(id: Int, makes: Product, shrinkage: Shrinkage, minutes: Minutes) -> Material {
+  Material {
+    id: Id<Materials>(id),
+    name: "material {id}",
+    makes,
+    shrinkage_percent: shrinkage,
+    minutes,
+    uses: if makes == :mold { 5 } else { none },
+    in_stock: true,
+  }
+}
+
+// An intact piece of design 1.
+pub fn a_piece(id: Int, kind: Kind, size: Millimeters) -> Piece {
+  Piece {
+    id: Id<Pieces>(id),
+    name: "piece {id}",
+    kind,
+    design_id: Id<Pieces>(1),
+    parent_id: none,
+    material_id: none,
+    size_mm: size,
+    condition: :intact,
+    uses_left: if kind == :mold { 5 } else { none },
+  }
+}
+
+// An order to replace a damaged cast of design 1.
+pub fn an_order(wanted: Material, size: Millimeters, tolerance: Tolerance) -> Order {
+  torn = Piece { ..a_piece(99, :cast, size), condition: :damaged }
+  Order { piece: torn, material_id: wanted.id, size, tolerance }
+}
