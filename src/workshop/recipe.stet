@@ -57,7 +57,9 @@ pub type Flaw =
 pub fn vet(order: Order, source: Piece, materials: [Material]) -> Recipe {
   claim if succeeds { result.order == order and result.source == source }
   claim if succeeds { result.steps.size == materials.size }
-  claim if succeeds { every i in 0..materials.size { result.steps[i].material == materials[i] } }
+  claim if succeeds {
+    every i in 0..materials.size { result.steps[i].material == materials[i] }
+  }
 
   if source.design_id != order.piece.design_id { fail Flaw.other_design }
   if source.obstacle() is some(obstacle) { fail Flaw.source(obstacle) }
@@ -67,8 +69,14 @@ pub fn vet(order: Order, source: Piece, materials: [Material]) -> Recipe {
   for at, material in materials {
     invariant steps.size == at and every i in 0..at { steps[i].material == materials[i] }
     invariant if at == 0 { size == source.size_mm and due == gives(source.kind) }
-    invariant if at > 0 { size == steps[at - 1].size and due != materials[at - 1].makes }
-    invariant if at > 0 { materials[0].makes == gives(source.kind) and follows(source.size_mm, steps[0]) }
+    invariant if at > 0 {
+      size == steps[at - 1].size and due != materials[at - 1].makes
+    }
+
+    invariant if at > 0 {
+      materials[0].makes == gives(source.kind) and follows(source.size_mm, steps[0])
+    }
+
     invariant every i in 1..at { materials[i - 1].makes != materials[i].makes }
     invariant every i in 1..at { follows(steps[i - 1].size, steps[i]) }
     invariant every i in 0..at { materials[i].in_stock }

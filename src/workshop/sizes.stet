@@ -58,3 +58,17 @@ pub fn acceptable(target: Millimeters, tolerance: Tolerance) -> Span {
   slack = target.units * tolerance.units / whole
   span(target.units - slack, target.units + slack) else panic("the target itself is acceptable")
 }
+
+// Returns the sizes that end up in this span after that shrinkage, if there are any.
+pub fn Span.before(self, shrinkage: Shrinkage) -> Span? {
+  claim every size: Millimeters {
+    (result is some(earlier) and earlier.has(size))
+      == (shrink(size, shrinkage) is some(after) and @has(after))
+  }
+
+  kept = whole - shrinkage.units
+  span(
+    (@low.units * whole - whole / 2).ceil_div(kept),
+    (@high.units * whole + whole / 2 - 1) / kept,
+  )
+}

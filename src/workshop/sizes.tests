@@ -21,3 +21,10 @@ test "a tolerance goes both ways, and is never rounded outward" {
   expect acceptable(0.199, 1) == Span { low: 0.198, high: 0.2 }
   expect acceptable(100_000, 100) == Span { low: 0.001, high: 100_000 }
 }
+
+test "undoing shrinkage gives every size that rounds into the span" {
+  expect Span { low: 270, high: 279 }.before(10) == Span { low: 300, high: 310 }
+  expect Span { low: 1, high: 1 }.before(75) == Span { low: 3.998, high: 4.001 }
+  expect Span { low: 0.003, high: 0.003 }.before(-100) is none
+  expect Span { low: 99_000, high: 100_000 }.before(10) is none
+}
