@@ -1,0 +1,138 @@
+import server/row_ids { Id }
+import /src/access { Pieces }
+import ./piece { Kind }
+import ./samples { a_material, a_piece, an_order }
+import ./sizes { Length, Percent }
+
+const plenty = 1_000_000
+const silicone = a_material(1, :mold, 0, 1440)
+const alginate = a_material(2, :mold, 3, 30)
+const foam = a_material(3, :cast, 10, 240)
+const swelling_rubber = a_material(4, :cast, -11, 2000)
+const shelf = [silicone, alginate, foam, swelling_rubber]
+
+// The source's id, and each step's material's.
+fn answer(order: Order, pieces: [Piece], materials: [Material] = shelf) -> Text {
+  match quickest(order, pieces, materials, plenty) {
+    :found(found) => "{found.source.id}: {found.steps.map(step => step.material.id)}"
+    :impossible => "impossible"
+    :gave_up => "gave up"
+  }
+}
+
+test "a quicker material is used only if the tolerance allows it" {
+  master = a_piece(1, :cast, 300)
+  expect answer(an_order(foam, 270, 3), [master]) == "1: [2, 3]"
+  expect answer(an_order(foam, 270, 2.999), [master]) == "1: [1, 3]"
+}
+
+test "a mold with a use left is quicker than a new one" {
+  (master, old_mold) = (a_piece(1, :cast, 300), a_piece(2, :mold, 300))
+  expect answer(an_order(foam, 270, 0), [master, old_mold]) == "2: [3]"
+  expect answer(an_order(foam, 270, 0), [master, Piece { ..old_mold, uses_left: 0 }]) == "1: [1, 3]"
+}
+
+test "a copy of a copy is too small, unless something expands on the way" {
+  spare_mask = a_piece(1, :cast, 270)
+  expect answer(an_order(foam, 270, 1), [spare_mask], [silicone, alginate, foam]) == "impossible"
+  expect answer(an_order(foam, 270, 1), [spare_mask]) == "1: [1, 4, 1, 3]"
+}
+
+test "another design is no use, however well it fits" {
+  long_ears = Piece { ..a_piece(2, :mold, 300), design_id: Id<Pieces>(7) }
+  expect answer(an_order(foam, 270, 5), [long_ears]) == "impossible"
+}
+
+test "of several molds that would do, the nearest in size is used" {
+  molds = [a_piece(1, :mold, 295), a_piece(2, :mold, 301), a_piece(3, :mold, 304)]
+  expect answer(an_order(foam, 270, 2), molds) == "2: [3]"
+}
+
+test "of two equally quick recipes, the shorter is used" {
+  materials = [a_material(5, :mold, 19, 3), a_material(6, :mold, 10, 1), a_material(7, :cast, 0, 1)]
+  order = an_order(materials[2], 81, 0)
+  expect answer(order, [a_piece(1, :cast, 100)], materials) == "1: [5, 7]"
+}
+
+test "a search that's cut short doesn't say that there's no plan" {
+  expect quickest(an_order(foam, 270, 1), [a_piece(1, :cast, 270)], shelf, 2) is :gave_up
+}
+
+// ## A plain model, which tries every sequence of up to `depth` steps
+
+const depth = 6
+
+type Pick = Int where 0 <= it < 6
+data Tin { is_for_molds: Bool, shrinkage: Pick, minutes: Pick, stock: Pick }
+data Relative { kind: Kind, size: Pick, luck: Pick }
+
+// Sizes are in micrometers, and percentages in thousandths.
+const model_shrinkages = [0, 1_000, 2_500, 10_000, -1_000, -12_000]
+const model_sizes = [100, 104, 111, 125, 91, 140]
+const model_tolerances = [0, 500, 1_000, 2_000, 5_000, 20_000]
+
+// Returns the minutes and the steps of the best way on from a piece.
+fn best_from(
+  is_mold: Bool,
+  size: Int,
+  order: Order,
+  materials: [Material],
+  left: Int,
+) -> (Int, Int)? {
+  if left == 0 { return none }
+  var ways = List<(Int, Int)>()
+  for material in materials {
+    if not material.in_stock or (material.makes == :mold) == is_mold { continue }
+    made = (2 * size * (100_000 - material.shrinkage_percent.units) + 100_000) / 200_000
+    fits = (made - order.size.units).abs() * 100_000 <= order.size.units * order.tolerance.units
+    if fits and material.id == order.material_id { ways.push((material.minutes, 1)) }
+    if best_from(not is_mold, made, order, materials, left - 1) is some((minutes, steps)) {
+      ways.push((minutes + material.minutes, steps + 1))
+    }
+  }
+
+  ways.min()
+}
+
+test "it agrees with trying every sequence" (
+  tins: [Tin; 5],
+  relatives: [Relative; 3],
+  target: Pick,
+  tolerance: Pick,
+  is_tiny: Bool,
+) {
+  scale = if is_tiny { 1 } else { 3_001 }  // Rounding matters most in tiny pieces.
+  var materials = List<Material>(), pieces = List<Piece>(), ways = List<(Int, Int)>()
+  for id, tin in tins {
+    makes: Product = if tin.is_for_molds { :mold } else { :cast }
+    made = a_material(id, makes, Percent.units(model_shrinkages[tin.shrinkage]), 1 + tin.minutes)
+    materials.push(Material { ..made, in_stock: tin.stock != 3 })
+  }
+
+  size = Length.units(model_sizes[target] * scale)
+  order = an_order(materials[0], size, Percent.units(model_tolerances[tolerance]))
+  for id, relative in relatives {
+    var made = a_piece(id, relative.kind, Length.units(model_sizes[relative.size] * scale))
+    is_mold = relative.kind == :mold
+    match relative.luck {
+      2 => made.condition = :damaged
+      3 => made.design_id = Id<Pieces>(7)
+      4 if is_mold => made.uses_left = 0
+      else => if best_from(is_mold, made.size_mm.units, order, materials, depth) is some(way) {
+        ways.push(way)
+      }
+    }
+
+    pieces.push(made)
+  }
+
+  match quickest(order, pieces, materials, plenty) {
+    :found(found) => {
+      cost = (found.minutes(), found.steps.size)
+      expect ways.all(way => cost <= way)
+      expect found.steps.size > depth or ways.has(cost)
+    }
+    :impossible => expect ways.is_empty()
+    :gave_up => panic("it gave up on a small workshop")
+  }
+}
