@@ -6,6 +6,7 @@
 // a size that has been seen is never worth seeing again.
 import ./material { Material, Product }
 import ./piece { Piece, gives }
+import ./reach
 import ./recipe { Order, Recipe }
 import ./seen { Seen }
 import ./sizes { Span }
@@ -21,11 +22,15 @@ fn is_quicker(a: Lead, b: Lead) -> Bool { (a.minutes, a.steps) < (b.minutes, b.s
 // There's one side for molds, and one for positive forms.
 type Side { sources: List<Piece>, seen: Seen }
 
-fn Side.new(pieces: [Piece], product: Product) -> Side {
+fn Side.new(pieces: [Piece], product: Product, bounds: reach.Bounds) -> Side {
   var sources = pieces.filter(piece => gives(piece.kind) == product)
   sources.sort_by(piece => piece.size_mm.units)
   sources.dedup_by(piece => piece.size_mm.units)
-  Side { sources, seen: Seen.new() }
+
+  // A size that nothing leads to counts as seen, so that the search never goes there.
+  var unreachable = Seen.new()
+  for span in bounds.outside() { unreachable.add(span) }
+  Side { sources, seen: unreachable }
 }
 
 fn Side.sources_in(self, span: Span) -> [Piece] {
@@ -45,9 +50,10 @@ pub fn quickest(order: Order, pieces: [Piece], materials: [Material], max_leads:
 
   stock = materials.filter(material => material.in_stock)
   wanted = stock.find_where(material => material.id == order.material_id) else return :impossible
-  if usable.is_empty() { return :impossible }
 
-  var positives = Side.new(usable, :mold), molds = Side.new(usable, :cast)
+  reachable = reach.of(usable, stock)
+  var positives = Side.new(usable, :mold, reachable.positives)
+  var molds = Side.new(usable, :cast, reachable.molds)
   var waiting = Heap<Lead>(), followed = List<Lead>(), weighed = 0
   goal = sizes.acceptable(order.size, order.tolerance)
   if goal.before(stock[wanted].shrinkage_percent) is some(span) {

@@ -136,3 +136,29 @@ test "it agrees with trying every sequence" (
     :gave_up => panic("it gave up on a small workshop")
   }
 }
+
+// ## A well-stocked workshop
+
+// Twenty materials of each sort, with no two alike. Those that shrink more are slower, so that
+// none is a plain winner. The first for molds expands a little, as plaster does.
+fn big_shelf() -> List<Material> {
+  var materials = List<Material>()
+  for n in 0..20 {
+    materials.push(a_material(2 * n, :mold, Percent.units(n * n * 7 + n * 31 - 80), 30 + n * n * 3))
+    materials.push(a_material(2 * n + 1, :cast, Percent.units(113 + n * n * 41), 20 + n * n * 5))
+  }
+
+  materials
+}
+
+test "with forty materials, it finds a half-size copy" {
+  materials = big_shelf()
+  order = an_order(materials[1], 150, each(0.01, 0.1, 1))
+  expect quickest(order, [a_piece(1, :sculpture, 300)], materials, plenty) is :found(_)
+}
+
+test "with forty materials, it knows at once that nothing is large enough" {
+  materials = big_shelf()
+  order = an_order(materials[1], 310, each(0, 0.01, 1))
+  expect quickest(order, [a_piece(1, :sculpture, 300)], materials, 100) is :impossible
+}

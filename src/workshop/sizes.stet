@@ -12,6 +12,7 @@ pub type Shrinkage = Percent where -100 <= it < 100
 pub type Tolerance = Percent where 0 <= it <= 100
 
 const whole = 100_000
+pub const largest = 100_000_000  // The largest size, in micrometers.
 
 // Whether `after` is the nearest micrometer to `before` less its shrinkage. A half rounds up.
 pub spec fn shrinks_to(before: Int, shrinkage: Int, after: Int) -> Bool {
@@ -44,7 +45,7 @@ pub fn Span.has(self, size: Millimeters) -> Bool { @low <= size <= @high }
 
 // Returns the sizes from `low` to `high` micrometers that a piece can have, if there are any.
 pub fn span(low: Int, high: Int) -> Span? {
-  (first, last) = (max(low, 1), min(high, 100_000_000))
+  (first, last) = (max(low, 1), min(high, largest))
   if first > last { return none }
   Span { low: Length.units(first), high: Length.units(last) }
 }
