@@ -1,3 +1,4 @@
+import random
 import server/row_ids { Id }
 import /src/access { Pieces }
 import ./piece { Kind }
@@ -62,12 +63,9 @@ test "a search that's cut short doesn't say that there's no plan" {
 
 const depth = 6
 
-type Pick = Int where 0 <= it < 6
-data Tin { is_for_molds: Bool, shrinkage: Pick, minutes: Pick, stock: Pick }
-data Relative { kind: Kind, size: Pick, luck: Pick }
-
 // Sizes are in micrometers, and percentages in thousandths.
 const model_shrinkages = [0, 1_000, 2_500, 10_000, -1_000, -12_000]
+const model_minutes = [1, 1, 2, 3, 10, 40]
 const model_sizes = [100, 104, 111, 125, 91, 140]
 const model_tolerances = [0, 500, 1_000, 2_000, 5_000, 20_000]
 
@@ -94,31 +92,29 @@ fn best_from(
   ways.min()
 }
 
-test "it agrees with trying every sequence" (
-  tins: [Tin; 5],
-  relatives: [Relative; 3],
-  target: Pick,
-  tolerance: Pick,
-  is_tiny: Bool,
-) {
-  scale = if is_tiny { 1 } else { 3_001 }  // Rounding matters most in tiny pieces.
+// Returns how many steps the answer has, or 0 if there's none.
+fn compare_with_model(seed: Int) -> Int {
+  var rng = random.new(seed)
+  scale = if rng.below(2) == 0 { 1 } else { 3_001 }  // Rounding matters most in tiny pieces.
   var materials = List<Material>(), pieces = List<Piece>(), ways = List<(Int, Int)>()
-  for id, tin in tins {
-    makes: Product = if tin.is_for_molds { :mold } else { :cast }
-    made = a_material(id, makes, Percent.units(model_shrinkages[tin.shrinkage]), 1 + tin.minutes)
-    materials.push(Material { ..made, in_stock: tin.stock != 3 })
+  for id in 0..2 + rng.below(5) {
+    makes: Product = if rng.below(2) == 0 { :mold } else { :cast }
+    shrinkage = Percent.units(model_shrinkages[rng.below(6)])
+    made = a_material(id, makes, shrinkage, model_minutes[rng.below(6)])
+    materials.push(Material { ..made, in_stock: rng.below(10) > 0 })
   }
 
-  size = Length.units(model_sizes[target] * scale)
-  order = an_order(materials[0], size, Percent.units(model_tolerances[tolerance]))
-  for id, relative in relatives {
-    var made = a_piece(id, relative.kind, Length.units(model_sizes[relative.size] * scale))
-    is_mold = relative.kind == :mold
-    match relative.luck {
-      2 => made.condition = :damaged
-      3 => made.design_id = Id<Pieces>(7)
-      4 if is_mold => made.uses_left = 0
-      else => if best_from(is_mold, made.size_mm.units, order, materials, depth) is some(way) {
+  size = Length.units(model_sizes[rng.below(6)] * scale)
+  order = an_order(materials[0], size, Percent.units(model_tolerances[rng.below(6)]))
+  for id in 0..rng.below(5) {
+    size_mm = Length.units(model_sizes[rng.below(6)] * scale)
+    var made = a_piece(id, Kind.all[rng.below(3)], size_mm)
+    is_mold = made.kind == :mold
+    match rng.below(10) {
+      0 => made.condition = :damaged
+      1 => made.design_id = Id<Pieces>(7)
+      2 if is_mold => made.uses_left = 0
+      else => if best_from(is_mold, size_mm.units, order, materials, depth) is some(way) {
         ways.push(way)
       }
     }
@@ -126,15 +122,36 @@ test "it agrees with trying every sequence" (
     pieces.push(made)
   }
 
-  match quickest(order, pieces, materials, plenty) {
+  // With under a micrometer of tolerance and a material that expands, there's no end to the
+  // sequences that might hit the size. The search may give up then, but not miss a short one.
+  is_endless = size.units * order.tolerance.units < 100_000
+    and materials.any(material => material.shrinkage_percent < 0)
+  match quickest(order, pieces, materials, if is_endless { 50_000 } else { plenty }) {
     :found(found) => {
       cost = (found.minutes(), found.steps.size)
       expect ways.all(way => cost <= way)
       expect found.steps.size > depth or ways.has(cost)
+      found.steps.size
     }
-    :impossible => expect ways.is_empty()
-    :gave_up => panic("it gave up on a small workshop")
+    :impossible => {
+      expect ways.is_empty()
+      0
+    }
+    :gave_up => {
+      expect is_endless
+      expect ways.is_empty()
+      0
+    }
   }
+}
+
+test "it agrees with trying every sequence, in 3,000 small workshops" {
+  set_time_limit(120s)
+  var lengths = Map<Int, Int>()
+  for seed in 0..3_000 { lengths.increment(compare_with_model(seed)) }
+
+  // The workshops are varied enough to have answers of every length.
+  for steps in 0..=depth { expect (lengths.get(steps) else 0) >= 20 }
 }
 
 // ## A well-stocked workshop
