@@ -41,6 +41,10 @@ pub fn sign_in(request: http.SignInRequest, admin_token: keys.Key) -> auth.SignI
   })
 }
 
+pub fn account_id(caller: SignedIn<Text>) -> Int {
+  caller.id.to_int() else panic("sign_in gives an account's number")
+}
+
 // ## Tables
 
 pub type Accounts {}
@@ -73,3 +77,18 @@ pub Pieces is row_ids.Table {
 }
 
 pub fn pieces() -> sql.Writable<Pieces, sql.Everyone> { Pieces.rows() }
+
+pub type Plans {}
+Plans is tables.Shared { name = "plan" }
+
+pub Plans is row_ids.Table {
+  Key = Int
+  fn column() -> row_ids.Column { Plans.whole().ids_in("id") }
+}
+
+pub fn plans() -> sql.Writable<Plans, sql.Everyone> { Plans.rows() }
+
+pub type Steps {}
+Steps is tables.Shared { name = "plan_step" }
+
+pub fn steps() -> sql.Writable<Steps, sql.Everyone> { Steps.rows() }

@@ -96,5 +96,39 @@ pub Migrations is db.Schema {
       "piece",
       "old.condition <> 'altered' or new.condition = 'altered'",
     ),
+    db.step(
+      "create_plan",
+      """
+        create table plan (
+          id bigserial primary key,
+          status text not null default 'proposed',
+          piece_id bigint not null references piece,
+          material_id bigint not null references material,
+          target_mm numeric(9, 3) not null,
+          tolerance_percent numeric(6, 3) not null,
+          source_id bigint not null references piece,
+          size_mm numeric(9, 3) not null,
+          minutes bigint not null,
+          proposed_by bigint not null references account,
+          constraint within_tolerance
+            check (abs(size_mm - target_mm) * 100 <= target_mm * tolerance_percent));
+        create index plan_by_piece on plan (piece_id, id);
+        create index plan_by_status on plan (status, id);
+        create table plan_step (
+          plan_id bigint not null references plan,
+          number bigint not null check (number > 0),
+          material_id bigint not null references material,
+          size_mm numeric(9, 3) not null,
+          primary key (plan_id, number))
+        """,
+    ),
+    db_rules.on_insert(
+      "plan_keeps_the_design",
+      "plan",
+      """
+        (select design_id from piece where id = new.source_id)
+          = (select design_id from piece where id = new.piece_id)
+        """,
+    ),
   ]
 }

@@ -16,11 +16,13 @@ import ./accounts
 import ./database
 import ./materials
 import ./pieces
+import ./plans
 
 fn add_routes(edit router: http.Router<Text>) {
   accounts.add_routes(edit router)
   materials.add_routes(edit router)
   pieces.add_routes(edit router)
+  plans.add_routes(edit router)
   router.health("/healthz", () => true)
 }
 

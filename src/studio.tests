@@ -77,3 +77,22 @@ pub fn set_uses(id: Int, uses: Int) -> Reply {
 pub fn rework(id: Int) -> Reply {
   admin().post("/pieces/{id}/alterations", `{"name":"Goblin, with longer ears"}`)
 }
+
+pub fn ask(id: Int, tolerance: Percent) -> Reply {
+  admin().post("/pieces/{id}/plans", json.object().put("tolerance_percent", tolerance).finish())
+}
+
+// ## The story in SPEC.md
+
+pub data Shop { plaster: Int, foam: Int, sculpture: Int, mold: Int, mask: Int }
+
+// A 270 mm foam mask has torn, and its mold is worn out. The 300 mm sculpture survives.
+pub fn torn_mask() -> Shop {
+  (plaster, foam) = (stock("mold", 0, minutes: 600, uses: 3), stock("cast", 10, minutes: 240))
+  sculpture = sculpt(300)
+  old_mold = mold(sculpture, plaster)
+  mask = cast(old_mold, foam)
+  _ = set_uses(old_mold, 0)
+  _ = mark(mask, "damaged")
+  Shop { plaster, foam, sculpture, mold: old_mold, mask }
+}

@@ -45,3 +45,5 @@ pub fn Piece.obstacle(self) -> Obstacle? {
   if @uses_left == 0 { return :worn_out }
   none
 }
+
+pub fn Piece.needs_remaking(self) -> Bool { @condition != :intact or @uses_left == 0 }

@@ -13,6 +13,9 @@ import ./sizes { Span }
 
 pub type Outcome = found(Recipe) | impossible | gave_up
 
+// The most leads to weigh, and the longest recipe to return. Past either, the search gives up.
+pub data Limits { leads: Int, steps: Int }
+
 // A piece with one of these `sizes` can be turned into what's wanted, by taking a piece of this
 // material from it and then following the next lead.
 type Lead { sizes: Span, material: Size, next: Size?, minutes: Int, steps: Int }
@@ -39,9 +42,8 @@ fn Side.sources_in(self, span: Span) -> [Piece] {
   @sources[start..end]
 }
 
-// Gives up once it has weighed `max_leads` leads. Of equally quick recipes, it returns one with the
-// fewest steps.
-pub fn quickest(order: Order, pieces: [Piece], materials: [Material], max_leads: Int) -> Outcome {
+// Of equally quick recipes, this returns one with the fewest steps.
+pub fn quickest(order: Order, pieces: [Piece], materials: [Material], limits: Limits) -> Outcome {
   claim if result is :found(found) { found.order == order }
 
   usable = pieces.filter(piece => {
@@ -77,13 +79,14 @@ pub fn quickest(order: Order, pieces: [Piece], materials: [Material], max_leads:
 
     sources = side.sources_in(fresh)
     if not sources.is_empty() {
+      if lead.steps > limits.steps { return :gave_up }
       return :found(closest(order, sources, materials_of_last(followed, stock)))
     }
 
     for index, material in stock {
       if material.makes == product { continue }
       weighed += 1
-      if weighed > max_leads { return :gave_up }
+      if weighed > limits.leads { return :gave_up }
 
       earlier = Lead {
         sizes: fresh.before(material.shrinkage_percent) else continue,

@@ -5,7 +5,7 @@ import ./piece { Kind }
 import ./samples { a_material, a_piece, an_order }
 import ./sizes { Length, Percent }
 
-const plenty = 1_000_000
+const plenty = Limits { leads: 1_000_000, steps: 1_000_000 }
 const silicone = a_material(1, :mold, 0, 1440)
 const alginate = a_material(2, :mold, 3, 30)
 const foam = a_material(3, :cast, 10, 240)
@@ -56,7 +56,10 @@ test "of two equally quick recipes, the shorter is used" {
 }
 
 test "a search that's cut short doesn't say that there's no plan" {
-  expect quickest(an_order(foam, 270, 1), [a_piece(1, :cast, 270)], shelf, 2) is :gave_up
+  (order, spare_mask) = (an_order(foam, 270, 1), a_piece(1, :cast, 270))
+  expect quickest(order, [spare_mask], shelf, Limits { ..plenty, leads: 2 }) is :gave_up
+  expect quickest(order, [spare_mask], shelf, Limits { ..plenty, steps: 3 }) is :gave_up
+  expect quickest(order, [spare_mask], shelf, Limits { ..plenty, steps: 4 }) is :found(_)
 }
 
 // ## A plain model, which tries every sequence of up to `depth` steps
@@ -126,7 +129,12 @@ fn compare_with_model(seed: Int) -> Int {
   // sequences that might hit the size. The search may give up then, but not miss a short one.
   is_endless = size.units * order.tolerance.units < 100_000
     and materials.any(material => material.shrinkage_percent < 0)
-  match quickest(order, pieces, materials, if is_endless { 50_000 } else { plenty }) {
+  match quickest(
+    order,
+    pieces,
+    materials,
+    if is_endless { Limits { ..plenty, leads: 50_000 } } else { plenty },
+  ) {
     :found(found) => {
       cost = (found.minutes(), found.steps.size)
       expect ways.all(way => cost <= way)
@@ -177,5 +185,6 @@ test "with forty materials, it finds a half-size copy" {
 test "with forty materials, it knows at once that nothing is large enough" {
   materials = big_shelf()
   order = an_order(materials[1], 310, each(0, 0.01, 1))
-  expect quickest(order, [a_piece(1, :sculpture, 300)], materials, 100) is :impossible
+  expect quickest(order, [a_piece(1, :sculpture, 300)], materials, Limits { ..plenty, leads: 100 })
+    is :impossible
 }

@@ -1,0 +1,190 @@
+// The routes that propose and show plans. A proposal reserves nothing.
+import error
+import format
+import json { Json }
+import sql { Row }
+import server/db { Page, Tx }
+import server/http { Created, SignedIn }
+import server/owned
+import server/row
+import server/row_ids { Id }
+import server/verbs { Verbs }
+import ./access { Materials, Pieces, Plans }
+import ./materials
+import ./pieces
+import ./workshop/material { Material }
+import ./workshop/piece { Piece, gives }
+import ./workshop/recipe { Order, Recipe }
+import ./workshop/search
+import ./workshop/sizes { Millimeters, Tolerance }
+
+pub fn add_routes(edit router: http.Router<Text>) {
+  router.change_after("POST /pieces/:id/plans", find_recipe, propose)
+  router.read("GET /plans", list_plans)
+  router.query("GET /plans/:id", show_plan)
+}
+
+pub type Status = proposed
+pub Status is Json
+pub Status is Row
+
+pub data Plan {
+  id: Id<Plans>,
+  status: Status,
+  piece_id: Id<Pieces>,  // The piece that's to be remade.
+  material_id: Id<Materials>,
+  target_mm: Millimeters,
+  tolerance_percent: Tolerance,
+  source_id: Id<Pieces>,
+  size_mm: Millimeters,
+  minutes: Int,
+  proposed_by: Int,
+}
+
+pub Plan is Json
+pub Plan is Row
+
+pub data Step { number: Int, material: Material, size_mm: Millimeters }
+pub Step is Json
+pub Step is Row
+
+pub data FullPlan is Json { plan: format.Flat<Plan>, steps: List<Step> }
+
+// ## Reading
+
+pub fn find(edit tx: Tx, id: Id<Plans>) -> Plan {
+  tx.find<Plan>(access.plans(), id) else fail error.not_found("there's no such plan")
+}
+
+pub fn steps_of(edit tx: Tx, id: Id<Plans>) -> List<Step> {
+  tx.all<Step>("""
+    select plan_step.number, plan_step.size_mm, material.*
+    from {access.steps()} join {access.materials()} on material.id = plan_step.material_id
+    where plan_step.plan_id = {id} order by plan_step.number
+    """)
+}
+
+pub fn in_full(edit tx: Tx, id: Id<Plans>) -> FullPlan {
+  FullPlan { plan: format.Flat(find(edit tx, id)), steps: steps_of(edit tx, id) }
+}
+
+fn show_plan(_: SignedIn<Text>, edit tx: Tx, id: Id<Plans>) -> FullPlan { in_full(edit tx, id) }
+
+data Filter is http.Query { piece_id: Int?, status: Status? }
+
+fn list_plans(_: SignedIn<Text>, filter: Filter, paging: owned.Wanted<100>) -> Page<Plan> {
+  var rows = access.plans()
+  if filter.piece_id is some(piece_id) { rows = rows.where("piece_id = {piece_id}") }
+  if filter.status is some(status) { rows = rows.where("status = {status}") }
+  db.page<Plan>(rows, "id", paging.page())
+}
+
+// ## Proposing
+
+// A search that reaches these takes about half a second.
+const search_limits = search.Limits { leads: 1_000_000, steps: 1_000 }
+
+// The material and the size are the damaged piece's, unless they're given.
+data Wanted is Json {
+  tolerance_percent: Tolerance,
+  material_id: Id<Materials>?,
+  size_mm: Millimeters?,
+}
+
+// The search runs outside the transaction, so that it holds nobody up. The workshop may change
+// before the plan is saved, just as it may afterward.
+fn find_recipe(
+  _: SignedIn<Text>,
+  take _key: http.CallKey,
+  request: http.Request,
+  id: Id<Pieces>,
+  wanted: Wanted,
+) -> Recipe {
+  (order, relatives, stock) = db.snapshot(tx => {
+    asked = read_order(edit tx, id, wanted)
+    design_id = asked.piece.design_id
+    (
+      asked,
+      tx.all<Piece>("select * from {access.pieces()} where design_id = {design_id} order by id"),
+      tx.all<Material>("select * from {access.materials()} where in_stock order by id"),
+    )
+  })
+
+  match request.compute(() => search.quickest(order, relatives, stock, search_limits)) {
+    :found(found) => found
+    :impossible =>
+      fail error.conflict("no free piece of this design leads to that size", code: "no_plan")
+    :gave_up => fail error.new(
+      422,
+      "the search is too large, so try a wider tolerance",
+      code: "search_too_large",
+    )
+  }
+}
+
+fn read_order(edit tx: Tx, id: Id<Pieces>, wanted: Wanted) -> Order {
+  piece = find_damaged(edit tx, id)
+  material_id = wanted.material_id else piece.material_id
+  material = materials.named(
+    edit tx,
+    error.check_field("material_id", material_id, "is needed for a sculpture"),
+  )
+  error.check(
+    material.makes != gives(piece.kind),
+    "a {material.makes} can't replace a {piece.kind}",
+  )
+  if not material.in_stock { fail out_of_stock() }
+
+  Order {
+    piece,
+    material_id: material.id,
+    size: wanted.size_mm else piece.size_mm,
+    tolerance: wanted.tolerance_percent,
+  }
+}
+
+// Until its damage is recorded, a torn mask could be chosen as the master for its own remake.
+pub fn find_damaged(edit tx: Tx, id: Id<Pieces>) -> Piece {
+  piece = pieces.find(edit tx, id)
+  if not piece.needs_remaking() {
+    fail error.conflict("the piece isn't recorded as damaged or worn out", code: "not_damaged")
+  }
+
+  piece
+}
+
+pub fn out_of_stock() -> error.Error {
+  error.conflict("a material that's needed is out of stock", code: "out_of_stock")
+}
+
+data NewStep is Row {
+  plan_id: Id<Plans>,
+  number: Int,
+  material_id: Id<Materials>,
+  size_mm: Millimeters,
+}
+
+fn propose(caller: SignedIn<Text>, edit tx: Tx, found: Recipe) -> Created<FullPlan> {
+  order = found.order
+  plan_id = row.required(tx.execute_one<Id<Plans>>("""
+    insert into {access.plans()} (
+      piece_id, material_id, target_mm, tolerance_percent, source_id, size_mm, minutes, proposed_by)
+    values (
+      {order.piece.id}, {order.material_id}, {order.size}, {order.tolerance},
+      {found.source.id}, {found.size()}, {found.minutes()}, {access.account_id(caller)})
+    returning id
+    """))
+
+  var steps = List<NewStep>()
+  for index, step in found.steps {
+    steps.push(NewStep {
+      plan_id,
+      number: index + 1,
+      material_id: step.material.id,
+      size_mm: step.size,
+    })
+  }
+
+  _ = tx.insert_all(access.steps(), steps)
+  Created(in_full(edit tx, plan_id))
+}
