@@ -41,8 +41,8 @@ pub fn sign_in(request: http.SignInRequest, admin_token: keys.Key) -> auth.SignI
   })
 }
 
-pub fn account_id(caller: SignedIn<Text>) -> Int {
-  caller.id.to_int() else panic("sign_in gives an account's number")
+pub fn account_id(caller_id: Str) -> Int {
+  caller_id.to_int() else panic("sign_in gives an account's number")
 }
 
 // ## Tables

@@ -130,5 +130,25 @@ pub Migrations is db.Schema {
           = (select design_id from piece where id = new.piece_id)
         """,
     ),
+    db.step(
+      "add_approval",
+      """
+        alter table plan
+          add column approved_by bigint references account,
+          add column approved_at timestamptz,
+          add column held_id bigint references piece,
+          add constraint held_while_approved check ((status = 'approved') = (held_id is not null));
+        create index plan_by_held on plan (held_id);
+        create unique index one_remake_at_a_time on plan (piece_id) where status = 'approved'
+        """,
+    ),
+    db_rules.always(
+      "never_overbooked",
+      "piece",
+      """
+        (select count(*) from plan where held_id = piece.id)
+          <= case when condition = 'intact' then coalesce(uses_left, 1) else 0 end
+        """,
+    ),
   ]
 }

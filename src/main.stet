@@ -17,12 +17,14 @@ import ./database
 import ./materials
 import ./pieces
 import ./plans
+import ./reservations
 
 fn add_routes(edit router: http.Router<Text>) {
   accounts.add_routes(edit router)
   materials.add_routes(edit router)
   pieces.add_routes(edit router)
   plans.add_routes(edit router)
+  reservations.add_routes(edit router)
   router.health("/healthz", () => true)
 }
 

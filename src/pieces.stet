@@ -1,6 +1,8 @@
 // The routes that record sculptures, and the molds and casts that descend from them.
 import error
+import format
 import json { Json }
+import sql
 import server/db { Page, Tx }
 import server/http { Created, SignedIn }
 import server/owned
@@ -23,14 +25,23 @@ pub fn add_routes(edit router: http.Router<Text>) {
   router.change("PATCH /pieces/:id", report)
 }
 
+// Reservations are counted from the plans, so that the two can't disagree.
+pub fn all() -> sql.Rows<Piece> {
+  """
+    select piece.*, (select count(*) from {access.plans()} where plan.held_id = piece.id) as reservations
+    from {access.pieces()}
+    """
+}
+
 pub fn find(edit tx: Tx, id: Id<Pieces>) -> Piece {
-  tx.find<Piece>(access.pieces(), id) else fail error.not_found("there's no such piece")
+  tx.find<Piece>(all(), id) else fail error.not_found("there's no such piece")
 }
 
 pub fn refusal(obstacle: Obstacle) -> error.Error {
   match obstacle {
     :not_intact(condition) => error.conflict("the piece is {condition}", code: "not_intact")
     :worn_out => error.conflict("the mold has no casts left", code: "worn_out")
+    :reserved => error.conflict("the piece is reserved for an approved plan", code: "reserved")
   }
 }
 
@@ -41,7 +52,7 @@ fn show_piece(_: SignedIn<Text>, edit tx: Tx, id: Id<Pieces>) -> Piece { find(ed
 data Filter is http.Query { design_id: Int?, kind: Kind?, condition: Condition? }
 
 fn list_pieces(_: SignedIn<Text>, filter: Filter, paging: owned.Wanted<100>) -> Page<Piece> {
-  var rows = access.pieces()
+  var rows = all()
   if filter.design_id is some(design_id) { rows = rows.where("design_id = {design_id}") }
   if filter.kind is some(kind) { rows = rows.where("kind = {kind}") }
   if filter.condition is some(condition) { rows = rows.where("condition = {condition}") }
@@ -67,8 +78,9 @@ fn alter(_: SignedIn<Text>, edit tx: Tx, id: Id<Pieces>, change: Alteration) -> 
   }
 
   if before.condition is :lost | :altered { fail refusal(:not_intact(before.condition)) }
+  if before.reservations > 0 { fail refusal(:reserved) }
 
-  tx.save(access.pieces(), before, Piece { ..copy before, condition: :altered })
+  tx.must_change("update {access.pieces()} set condition = 'altered' where id = {id}")
   new = NewSculpture { name: change.name, size_mm: change.size_mm else before.size_mm }
   Created(start_design(edit tx, new, reworked_from: id))
 }
@@ -130,7 +142,10 @@ pub fn take_from(edit tx: Tx, parent_id: Id<Pieces>, material: Material, name: S
 data Report { name: Name?, condition: Condition?, uses_left: Uses? }
 Report is Json { null_is_none = false }
 
-fn report(_: SignedIn<Text>, edit tx: Tx, id: Id<Pieces>, seen: Report) -> Piece {
+data Reported is Json { piece: format.Flat<Piece>, broken_plan_ids: List<Int> }
+
+// Damage has already happened, so a reservation never stops it from being recorded.
+fn report(_: SignedIn<Text>, edit tx: Tx, id: Id<Pieces>, seen: Report) -> Reported {
   before = find(edit tx, id)
   error.check(seen.uses_left is none or before.kind == :mold, "only a mold has uses")
   error.check(seen.condition != :altered, "record an alteration at /pieces/:id/alterations")
@@ -145,6 +160,20 @@ fn report(_: SignedIn<Text>, edit tx: Tx, id: Id<Pieces>, seen: Report) -> Piece
     uses_left: seen.uses_left else before.uses_left,
   }
 
-  tx.save(access.pieces(), before, after)
-  find(edit tx, id)
+  tx.must_change("""
+    update {access.pieces()}
+    set name = {after.name}, condition = {after.condition}, uses_left = {after.uses_left}
+    where id = {id}
+    """)
+  broken_plan_ids = break_latest_plans(edit tx, id, after.overbooking())
+  Reported { piece: format.Flat(find(edit tx, id)), broken_plan_ids }
+}
+
+fn break_latest_plans(edit tx: Tx, held_id: Id<Pieces>, count: Int) -> List<Int> {
+  ids = tx.all<Int>("""
+    select id from {access.plans()} where held_id = {held_id}
+    order by approved_at desc, id desc limit {count}
+    """)
+  tx.execute("update {access.plans()} set status = 'broken', held_id = null where id = any({ids})")
+  ids
 }

@@ -24,7 +24,8 @@ pub fn add_routes(edit router: http.Router<Text>) {
   router.query("GET /plans/:id", show_plan)
 }
 
-pub type Status = proposed
+// A plan is broken if what it had reserved turned out to be damaged, lost or worn out.
+pub type Status = proposed | approved | canceled | broken
 pub Status is Json
 pub Status is Row
 
@@ -39,6 +40,9 @@ pub data Plan {
   size_mm: Millimeters,
   minutes: Int,
   proposed_by: Int,
+  approved_by: Int?,
+  approved_at: Moment?,
+  held_id: Id<Pieces>?,  // The piece that's reserved for the next step.
 }
 
 pub Plan is Json
@@ -105,7 +109,7 @@ fn find_recipe(
     design_id = asked.piece.design_id
     (
       asked,
-      tx.all<Piece>("select * from {access.pieces()} where design_id = {design_id} order by id"),
+      tx.all<Piece>("select * from {pieces.all()} where design_id = {design_id} order by id"),
       tx.all<Material>("select * from {access.materials()} where in_stock order by id"),
     )
   })
@@ -171,7 +175,7 @@ fn propose(caller: SignedIn<Text>, edit tx: Tx, found: Recipe) -> Created<FullPl
       piece_id, material_id, target_mm, tolerance_percent, source_id, size_mm, minutes, proposed_by)
     values (
       {order.piece.id}, {order.material_id}, {order.size}, {order.tolerance},
-      {found.source.id}, {found.size()}, {found.minutes()}, {access.account_id(caller)})
+      {found.source.id}, {found.size()}, {found.minutes()}, {access.account_id(caller.id)})
     returning id
     """))
 

@@ -82,6 +82,10 @@ pub fn ask(id: Int, tolerance: Percent) -> Reply {
   admin().post("/pieces/{id}/plans", json.object().put("tolerance_percent", tolerance).finish())
 }
 
+pub fn decide(plan_id: Int, verb: Str) -> Reply { admin().post("/plans/{plan_id}/{verb}", "") }
+
+pub fn status_of(plan_id: Int) -> Text { admin().get("/plans/{plan_id}").text_at("status") }
+
 // ## The story in SPEC.md
 
 pub data Shop { plaster: Int, foam: Int, sculpture: Int, mold: Int, mask: Int }

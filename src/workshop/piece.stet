@@ -25,8 +25,9 @@ pub data Piece {
   material_id: Id<Materials>?,
   size_mm: Millimeters,
   condition: Condition,
-  uses_left: Uses?,  // Only a mold has these.
-}
+  uses_left: Uses?,    // Only a mold has these.
+  reservations: Size,  // How many approved plans are waiting to take a piece from it.
+} where (kind == :mold) == (uses_left is not none)
 
 pub Piece is Json
 pub Piece is Row
@@ -37,13 +38,39 @@ pub table gives(kind: Kind) -> Product {
   :mold               => :cast
 }
 
-// Why nothing can be taken from a piece.
-pub type Obstacle = not_intact(Condition) | worn_out
+// How many plans may hold the piece at once. A positive can be molded any number of times, but
+// only on one bench at a time.
+fn Piece.capacity(self) -> Int {
+  if @condition == :intact { @uses_left else 1 } else { 0 }
+}
+
+// Why nothing more can be taken from a piece, or booked on it.
+pub type Obstacle = not_intact(Condition) | worn_out | reserved
 
 pub fn Piece.obstacle(self) -> Obstacle? {
+  claim (result is none) == can_serve(self, @reservations + 1)
+
   if @condition != :intact { return :not_intact(@condition) }
   if @uses_left == 0 { return :worn_out }
+  if @reservations >= @capacity() { return :reserved }
   none
+}
+
+// How many reservations have to go, once damage or wear has been found.
+pub fn Piece.overbooking(self) -> Int {
+  claim 0 <= result <= @reservations and can_serve(self, @reservations - result)
+
+  // Nobody loses a reservation that could have been kept.
+  claim result == 0 or not can_serve(self, @reservations - result + 1)
+
+  max(@reservations - @capacity(), 0)
+}
+
+// Whether this many plans could each take their next piece from it.
+pub spec fn can_serve(piece: Piece, plans: Int) -> Bool {
+  if plans == 0 { return true }
+  if piece.condition != :intact { return false }
+  if piece.kind == :mold { piece.uses_left is some(casts) and plans <= casts } else { plans == 1 }
 }
 
 pub fn Piece.needs_remaking(self) -> Bool { @condition != :intact or @uses_left == 0 }

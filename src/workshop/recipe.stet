@@ -3,7 +3,7 @@
 import server/row_ids { Id }
 import /src/access { Materials }
 import ./material { Material }
-import ./piece { Obstacle, Piece, gives }
+import ./piece { Obstacle, Piece, can_serve, gives }
 import ./sizes { Millimeters, Tolerance }
 
 // What's wanted in place of `piece`.
@@ -37,7 +37,7 @@ pub type Recipe {
   claim @steps[@steps.size - 1].material.id == @order.material_id
 
   // All that it needs is there to be used.
-  claim @source.condition == :intact and @source.uses_left != 0
+  claim can_serve(@source, @source.reservations + 1)
   claim every step in @steps { step.material.in_stock }
 
 spec fn follows(size_before: Millimeters, step: Step) -> Bool {

@@ -30,6 +30,7 @@ pub fn a_piece(id: Int, kind: Kind, size: Millimeters) -> Piece {
     size_mm: size,
     condition: :intact,
     uses_left: if kind == :mold { 5 } else { none },
+    reservations: 0,
   }
 }
 

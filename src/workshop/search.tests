@@ -117,6 +117,7 @@ fn compare_with_model(seed: Int) -> Int {
       0 => made.condition = :damaged
       1 => made.design_id = Id<Pieces>(7)
       2 if is_mold => made.uses_left = 0
+      3 => made.reservations = if is_mold { 5 } else { 1 }
       else => if best_from(is_mold, size_mm.units, order, materials, depth) is some(way) {
         ways.push(way)
       }

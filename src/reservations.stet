@@ -1,0 +1,72 @@
+// The routes that approve a plan and end it. An approved plan holds the piece that its next step
+// is taken from, and that's all that a reservation is.
+import error
+import server/db { Tx }
+import server/http
+import server/row_ids { Id }
+import server/verbs { Verbs }
+import ./access { Plans, Supervisor }
+import ./pieces
+import ./plans { FullPlan, Plan }
+import ./workshop/recipe { Flaw, Order, Recipe }
+
+pub fn add_routes(edit router: http.Router<Text>) {
+  router.change("POST /plans/:id/approve", approve)
+  router.change("POST /plans/:id/cancel", cancel)
+}
+
+fn wrong_status(plan: Plan) -> error.Error {
+  error.conflict("the plan is {plan.status}", code: "wrong_status")
+}
+
+fn approve(supervisor: Supervisor, edit tx: Tx, id: Id<Plans>) -> FullPlan {
+  plan = plans.find(edit tx, id)
+  if plan.status != :proposed { fail wrong_status(plan) }
+
+  rival = tx.one<Int>(
+    "select id from {access.plans()} where piece_id = {plan.piece_id} and status = 'approved'"
+  )
+  if rival is some(other) {
+    fail error.conflict("plan {other} is already remaking this piece", code: "already_planned")
+  }
+
+  current = vet_again(edit tx, plan)
+  tx.must_change("""
+    update {access.plans()}
+    set status = 'approved', held_id = {current.source.id},
+      approved_by = {access.account_id(supervisor.id)}, approved_at = now()
+    where id = {id}
+    """)
+  plans.in_full(edit tx, id)
+}
+
+// Anything may have happened to the pieces and the materials since the plan was proposed.
+fn vet_again(edit tx: Tx, plan: Plan) -> Recipe {
+  order = Order {
+    piece: plans.find_damaged(edit tx, plan.piece_id),
+    material_id: plan.material_id,
+    size: plan.target_mm,
+    tolerance: plan.tolerance_percent,
+  }
+
+  source = pieces.find(edit tx, plan.source_id)
+  materials = plans.steps_of(edit tx, plan.id).map(step => step.material)
+  recipe.vet(order, source, materials) catch flaw { fail refusal(flaw) }
+}
+
+fn refusal(flaw: Flaw) -> error.Error {
+  match flaw {
+    :source(obstacle) => pieces.refusal(obstacle)
+    :out_of_stock => plans.out_of_stock()
+    :other_design | :out_of_turn | :wrong_material | :wrong_size =>
+      panic("designs, sizes and shrinkages never change, but a saved plan has the flaw {flaw}")
+  }
+}
+
+fn cancel(_: Supervisor, edit tx: Tx, id: Id<Plans>) -> FullPlan {
+  plan = plans.find(edit tx, id)
+  if plan.status is not (:proposed | :approved) { fail wrong_status(plan) }
+
+  tx.must_change("update {access.plans()} set status = 'canceled', held_id = null where id = {id}")
+  plans.in_full(edit tx, id)
+}
