@@ -150,5 +150,6 @@ pub Migrations is db.Schema {
           <= case when condition = 'intact' then coalesce(uses_left, 1) else 0 end
         """,
     ),
+    db.step("add_made", "alter table plan_step add column made_id bigint unique references piece"),
   ]
 }

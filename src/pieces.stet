@@ -110,12 +110,11 @@ fn add_cast(_: SignedIn<Text>, edit tx: Tx, id: Id<Pieces>, new: NewPiece) -> Cr
 fn record(edit tx: Tx, parent_id: Id<Pieces>, product: Product, new: NewPiece) -> Piece {
   material = materials.named(edit tx, new.material_id)
   error.check(material.makes == product, "that isn't a {product} material")
-  take_from(edit tx, parent_id, material, new.name)
+  take_from(edit tx, find(edit tx, parent_id), material, new.name)
 }
 
 // Records a new mold or cast. A cast takes one of its mold's uses.
-pub fn take_from(edit tx: Tx, parent_id: Id<Pieces>, material: Material, name: Str) -> Piece {
-  parent = find(edit tx, parent_id)
+pub fn take_from(edit tx: Tx, parent: Piece, material: Material, name: Str) -> Piece {
   if gives(parent.kind) != material.makes {
     fail error.conflict("a {parent.kind} doesn't give a {material.makes}", code: "wrong_kind")
   }

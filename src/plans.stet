@@ -25,7 +25,7 @@ pub fn add_routes(edit router: http.Router<Text>) {
 }
 
 // A plan is broken if what it had reserved turned out to be damaged, lost or worn out.
-pub type Status = proposed | approved | canceled | broken
+pub type Status = proposed | approved | completed | canceled | broken
 pub Status is Json
 pub Status is Row
 
@@ -48,7 +48,13 @@ pub data Plan {
 pub Plan is Json
 pub Plan is Row
 
-pub data Step { number: Int, material: Material, size_mm: Millimeters }
+pub data Step {
+  number: Int,
+  material: Material,
+  size_mm: Millimeters,
+  made_id: Id<Pieces>?,  // The piece that it made, once it's done.
+}
+
 pub Step is Json
 pub Step is Row
 
@@ -62,7 +68,7 @@ pub fn find(edit tx: Tx, id: Id<Plans>) -> Plan {
 
 pub fn steps_of(edit tx: Tx, id: Id<Plans>) -> List<Step> {
   tx.all<Step>("""
-    select plan_step.number, plan_step.size_mm, material.*
+    select plan_step.number, plan_step.size_mm, plan_step.made_id, material.*
     from {access.steps()} join {access.materials()} on material.id = plan_step.material_id
     where plan_step.plan_id = {id} order by plan_step.number
     """)

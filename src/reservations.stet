@@ -1,17 +1,21 @@
-// The routes that approve a plan and end it. An approved plan holds the piece that its next step
-// is taken from, and that's all that a reservation is.
+// The routes that approve a plan, carry it out and cancel it. An approved plan holds the piece that
+// its next step is taken from, and that's all that a reservation is.
 import error
+import json { Json }
 import server/db { Tx }
-import server/http
+import server/http { SignedIn }
 import server/row_ids { Id }
 import server/verbs { Verbs }
 import ./access { Plans, Supervisor }
+import ./materials { Name }
 import ./pieces
 import ./plans { FullPlan, Plan }
+import ./workshop/piece { Piece }
 import ./workshop/recipe { Flaw, Order, Recipe }
 
 pub fn add_routes(edit router: http.Router<Text>) {
   router.change("POST /plans/:id/approve", approve)
+  router.change("POST /plans/:id/steps/:number", finish_step)
   router.change("POST /plans/:id/cancel", cancel)
 }
 
@@ -61,6 +65,38 @@ fn refusal(flaw: Flaw) -> error.Error {
     :other_design | :out_of_turn | :wrong_material | :wrong_size =>
       panic("designs, sizes and shrinkages never change, but a saved plan has the flaw {flaw}")
   }
+}
+
+data Made is Json { name: Name }
+
+// Records the step's piece, and moves the plan's reservation on to it.
+fn finish_step(_: SignedIn<Text>, edit tx: Tx, id: Id<Plans>, number: Int, new: Made) -> FullPlan {
+  plan = plans.find(edit tx, id)
+  held_id = plan.held_id else fail wrong_status(plan)
+  steps = plans.steps_of(edit tx, id)
+  step =
+    steps.first_where(each => each.made_id is none) else panic("an approved plan has a step left")
+  if number != step.number {
+    fail error.conflict("the next step is number {step.number}", code: "out_of_order")
+  }
+
+  // The plan's own reservation isn't in its way.
+  held = pieces.find(edit tx, held_id)
+  released = Piece { ..copy held, reservations: held.reservations - 1 }
+  made = pieces.take_from(edit tx, released, step.material, new.name)
+
+  tx.must_change(
+    "update {access.steps()} set made_id = {made.id} where plan_id = {id} and number = {number}"
+  )
+  if number < steps.size {
+    tx.must_change("update {access.plans()} set held_id = {made.id} where id = {id}")
+  } else {
+    tx.must_change(
+      "update {access.plans()} set status = 'completed', held_id = null where id = {id}"
+    )
+  }
+
+  plans.in_full(edit tx, id)
 }
 
 fn cancel(_: Supervisor, edit tx: Tx, id: Id<Plans>) -> FullPlan {

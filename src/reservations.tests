@@ -2,8 +2,8 @@ import keys
 import tasks
 import server/scenarios { wait }
 import ./studio {
-  Shop, admin, ask, cast, decide, hire, is_conflict, mark, rework, set_uses, status_of, torn_mask,
-  try_to_take, with_server,
+  Shop, admin, ask, cast, decide, do_step, hire, stock, is_conflict, mark, rework, set_uses,
+  status_of, torn_mask, try_to_take, with_server,
 }
 
 with scenarios
@@ -108,5 +108,77 @@ test "when a mold has fewer uses than was thought, the latest approvals lose the
       and cracked.int_at("reservations") == 0
     _ = mark(shop.mold, "intact")
     expect is_conflict(decide(ids[1], "approve"), "wrong_status")
+  })
+}
+
+test "a plan's steps are done in order, and its reservation moves on with each" {
+  with_server(() => {
+    shop = torn_mask()
+    id = ask(shop.mask, 0).int_at("id")
+    expect is_conflict(do_step(id, 1), "wrong_status")
+    _ = decide(id, "approve")
+    expect is_conflict(do_step(id, 2), "out_of_order")
+
+    new_mold = do_step(id, 1).int_at("steps.0.made_id")
+    expect is_conflict(do_step(id, 1), "out_of_order")
+    expect admin().get("/pieces/{shop.sculpture}").int_at("reservations") == 0
+
+    // Of the new mold's three uses, one is the plan's.
+    for _ in 0..2 { _ = cast(new_mold, shop.foam) }
+    expect is_conflict(try_to_take(new_mold, "casts", shop.foam), "reserved")
+
+    done = do_step(id, 2)
+    mask = admin().get("/pieces/{done.int_at("steps.1.made_id")}")
+    expect done.text_at("status") == "completed"
+    expect mask.json_at("size_mm") == "270.000" and mask.int_at("design_id") == shop.sculpture
+    expect admin().get("/pieces/{new_mold}").int_at("uses_left") == 0
+    expect is_conflict(do_step(id, 2), "wrong_status")
+    expect is_conflict(decide(id, "cancel"), "wrong_status")
+  })
+}
+
+test "with only a spare mask left, a plan goes through an expanding copy" {
+  with_server(() => {
+    shop = torn_mask()
+    _ = set_uses(shop.mold, 1)
+    spare = cast(shop.mold, shop.foam)
+    _ = mark(shop.sculpture, "lost")
+    expect is_conflict(ask(shop.mask, 1), "no_plan")
+
+    _ = stock("cast", -11, minutes: 2_000)
+    plan = ask(shop.mask, 1)
+    id = plan.int_at("id")
+    expect plan.int_at("source_id") == spare and plan.json_at("size_mm") == "269.730"
+
+    _ = decide(id, "approve")
+    for number in 1..=4 {
+      made_id = do_step(id, number).int_at("steps.{number - 1}.made_id")
+      made = admin().get("/pieces/{made_id}")
+      expect made.json_at("size_mm") == plan.json_at("steps.{number - 1}.size_mm")
+    }
+
+    expect status_of(id) == "completed"
+  })
+}
+
+test "a step that two technicians record at once makes one piece" {
+  with_server(() => {
+    shop = torn_mask()
+    id = rival_plans(shop, 1, uses: 2)[0]
+    _ = decide(id, "approve")
+    statuses = tasks.map_index(2, _ => do_step(id, 1).status())
+    expect statuses.has(200) and statuses.has(409)
+    expect admin().get("/pieces/{shop.mold}").int_at("uses_left") == 1
+  })
+}
+
+test "a botched step breaks the plan, and another can take its place" {
+  with_server(() => {
+    shop = torn_mask()
+    id = ask(shop.mask, 0).int_at("id")
+    _ = decide(id, "approve")
+    _ = mark(do_step(id, 1).int_at("held_id"), "damaged")
+    expect status_of(id) == "broken" and is_conflict(do_step(id, 2), "wrong_status")
+    expect decide(ask(shop.mask, 0).int_at("id"), "approve").status() == 200
   })
 }

@@ -84,6 +84,10 @@ pub fn ask(id: Int, tolerance: Percent) -> Reply {
 
 pub fn decide(plan_id: Int, verb: Str) -> Reply { admin().post("/plans/{plan_id}/{verb}", "") }
 
+pub fn do_step(plan_id: Int, number: Int) -> Reply {
+  admin().post("/plans/{plan_id}/steps/{number}", `{"name":"Goblin, remade"}`)
+}
+
 pub fn status_of(plan_id: Int) -> Text { admin().get("/plans/{plan_id}").text_at("status") }
 
 // ## The story in SPEC.md
