@@ -1,0 +1,129 @@
+#!/usr/bin/env python3
+"""Runs two copies of the built server on one database, with the largest work that it accepts."""
+import http.client
+import json
+import os
+import secrets
+import subprocess
+import time
+from concurrent.futures import ThreadPoolExecutor
+
+PORTS = [int(os.environ["PORT"]), int(os.environ["PORT"]) + 1]
+TOKEN = secrets.token_hex(16)
+RELATIVES = int(os.environ.get("RELATIVES", 2000))
+
+
+def call(method, path, body=None, copy=0):
+    connection = http.client.HTTPConnection("127.0.0.1", PORTS[copy], timeout=60)
+    headers = {"Authorization": f"Bearer {TOKEN}", "Content-Type": "application/json"}
+    connection.request(method, path, None if body is None else json.dumps(body), headers)
+    reply = connection.getresponse()
+    answer = reply.status, json.loads(reply.read())
+    connection.close()
+    return answer
+
+
+def ok(method, path, body=None):
+    status, answer = call(method, path, body)
+    assert status < 300, (path, status, answer)
+    return answer
+
+
+def wait_until_up(copy):
+    for _ in range(600):
+        try:
+            return call("GET", "/materials", copy=copy)
+        except OSError:
+            time.sleep(0.1)
+    raise SystemExit("the server didn't start")
+
+
+def material(makes, shrinkage, minutes):
+    body = {"name": f"{shrinkage}% {minutes}".ljust(200, "\N{JAPANESE GOBLIN}"), "makes": makes,
+            "shrinkage_percent": shrinkage, "minutes": minutes}
+    return ok("POST", "/materials", body | ({"uses": 1_000_000} if makes == "mold" else {}))["id"]
+
+
+def take(parent, products, material_id):
+    return ok("POST", f"/pieces/{parent}/{products}", {"name": "Mask", "material_id": material_id})["id"]
+
+
+def torn_cast(mold, material_id):
+    mask = take(mold, "casts", material_id)
+    ok("PATCH", f"/pieces/{mask}", {"condition": "damaged"})
+    return mask
+
+
+def new_mold(size, material_id):
+    return take(ok("POST", "/sculptures", {"name": "Goblin", "size_mm": size})["id"], "molds", material_id)
+
+
+def ask(piece, **wanted):
+    began = time.monotonic()
+    status, answer = call("POST", f"/pieces/{piece}/plans", wanted)
+    print(f"{wanted}: {status} in {time.monotonic() - began:.2f} s")
+    return status, answer
+
+
+def two_copies_never_overbook(plaster, resin):
+    mold = new_mold(300, plaster)
+    plans = [ok("POST", f"/pieces/{torn_cast(mold, resin)}/plans", {"tolerance_percent": 0})["id"]
+             for _ in range(24)]
+    ok("PATCH", f"/pieces/{mold}", {"uses_left": 7})
+    with ThreadPoolExecutor(24) as pool:
+        statuses = list(pool.map(lambda id: call("POST", f"/plans/{id}/approve", copy=id % 2)[0], plans))
+    assert sorted(statuses) == [200] * 7 + [409] * 17, statuses
+    assert ok("GET", f"/pieces/{mold}")["reservations"] == 7
+
+
+def the_longest_plan(plaster, resin):
+    # Each cast loses a micrometer, so 500 of them lose half a millimeter.
+    mask = torn_cast(new_mold(100, plaster), resin)
+    status, plan = ask(mask, tolerance_percent=0, size_mm=99.5)
+    assert status == 201 and len(plan["steps"]) == 999, status
+    ok("POST", f"/plans/{plan['id']}/approve")
+    ok("POST", f"/plans/{plan['id']}/steps/1", {"name": "First of many"})
+    assert ask(mask, tolerance_percent=0, size_mm=99.499)[0] == 422
+
+    # Here every lead is followed and kept, which takes the most memory.
+    giant = torn_cast(new_mold(100_000, plaster), resin)
+    assert ask(giant, tolerance_percent=0, size_mm=100)[0] == 422
+
+
+def a_large_family_and_shelf(plaster, resin):
+    mold = new_mold(3000, plaster)
+    mask = torn_cast(mold, resin)
+    for _ in range(RELATIVES):
+        take(mold, "casts", resin)
+    for n in range(1, 21):
+        material("mold", (7 * n * n + 31 * n - 118) / 1000, 30 + 3 * n * n)
+        material("cast", (41 * n * n + 113) / 1000, 20 + 5 * n * n)
+
+    assert ask(mask, tolerance_percent=0.1)[0] == 201
+    assert ask(mask, tolerance_percent=0.1, size_mm=1500)[0] == 201
+    with ThreadPoolExecutor(8) as pool:
+        statuses = list(pool.map(lambda _: ask(mask, tolerance_percent=0, size_mm=1500)[0], range(8)))
+    assert statuses == [422] * 8, statuses
+    assert len(ok("GET", "/pieces?kind=cast")["items"]) == 100
+
+
+log = open("servers.log", "w")
+servers = [
+    subprocess.Popen([os.environ["PROGRAM"]], stderr=log, stdout=log,
+                     env=os.environ | {"PORT": str(port), "ADMIN_TOKEN": TOKEN})
+    for port in PORTS
+]
+try:
+    for copy in range(2):
+        wait_until_up(copy)
+    basics = material("mold", 0, 600), material("cast", 0.001, 240)
+    two_copies_never_overbook(*basics)
+    the_longest_plan(*basics)
+    a_large_family_and_shelf(*basics)
+except BaseException:
+    print("".join(open("servers.log").readlines()[-20:]))
+    raise
+finally:
+    for server in servers:
+        server.terminate()
+        server.wait()
