@@ -9,6 +9,7 @@ test "only a supervisor hands out tokens, and a new token ends the last one" {
   with_server(() => {
     ann = hire("ann")
     expect anonymous().post("/accounts/2/token", "").status() == 401
+    expect ann.post("/accounts", `{"name":"Ann again","role":"supervisor"}`).status() == 403
     expect ann.post("/accounts/2/token", "").status() == 403
     expect hire("sue", "supervisor").post("/accounts/2/token", "").status() == 201
     expect ann.post("/accounts/2/token", "").status() == 401

@@ -81,3 +81,12 @@ test "a search that's too large says so, and saves nothing" {
     expect admin().get("/plans").int_at("items.size") == 0
   })
 }
+
+test "a request that's repeated with its key proposes one plan" {
+  with_server(() => {
+    (path, ann) = ("/pieces/{torn_mask().mask}/plans", admin().with_header("idempotency-key", "k"))
+    first = ann.post(path, `{"tolerance_percent":1}`)
+    expect first.status() == 201 and ann.post(path, `{"tolerance_percent":1}`).body == first.body
+    expect admin().get("/plans").int_at("items.size") == 1
+  })
+}
