@@ -15,3 +15,38 @@
 4. A piece descended from an altered sculpture never stands in for the earlier design.
 5. Only a supervisor approves a plan, and nobody else's work takes what was reserved for it.
 6. I'm offered the quickest plan, and I'm never told that there's none when there is one.
+
+## Other rules
+Sizes and materials
+- A size is one reference length, from 0.001 mm to 100 m. Only a sculpture's is entered. Every other
+  follows from its parent's and its material's shrinkage, rounded to the micrometer at each step.
+- Shrinkage is from -100% to under 100%, with up to three decimals. A negative one expands.
+- A tolerance is from 0 to 100% of the wanted size, either way, and includes its ends.
+- A material's `minutes` is the whole time to make one piece, whatever its size. Steps don't overlap.
+- Only a material's stock changes. One that's out of stock is left out of new plans and stops an
+  approval, but pieces and approved steps can still be recorded in it.
+- Two materials in stock can't have both the same name and the same `makes`.
+
+Pieces
+- Nothing is deleted. A piece that was entered by mistake is marked lost.
+- Nothing is taken from a piece that's damaged, lost, altered or worn out, so enter history in order.
+- An alteration is final. The reworked sculpture or cast gets a new id and design, and what was taken
+  from it earlier keeps the old design. Neither design stands in for the other.
+- A mold, a lost piece or a reserved piece can't be altered.
+
+Plans
+- Only a piece that's damaged, lost, altered or worn out is remade. A mold is remade as a mold and a
+  positive as a cast, by default in its own material. A sculpture has none, so one has to be named.
+- Of equally quick plans, one with the fewest steps is chosen. If several pieces suit those steps,
+  it starts from the one that ends nearest the wanted size.
+- A search gives up with 422 `search_too_large` after a million candidate steps, or if the quickest
+  plan has over 1,000 steps. That's likeliest with a tolerance near zero.
+- A proposal reserves nothing. It's refused at approval if it no longer works, or if its piece has
+  been repaired. A piece has one approved plan at a time.
+- An approved plan reserves the piece that its next step is taken from: one use of a mold, or the
+  whole of a positive. Reserved pieces and uses are left out of searches, and refused to other work.
+- Damage, loss and wear can always be recorded. Plans that the piece can no longer serve become
+  `broken`, the latest approved first, and stay so even if it's repaired.
+- Pieces that a plan has made stay in the workshop if it's canceled or broken. The damaged piece
+  keeps its condition when its remake is completed.
+- A supervisor may do all that a technician does, and may approve their own proposal.

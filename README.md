@@ -1,4 +1,76 @@
 # Molds and Masters
 
-An HTTP service on Postgres for a creature workshop. It follows sculptures through their molds and
-casts, and finds the quickest way to remake a damaged piece.
+An HTTP service on Postgres for a creature workshop. Technicians record each sculpture, the molds
+taken from it and the casts taken from those. When a piece is damaged, the service searches its
+surviving relatives for the quickest molding and casting that gives the right size. A supervisor
+approves the plan, which reserves what it needs.
+
+## Running it
+It needs Postgres 14 or later. `stet build` writes the program to tmp/main.
+
+    export ADMIN_TOKEN=$(openssl rand -hex 16)    # signs in as the first supervisor
+    DATABASE_URL=postgres://… tmp/main            # serves http://127.0.0.1:8080; see HOST and PORT
+
+To try it on a development database, run `kit/bin/with-database tmp/main`. Then, with the same
+ADMIN_TOKEN, a mask tears and is remade:
+
+```sh
+api() { curl -sS -w '\n' -H "Authorization: Bearer $ADMIN_TOKEN" -X "$1" "127.0.0.1:8080$2" ${3:+--json} ${3:+"$3"}; }
+
+api POST /materials '{"name":"Plaster","makes":"mold","shrinkage_percent":-0.08,"minutes":600,"uses":1}'
+api POST /materials '{"name":"Foam latex","makes":"cast","shrinkage_percent":10,"minutes":240}'
+api POST /sculptures '{"name":"Goblin","size_mm":300}'
+api POST /pieces/1/molds '{"name":"Goblin mold","material_id":1}'
+api POST /pieces/2/casts '{"name":"Goblin mask","material_id":2}'   # 270.216 mm; the mold is worn out
+
+api PATCH /pieces/3 '{"condition":"damaged"}'
+api POST /pieces/3/plans '{"tolerance_percent":0.5}'                # two steps, 840 minutes
+api POST /plans/1/approve
+api POST /plans/1/steps/1 '{"name":"Second goblin mold"}'
+api POST /plans/1/steps/2 '{"name":"Second goblin mask"}'           # completed
+```
+
+## Routes
+Each needs a bearer token, and those marked S need a supervisor's. A `?` marks an optional field.
+
+| Route | Fields | |
+|-|-|-|
+| `POST /accounts` S | `name`, `role` (`technician` or `supervisor`) | `GET /accounts` S lists them |
+| `POST /accounts/:id/token` S | | Gives a new token, and ends the last one |
+| `POST /materials` | `name`, `makes` (`mold` or `cast`), `shrinkage_percent`, `minutes`, and for molds `uses` | `GET /materials` lists them |
+| `PATCH /materials/:id` | `in_stock` | |
+| `POST /sculptures` | `name`, `size_mm` | Starts a design |
+| `POST /pieces/:id/molds` or `/casts` | `name`, `material_id` | A cast takes one of its mold's uses |
+| `POST /pieces/:id/alterations` | `name`, `size_mm?` | Reworks a positive into a new design |
+| `PATCH /pieces/:id` | `name?`, `condition?` (`intact`, `damaged` or `lost`), `uses_left?` | Replies with any `broken_plan_ids` |
+| `GET /pieces`, `GET /pieces/:id` | Filters: `design_id`, `kind`, `condition` | |
+| `POST /pieces/:id/plans` | `tolerance_percent`, `material_id?`, `size_mm?` | Proposes the quickest plan, or is 409 `no_plan` |
+| `POST /plans/:id/approve` or `/cancel` S | | Makes or ends the reservation |
+| `POST /plans/:id/steps/:number` | `name` | Records the next step's piece |
+| `GET /plans`, `GET /plans/:id` | Filters: `piece_id`, `status` | |
+
+A list has up to 100 `items`; pass its `next` as `?after=` for more. A refusal has an `error`, and a
+409 has a `code` too. To retry a write safely, send an `Idempotency-Key` header. `GET /healthz`
+needs no token. NOTES.md has the finer rules.
+
+## What's proved, and what isn't
+**Proved**
+- Each step's size is the one before less its shrinkage, to the nearest micrometer, and the sizes
+  that count as within a tolerance are exactly those that are.
+- The check on a plan only passes one that alternates molds and positives, ends within the tolerance
+  in the material asked for, uses materials in stock, and starts from an intact piece of the same
+  design that has room for one more reservation.
+- Given a piece's record, it counts as free exactly when it could serve one more plan. After damage
+  or wear, the number of reservations to drop is the fewest that leaves none it can't serve.
+
+**Checked as it runs**
+- Every plan goes through that check when it's found, and again when it's approved. The search
+  itself isn't proved.
+- At each commit, the database refuses an overbooked piece, a plan outside its tolerance or from
+  another design, and a mold or a cast that doesn't alternate with its parent or share its design.
+
+**Only tested**
+- That the plan is the quickest, and that one is found if there is one. The search is compared with
+  trying every sequence of up to six steps.
+- Loading and saving records, counting reservations, giving an altered piece a new design, who may
+  do what, and requests that race, repeat or meet a crash.
