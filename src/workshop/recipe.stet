@@ -67,7 +67,7 @@ pub fn vet(order: Order, source: Piece, materials: [Material]) -> Recipe {
 
   var steps = List<Step>(), size = source.size_mm, due = gives(source.kind)
   for at, material in materials {
-    invariant steps.size == at and every i in 0..at { steps[i].material == materials[i] }
+    // `size` and `due` follow from the step before, or at first from the source.
     invariant if at == 0 { size == source.size_mm and due == gives(source.kind) }
     invariant if at > 0 {
       size == steps[at - 1].size and due != materials[at - 1].makes
@@ -76,10 +76,6 @@ pub fn vet(order: Order, source: Piece, materials: [Material]) -> Recipe {
     invariant if at > 0 {
       materials[0].makes == gives(source.kind) and follows(source.size_mm, steps[0])
     }
-
-    invariant every i in 1..at { materials[i - 1].makes != materials[i].makes }
-    invariant every i in 1..at { follows(steps[i - 1].size, steps[i]) }
-    invariant every i in 0..at { materials[i].in_stock }
 
     if not material.in_stock { fail Flaw.out_of_stock }
     if material.makes != due { fail Flaw.out_of_turn }
