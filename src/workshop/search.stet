@@ -77,10 +77,10 @@ pub fn quickest(order: Order, pieces: [Piece], materials: [Material], limits: Li
     side.seen.add(fresh)
     followed.push(lead)
 
-    sources = side.sources_in(fresh)
-    if not sources.is_empty() {
+    if not side.sources_in(fresh).is_empty() {
       if lead.steps > limits.steps { return :gave_up }
-      return :found(closest(order, sources, materials_of_last(followed, stock)))
+      way = materials_of_last(followed, stock)
+      return :found(closest(order, side.sources_in(sizes_that_suit(way, goal)), way))
     }
 
     for index, material in stock {
@@ -111,6 +111,17 @@ fn materials_of_last(followed: [Lead], stock: [Material]) -> List<Material> {
   }
 
   materials
+}
+
+// A lead lacks the sizes that an equally quick one saw first, but its steps may suit those too.
+fn sizes_that_suit(way: [Material], goal: Span) -> Span {
+  var span = goal
+  for material in reverse way {
+    span =
+      span.before(material.shrinkage_percent) else panic("the way suits the piece that was found")
+  }
+
+  span
 }
 
 // Any of these sources would do, so this takes the one that ends nearest to the size that's wanted.

@@ -49,6 +49,21 @@ test "of several molds that would do, the nearest in size is used" {
   expect answer(an_order(foam, 270, 2), molds) == "2: [3]"
 }
 
+// Materials 1 and 5 are equally quick, and the nearest mold would suit either.
+test "the nearest mold is used even if other steps would suit it too" {
+  materials = [
+    a_material(1, :mold, 4, 2),
+    a_material(2, :cast, 1, 1),
+    a_material(3, :mold, 2, 1),
+    a_material(4, :cast, 6, 2),
+    a_material(5, :mold, 6, 2),
+    a_material(6, :cast, 4, 2),
+  ]
+
+  molds = [a_piece(1, :mold, 116), a_piece(2, :mold, 114), a_piece(3, :mold, 113)]
+  expect answer(an_order(materials[1], 100, 3), molds, materials) == "2: [4, 5, 2]"
+}
+
 test "of two equally quick recipes, the shorter is used" {
   materials = [a_material(5, :mold, 19, 3), a_material(6, :mold, 10, 1), a_material(7, :cast, 0, 1)]
   order = an_order(materials[2], 81, 0)
