@@ -204,3 +204,135 @@ test "with forty materials, it knows at once that nothing is large enough" {
   expect quickest(order, [a_piece(1, :sculpture, 300)], materials, Limits { ..plenty, leads: 100 })
     is :impossible
 }
+
+// ## Long answers
+// Trying every sequence is too slow past a few steps. This second model goes forward from the
+// pieces, one size at a time, and rules nothing out ahead of time.
+
+type Made { minutes: Int, steps: Int, is_mold: Bool, size: Int, is_wanted: Bool }
+
+fn is_earlier(a: Made, b: Made) -> Bool { (a.minutes, a.steps) < (b.minutes, b.steps) }
+
+fn size_after(size: Int, material: Material) -> Int {
+  (2 * size * (100_000 - material.shrinkage_percent.units) + 100_000) / 200_000
+}
+
+// Returns the minutes and the steps of the best way. All the pieces and materials have to be
+// usable.
+fn best_forward(order: Order, pieces: [Piece], materials: [Material]) -> (Int, Int)? {
+  var waiting = Heap<Made>(), done = Set<(Bool, Int)>()
+  for source in pieces {
+    (is_mold, size) = (source.kind == :mold, source.size_mm.units)
+    waiting.push(Made { minutes: 0, steps: 0, is_mold, size, is_wanted: false }, is_earlier)
+  }
+
+  while waiting.pop(is_earlier) is some(made) {
+    if made.is_wanted { return (made.minutes, made.steps) }
+    if done.has((made.is_mold, made.size)) { continue }
+    done.add((made.is_mold, made.size))
+
+    for material in materials {
+      size = size_after(made.size, material)
+      if (material.makes == :mold) == made.is_mold or not (1 <= size <= 100_000_000) { continue }
+      fits = (size - order.size.units).abs() * 100_000 <= order.size.units * order.tolerance.units
+      next = Made {
+        minutes: made.minutes + material.minutes,
+        steps: made.steps + 1,
+        is_mold: not made.is_mold,
+        size,
+        is_wanted: fits and material.id == order.material_id,
+      }
+
+      waiting.push(next, is_earlier)
+    }
+  }
+
+  none
+}
+
+// Returns how many steps the answer has, 0 if there's no plan, or none if the search gave up.
+fn compare_going_forward(order: Order, pieces: [Piece], materials: [Material]) -> Int? {
+  outcome = quickest(order, pieces, materials, Limits { leads: 1_000_000, steps: 1_000 })
+  best = best_forward(order, pieces, materials)
+  match outcome {
+    :found(found) => {
+      expect best == (found.minutes(), found.steps.size)
+      found.steps.size
+    }
+    :impossible => {
+      expect best is none
+      0
+    }
+    :gave_up => {
+      expect materials.any(material => material.shrinkage_percent < 0)
+      none
+    }
+  }
+}
+
+const everyday_shelf = [
+  a_material(1, :cast, 10, 240),     // foam latex
+  a_material(2, :cast, 0.8, 45),     // urethane resin
+  a_material(3, :cast, 2, 120),      // wax
+  a_material(4, :cast, -0.2, 90),    // dental stone
+  a_material(5, :mold, 0.1, 960),    // platinum silicone
+  a_material(6, :mold, 1, 480),      // tin silicone
+  a_material(7, :mold, 3, 30),       // alginate
+  a_material(8, :mold, -0.08, 600),  // plaster
+]
+
+const small_sculpture = a_piece(1, :sculpture, 30)
+
+fn steps_to_resin(size: Length, tolerance: Percent) -> Int? {
+  order = an_order(everyday_shelf[1], size, tolerance)
+  compare_going_forward(order, [small_sculpture], everyday_shelf)
+}
+
+test "with eight everyday materials, a long plan is found and is the quickest" {
+  set_time_limit(120s)
+  expect steps_to_resin(20, 0) == 22
+  expect steps_to_resin(15, 0.1) == 36
+  expect steps_to_resin(31.2, 1) == 30
+  expect steps_to_resin(33, 1) == 70
+}
+
+test "a plan that's too hard to find isn't said to be impossible" {
+  set_time_limit(120s)
+  order = an_order(everyday_shelf[1], 31.2, 0.1)
+  expect best_forward(order, [small_sculpture], everyday_shelf) is not none
+  expect quickest(order, [small_sculpture], everyday_shelf, plenty) is not :impossible
+}
+
+// Without a material that expands, the model runs out of sizes and can say that there's no plan.
+// The other workshops have the everyday shelf, and enough tolerance that there's always one.
+fn compare_in_a_tiny_workshop(seed: Int) -> Int? {
+  var rng = random.new(seed), materials = List<Material>()
+  expands = rng.below(2) == 0
+  for id in 0..2 + rng.below(5) {
+    shrinkage = Percent.units(rng.below(3_000))
+    makes = Product.all[id % 2]
+    materials.push(a_material(id + 10, makes, shrinkage, model_minutes[rng.below(6)]))
+  }
+
+  if expands { materials.extend(everyday_shelf) }
+  tolerance = Percent.units(if expands { 2_000 } else { model_tolerances[rng.below(3)] })
+  pieces = List.filled_by(1 + rng.below(3), id => {
+    a_piece(id, Kind.all[rng.below(3)], Length.units(900 + rng.below(200)))
+  })
+
+  size = Length.units(400 + rng.below(800))
+  order = an_order(materials[rng.below(2)], size, tolerance)
+  compare_going_forward(order, pieces, materials)
+}
+
+test "it agrees with the forward model in 300 workshops, whose plans are of any length" {
+  set_time_limit(120s)
+  lengths = List.filled_by(300, seed => compare_in_a_tiny_workshop(seed)).filter_map(steps => steps)
+
+  // In two, the piece has to grow, and what shrinks is hundreds of times quicker than what expands.
+  // The search spends its quota on sizes that are far too large.
+  expect lengths.size >= 298
+  for (fewest, most) in [(0, 0), (7, 15), (16, 40), (41, 1_000)] {
+    expect lengths.count(steps => fewest <= steps <= most) >= 20
+  }
+}
