@@ -44,6 +44,27 @@ spec fn follows(size_before: Millimeters, step: Step) -> Bool {
   sizes.shrinks_to(size_before.units, step.material.shrinkage_percent.units, step.size.units)
 }
 
+// Whether taking a piece in each of these materials in turn, starting from `source`, is a good
+// plan.
+pub spec fn works(order: Order, source: Piece, way: [Material]) -> Bool {
+  source.design_id == order.piece.design_id
+    and can_serve(source, source.reservations + 1)
+    and fills(order, source.kind == :mold, source.size_mm, way)
+}
+
+// The same, for any mold or positive of this size.
+pub spec fn fills(order: Order, is_mold: Bool, size: Millimeters, way: [Material]) -> Bool {
+  claim if result { way.size > 0 and way[way.size - 1].id == order.material_id }
+
+  material = way.first() else return false
+  if not material.in_stock or (material.makes == :mold) == is_mold { return false }
+  made = sizes.shrink(size, material.shrinkage_percent) else return false
+  if way.size > 1 { return fills(order, not is_mold, made, way[1..]) }
+
+  material.id == order.material_id
+    and sizes.is_within(made.units, order.size.units, order.tolerance.units)
+}
+
 pub type Flaw =
   | other_design
   | source(Obstacle)
@@ -55,7 +76,9 @@ pub type Flaw =
 // Returns the recipe that starts from `source` and uses these materials in turn, or fails with a
 // rule that it would break.
 pub fn vet(order: Order, source: Piece, materials: [Material]) -> Recipe {
+  claim succeeds == works(order, source, materials)
   claim if succeeds { result.order == order and result.source == source }
+  claim if succeeds { result.way() == materials }
   claim if succeeds { result.steps.size == materials.size }
   claim if succeeds {
     every i in 0..materials.size { result.steps[i].material == materials[i] }
@@ -77,6 +100,16 @@ pub fn vet(order: Order, source: Piece, materials: [Material]) -> Recipe {
       materials[0].makes == gives(source.kind) and follows(source.size_mm, steps[0])
     }
 
+    // The whole way works exactly if what's left of it does.
+    invariant if at < materials.size {
+      works(order, source, materials) == fills(order, due == :cast, size, materials[at..])
+    }
+
+    invariant if at == materials.size {
+      works(order, source, materials)
+        == sizes.is_within(size.units, order.size.units, order.tolerance.units)
+    }
+
     if not material.in_stock { fail Flaw.out_of_stock }
     if material.makes != due { fail Flaw.out_of_turn }
     size = sizes.shrink(size, material.shrinkage_percent) else fail Flaw.wrong_size
@@ -88,7 +121,20 @@ pub fn vet(order: Order, source: Piece, materials: [Material]) -> Recipe {
   Recipe { order, source, steps }
 }
 
-pub fn Recipe.minutes(self) -> Int { @steps.sum(step => step.material.minutes) }
+pub spec fn minutes_of(way: [Material]) -> Int { way.sum(material => material.minutes) }
+
+pub spec fn Recipe.way(self) -> [Material] { @steps.map(step => step.material) }
+
+pub fn Recipe.minutes(self) -> Int {
+  claim result == minutes_of(@way())
+
+  @steps.sum(step => step.material.minutes)
+}
 
 // The size of the finished piece.
-pub fn Recipe.size(self) -> Millimeters { @steps[@steps.size - 1].size }
+pub fn Recipe.size(self) -> Millimeters {
+  claim result == @steps[@steps.size - 1].size
+  claim sizes.is_within(result.units, @order.size.units, @order.tolerance.units)
+
+  @steps[@steps.size - 1].size
+}
