@@ -39,7 +39,7 @@ pub fn shrink(size: Millimeters, shrinkage: Shrinkage) -> Millimeters? {
 }
 
 // The sizes from `low` to `high`, with both included.
-pub data Span { low: Millimeters, high: Millimeters }
+pub data Span { low: Millimeters, high: Millimeters } where low <= high
 
 pub fn Span.has(self, size: Millimeters) -> Bool { @low <= size <= @high }
 
