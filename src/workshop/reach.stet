@@ -2,26 +2,90 @@
 // can tell that a piece is out of reach without trying every larger or smaller size.
 import ./material { Material, Product }
 import ./piece { Piece }
-import ./sizes { Span }
+import ./sizes { Millimeters, Span }
 
 // In micrometers. It's empty if `low` is over `high`.
 pub data Bounds { low: Int, high: Int }
 
 const empty = Bounds { low: sizes.largest + 1, high: 0 }
 
+pub spec fn Bounds.has(self, size: Millimeters) -> Bool { @low <= size.units <= @high }
+
+spec fn Bounds.is_span(self) -> Bool { 1 <= @low <= @high <= sizes.largest }
+
 fn Bounds.join(self, other: Bounds) -> Bounds {
   Bounds { low: min(@low, other.low), high: max(@high, other.high) }
 }
 
+// Whether whatever is taken from a piece within these bounds is within the next ones. Each end is
+// taken by itself, since `of` widens one without the other.
+spec fn Bounds.leads_into(self, next: Bounds, material: Material) -> Bool {
+  every size: Millimeters {
+    if sizes.shrink(size, material.shrinkage_percent) is some(made) {
+      (size.units < @low or made.units >= next.low)
+        and (size.units > @high or made.units <= next.high)
+    }
+  }
+}
+
+spec fn least(size: Millimeters, materials: [Material], product: Product) -> Int {
+  material = materials.last() else return empty.low
+  others = least(size, materials[..materials.size - 1], product)
+  if material.makes != product { return others }
+  min(others, sizes.shrink(size, material.shrinkage_percent)?.units else 1)
+}
+
+spec fn greatest(size: Millimeters, materials: [Material], product: Product) -> Int {
+  material = materials.last() else return empty.high
+  others = greatest(size, materials[..materials.size - 1], product)
+  if material.makes != product { return others }
+  max(others, sizes.shrink(size, material.shrinkage_percent)?.units else sizes.largest)
+}
+
 fn Bounds.after_step(self, materials: [Material], product: Product) -> Bounds {
+  proved require self == empty or @is_span()
+  claim result == empty or result.is_span()
+  claim if self == empty { result == empty }
+  claim every material in materials {
+    if material.makes == product { @leads_into(result, material) }
+  }
+
+  // Each end comes from the same end of these bounds, and not from the other.
+  claim if sizes.span(@low, @high) is some(span) {
+    result.low == least(span.low, materials, product)
+      and result.high == greatest(span.high, materials, product)
+  }
+
   span = sizes.span(@low, @high) else return empty
   var bounds = empty
-  for material in materials {
+  for at, material in materials {
+    invariant bounds == empty or bounds.is_span()
+    invariant bounds.low == least(span.low, materials[..at], product)
+    invariant bounds.high == greatest(span.high, materials[..at], product)
+    invariant every i in 0..at {
+      if materials[i].makes == product { @leads_into(bounds, materials[i]) }
+    }
+
     if material.makes != product { continue }
 
     // If an end leaves the range of sizes, the sizes beside it may still come right up to its edge.
     low = sizes.shrink(span.low, material.shrinkage_percent)?.units else 1
     high = sizes.shrink(span.high, material.shrinkage_percent)?.units else sizes.largest
+    prove low <= high by {
+      sizes.keeps_order(span.low, span.high, material.shrinkage_percent)
+    }
+
+    prove @leads_into(Bounds { low, high }, material) by {
+      prove every size: Millimeters {
+        if sizes.shrink(size, material.shrinkage_percent) is some(made) {
+          (size.units < @low or made.units >= low) and (size.units > @high or made.units <= high)
+        }
+      } by {
+        sizes.keeps_order(span.low, size, material.shrinkage_percent)
+        sizes.keeps_order(size, span.high, material.shrinkage_percent)
+      }
+    }
+
     bounds = bounds.join(Bounds { low, high })
   }
 
@@ -30,14 +94,43 @@ fn Bounds.after_step(self, materials: [Material], product: Product) -> Bounds {
 
 // Returns the sizes that are out of bounds.
 pub fn Bounds.outside(self) -> List<Span> {
+  claim every size: Millimeters {
+    @has(size) == every span in result { not span.has(size) }
+  }
+
   [sizes.span(1, @low - 1), sizes.span(@high + 1, sizes.largest)].filter_map(span => span)
 }
 
 pub data Reach { positives: Bounds, molds: Bounds }
 
+pub spec fn Reach.has(self, is_mold: Bool, size: Millimeters) -> Bool {
+  if is_mold { @molds.has(size) } else { @positives.has(size) }
+}
+
+// Whether no step leads from a size that's in reach to one that isn't.
+pub spec fn Reach.is_closed(self, materials: [Material]) -> Bool {
+  every material in materials {
+    every size: Millimeters {
+      if @has(material.makes != :mold, size)
+          and sizes.shrink(size, material.shrinkage_percent) is some(made) {
+        @has(material.makes == :mold, made)
+      }
+    }
+  }
+}
+
 pub fn of(pieces: [Piece], materials: [Material]) -> Reach {
+  claim every piece in pieces { result.has(piece.kind == :mold, piece.size_mm) }
+  claim result.is_closed(materials)
+
   var positives = empty, molds = empty
-  for piece in pieces {
+  for at, piece in pieces {
+    invariant positives == empty or positives.is_span()
+    invariant molds == empty or molds.is_span()
+    invariant every i in 0..at {
+      Reach { positives, molds }.has(pieces[i].kind == :mold, pieces[i].size_mm)
+    }
+
     edit bounds = if piece.kind == :mold { molds } else { positives }
     bounds = bounds.join(Bounds { low: piece.size_mm.units, high: piece.size_mm.units })
   }

@@ -38,6 +38,15 @@ pub fn shrink(size: Millimeters, shrinkage: Shrinkage) -> Millimeters? {
   Millimeters.of(Length.units((size.units * (whole - shrinkage.units) + whole / 2) / whole))
 }
 
+// A larger piece never gives a smaller one.
+pub proof fn keeps_order(small: Millimeters, large: Millimeters, shrinkage: Shrinkage) {
+  claim if small <= large
+      and shrink(small, shrinkage) is some(a)
+      and shrink(large, shrinkage) is some(b) {
+    a <= b
+  }
+}
+
 // The sizes from `low` to `high`, with both included.
 pub data Span { low: Millimeters, high: Millimeters } where low <= high
 
