@@ -65,6 +65,12 @@ pub spec fn fills(order: Order, is_mold: Bool, size: Millimeters, way: [Material
     and sizes.is_within(made.units, order.size.units, order.tolerance.units)
 }
 
+// The size that these steps make from a piece of this size, if they all stay in range.
+pub spec fn size_after(size: Millimeters, way: [Material]) -> Millimeters? {
+  material = way.first() else return size
+  size_after(try sizes.shrink(size, material.shrinkage_percent), way[1..])
+}
+
 pub type Flaw =
   | other_design
   | source(Obstacle)
@@ -79,6 +85,7 @@ pub fn vet(order: Order, source: Piece, materials: [Material]) -> Recipe {
   claim succeeds == works(order, source, materials)
   claim if succeeds { result.order == order and result.source == source }
   claim if succeeds { result.way() == materials }
+  claim if succeeds { size_after(source.size_mm, materials) == result.size() }
   claim if succeeds { result.steps.size == materials.size }
   claim if succeeds {
     every i in 0..materials.size { result.steps[i].material == materials[i] }
@@ -99,6 +106,8 @@ pub fn vet(order: Order, source: Piece, materials: [Material]) -> Recipe {
     invariant if at > 0 {
       materials[0].makes == gives(source.kind) and follows(source.size_mm, steps[0])
     }
+
+    invariant size_after(source.size_mm, materials) == size_after(size, materials[at..])
 
     // The whole way works exactly if what's left of it does.
     invariant if at < materials.size {
@@ -133,7 +142,6 @@ pub fn Recipe.minutes(self) -> Int {
 
 // The size of the finished piece.
 pub fn Recipe.size(self) -> Millimeters {
-  claim result == @steps[@steps.size - 1].size
   claim sizes.is_within(result.units, @order.size.units, @order.tolerance.units)
 
   @steps[@steps.size - 1].size

@@ -9,7 +9,7 @@ part proofs/search
 import ./material { Material, Product }
 import ./piece { Piece, gives }
 import ./reach { Reach }
-import ./recipe { Order, Recipe, fills, minutes_of, works }
+import ./recipe { Order, Recipe, fills, minutes_of, size_after, works }
 import ./seen { Seen }
 import ./sizes { Millimeters, Span }
 
@@ -27,6 +27,13 @@ pub fn quickest(order: Order, pieces: [Piece], materials: [Material], limits: Li
   claim every source in pieces {
     every way: List<Material> {
       if is_from(materials, way) and works(order, source, way) { is_fair_to(result, way) }
+    }
+  }
+
+  // No other piece that suits its steps would end nearer to the size that's wanted.
+  claim if result is :found(found) {
+    every source in pieces {
+      if works(order, source, found.way()) { is_as_near(found, source.size_mm) }
     }
   }
 
@@ -65,6 +72,13 @@ pub spec fn is_no_worse(minutes: Int, steps: Int, way: [Material]) -> Bool {
   minutes < minutes_of(way) or (minutes == minutes_of(way) and steps <= way.size)
 }
 
+// Whether the recipe ends at least as near the wanted size as it would from a piece of this size.
+pub spec fn is_as_near(found: Recipe, size: Millimeters) -> Bool {
+  other = size_after(size, found.way()) else return true
+  (found.size().units - found.order.size.units).abs()
+    <= (other.units - found.order.size.units).abs()
+}
+
 fn search(order: Order, usable: [Piece], stock: [Material], limits: Limits) -> Outcome {
   claim if result is :found(found) {
     found.order == order and usable.has(found.source) and is_from(stock, found.way())
@@ -73,6 +87,14 @@ fn search(order: Order, usable: [Piece], stock: [Material], limits: Limits) -> O
   claim every source in usable {
     every way: List<Material> {
       if is_way(order, stock, source.kind == :mold, source.size_mm, way) { is_fair_to(result, way) }
+    }
+  }
+
+  claim if result is :found(found) {
+    every source in usable {
+      if fills(order, source.kind == :mold, source.size_mm, found.way()) {
+        is_as_near(found, source.size_mm)
+      }
     }
   }
 
@@ -259,12 +281,19 @@ fn add_earlier_leads(edit waiting: Heap<Lead>, followed: [Lead], stock: [Materia
 fn materials_of_last(followed: [Lead], stock: [Material]) -> List<Material> {
   proved require followed.size > 0 and are_linked(followed, followed, stock)
   claim is_from(stock, result)
+  claim result.size > 0 and result[0] == stock[followed[followed.size - 1].material]
   claim minutes_of(result) == followed[followed.size - 1].minutes
   claim result.size == followed[followed.size - 1].steps
 
   var materials = List<Material>(), next: Size? = followed.size - 1
   while next is some(at) {
     invariant is_from(stock, materials)
+    invariant if materials.size == 0 {
+      next == followed.size - 1
+    } else {
+      materials[0] == stock[followed[followed.size - 1].material]
+    }
+
     invariant if next is some(n) { n < followed.size }
     invariant minutes_of(materials) + (if next is some(n) { followed[n].minutes } else { 0 })
       == followed[followed.size - 1].minutes
@@ -280,8 +309,21 @@ fn materials_of_last(followed: [Lead], stock: [Material]) -> List<Material> {
 
 // A lead lacks the sizes that an equally quick one saw first, but its steps may suit those too.
 fn sizes_that_suit(way: [Material], order: Order) -> Span {
+  claim every size: Millimeters {
+    every is_mold: Bool {
+      if fills(order, is_mold, size, way) { result.has(size) }
+    }
+  }
+
   var span = sizes.acceptable(order.size, order.tolerance)
-  for material in reverse way {
+  for at, material in reverse way {
+    invariant if at == way.size { span == sizes.acceptable(order.size, order.tolerance) }
+    invariant every size: Millimeters {
+      every is_mold: Bool {
+        if fills(order, is_mold, size, way[at..]) { span.has(size) }
+      }
+    }
+
     span =
       span.before(material.shrinkage_percent) else panic("the way suits the piece that was found")
   }
@@ -292,6 +334,7 @@ fn sizes_that_suit(way: [Material], order: Order) -> Span {
 // Any of these sources would do, so this takes the one that ends nearest to the size that's wanted.
 fn closest(order: Order, sources: [Piece], materials: [Material]) -> Recipe {
   claim result.order == order and sources.has(result.source) and result.way() == materials
+  claim every source in sources { is_as_near(result, source.size_mm) }
 
   nearest = sources.min_by(source => {
     (vetted(order, source, materials).size().units - order.size.units).abs()
@@ -302,6 +345,7 @@ fn closest(order: Order, sources: [Piece], materials: [Material]) -> Recipe {
 
 fn vetted(order: Order, source: Piece, materials: [Material]) -> Recipe {
   claim result.order == order and result.source == source and result.way() == materials
+  claim size_after(source.size_mm, materials) == result.size()
 
   recipe.vet(order, source, materials) catch flaw { panic("the search broke a rule: {flaw}") }
 }

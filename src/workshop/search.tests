@@ -213,7 +213,7 @@ type Made { minutes: Int, steps: Int, is_mold: Bool, size: Int, is_wanted: Bool 
 
 fn is_earlier(a: Made, b: Made) -> Bool { (a.minutes, a.steps) < (b.minutes, b.steps) }
 
-fn size_after(size: Int, material: Material) -> Int {
+fn made_from(size: Int, material: Material) -> Int {
   (2 * size * (100_000 - material.shrinkage_percent.units) + 100_000) / 200_000
 }
 
@@ -232,7 +232,7 @@ fn best_forward(order: Order, pieces: [Piece], materials: [Material]) -> (Int, I
     done.add((made.is_mold, made.size))
 
     for material in materials {
-      size = size_after(made.size, material)
+      size = made_from(made.size, material)
       if (material.makes == :mold) == made.is_mold or not (1 <= size <= 100_000_000) { continue }
       fits = (size - order.size.units).abs() * 100_000 <= order.size.units * order.tolerance.units
       next = Made {
