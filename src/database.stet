@@ -151,5 +151,39 @@ pub Migrations is db.Schema {
         """,
     ),
     db.step("add_made", "alter table plan_step add column made_id bigint unique references piece"),
+
+    // A piece's size is checked once, since nothing that it rests on can change afterward.
+    db_rules.on_update(
+      "only_stock_changes",
+      "material",
+      """
+        (new.id, new.name, new.makes, new.shrinkage_percent, new.minutes, new.uses)
+          is not distinct from (old.id, old.name, old.makes, old.shrinkage_percent, old.minutes, old.uses)
+        """,
+    ),
+    db_rules.on_insert(
+      "size_follows_the_parent",
+      "piece",
+      """
+        new.kind = 'sculpture' or exists (
+          select 1 from piece parent, material
+          where parent.id = new.parent_id and material.id = new.material_id
+            and new.size_mm = round(parent.size_mm * (100 - material.shrinkage_percent) * 0.01, 3))
+        """,
+    ),
+    db_rules.on_insert(
+      "taken_from_an_intact_piece",
+      "piece",
+      "new.kind = 'sculpture' or (select condition from piece where id = new.parent_id) = 'intact'",
+    ),
+    db_rules.on_insert(
+      "rework_ends_the_old_shape",
+      "piece",
+      """
+        new.kind <> 'sculpture' or new.parent_id is null or exists (
+          select 1 from piece where id = new.parent_id and kind <> 'mold' and condition = 'altered')
+        """,
+    ),
+    db_rules.on_delete("pieces_are_kept", "piece", "false"),
   ]
 }

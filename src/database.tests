@@ -3,7 +3,8 @@ import keys
 import sql
 import server/scenarios
 import server/test_db
-import ./studio { ask, decide, sculpt, rework, torn_mask, with_server }
+import ./workshop/sizes { Length }
+import ./studio { ask, decide, mark, mold, rework, sculpt, stock, torn_mask, with_server }
 
 with scenarios
 with Keys, keys.KeyChecks = studio.test_keys()
@@ -56,10 +57,62 @@ test "the database refuses what would break a rule" {
   })
 }
 
-fn a_cast(parent: Int, design: Int, material: Int) -> Sql {
+test "the database refuses a size that doesn't follow from the parent's" {
+  with_server(() => {
+    shop = torn_mask()
+    expect breaks("size_follows_the_parent", a_cast(shop.mold, shop.sculpture, shop.foam, 270.001))
+    expect breaks("size_follows_the_parent", a_cast(shop.mold, shop.sculpture, shop.foam, 269.999))
+
+    // It rounds half a micrometer up, as the service does.
+    (speck, halving) = (sculpt(0.003), stock("cast", 50))
+    speck_mold = mold(speck, shop.plaster)
+    expect breaks("size_follows_the_parent", a_cast(speck_mold, speck, halving, 0.001))
+    expect objection(a_cast(speck_mold, speck, halving, 0.002)) is none
+  })
+}
+
+test "the database lets nothing about a material change but its stock" {
+  with_server(() => {
+    _ = torn_mask()
+    expect breaks("only_stock_changes", "update material set shrinkage_percent = 9.999")
+    expect breaks("only_stock_changes", "update material set minutes = minutes + 1")
+    expect breaks("only_stock_changes", "update material set uses = uses + 1")
+    expect breaks("only_stock_changes", "update material set makes = 'cast', uses = null")
+    expect objection("update material set in_stock = false") is none
+  })
+}
+
+test "the database keeps an altered piece's descendants out of the earlier design" {
+  with_server(() => {
+    shop = torn_mask()
+    a_mold: Sql = """
+      insert into piece (name, kind, parent_id, design_id, material_id, size_mm, uses_left)
+      values ('Mold', 'mold', {shop.sculpture}, {shop.sculpture}, {shop.plaster}, 300, 3)
+      """
+    expect objection(a_mold) is none
+    expect breaks("rework_ends_the_old_shape", a_rework(shop.sculpture))
+
+    _ = rework(shop.sculpture)
+    expect breaks("taken_from_an_intact_piece", a_mold)
+    expect objection(a_rework(shop.sculpture)) is none
+
+    _ = mark(shop.mold, "lost")
+    expect breaks("taken_from_an_intact_piece", a_cast(shop.mold, shop.sculpture, shop.foam))
+    expect breaks("pieces_are_kept", "delete from piece where id = {shop.mask}")
+  })
+}
+
+fn a_cast(parent: Int, design: Int, material: Int, size: Length = 270) -> Sql {
   """
     insert into piece (name, kind, parent_id, design_id, material_id, size_mm)
-    values ('Mask', 'cast', {parent}, {design}, {material}, 270)
+    values ('Mask', 'cast', {parent}, {design}, {material}, {size})
+    """
+}
+
+fn a_rework(parent: Int) -> Sql {
+  """
+    insert into piece (id, name, kind, parent_id, design_id, size_mm)
+    values (1000, 'Longer ears', 'sculpture', {parent}, 1000, 300)
     """
 }
 
