@@ -185,5 +185,87 @@ pub Migrations is db.Schema {
         """,
     ),
     db_rules.on_delete("pieces_are_kept", "piece", "false"),
+
+    // People work from the saved steps. Each is checked against the one before it, and the last
+    // against the whole plan, so that a long plan isn't read again for each of its steps.
+    db_rules.on_insert(
+      "plan_has_steps",
+      "plan",
+      "exists (select 1 from plan_step where plan_id = new.id and number = 1)",
+    ),
+    db_rules.on_insert(
+      "plan_replaces_like_with_like",
+      "plan",
+      """
+        (select makes = 'mold' from material where id = new.material_id)
+          = (select kind = 'mold' from piece where id = new.piece_id)
+        """,
+    ),
+    db_rules.on_insert(
+      "steps_alternate",
+      "plan_step",
+      """
+        (select makes = 'mold' from material where id = new.material_id) <> case new.number
+          when 1 then (
+            select piece.kind = 'mold' from plan join piece on piece.id = plan.source_id
+            where plan.id = new.plan_id)
+          else (
+            select material.makes = 'mold'
+            from plan_step prior join material on material.id = prior.material_id
+            where prior.plan_id = new.plan_id and prior.number = new.number - 1)
+          end
+        """,
+    ),
+    db_rules.on_insert(
+      "steps_follow_in_size",
+      "plan_step",
+      """
+        new.size_mm = round(
+          (select 100 - shrinkage_percent from material where id = new.material_id) * 0.01
+            * case new.number
+              when 1 then (
+                select piece.size_mm from plan join piece on piece.id = plan.source_id
+                where plan.id = new.plan_id)
+              else (
+                select size_mm from plan_step where plan_id = new.plan_id and number = new.number - 1)
+              end,
+          3)
+        """,
+    ),
+    db_rules.on_insert(
+      "steps_make_up_the_plan",
+      "plan_step",
+      """
+        case when exists (select 1 from plan_step where plan_id = new.plan_id and number = new.number + 1)
+        then true
+        else exists (
+          select 1 from plan
+          where plan.id = new.plan_id and plan.material_id = new.material_id and plan.size_mm = new.size_mm
+            and plan.minutes = (
+              select sum(material.minutes)
+              from plan_step step join material on material.id = step.material_id
+              where step.plan_id = new.plan_id))
+        end
+        """,
+    ),
+    db_rules.on_update(
+      "plan_terms_are_final",
+      "plan",
+      """
+        (new.piece_id, new.material_id, new.target_mm, new.tolerance_percent, new.source_id,
+            new.size_mm, new.minutes, new.proposed_by)
+          = (old.piece_id, old.material_id, old.target_mm, old.tolerance_percent, old.source_id,
+            old.size_mm, old.minutes, old.proposed_by)
+        """,
+    ),
+    db_rules.on_update(
+      "step_terms_are_final",
+      "plan_step",
+      """
+        (new.plan_id, new.number, new.material_id, new.size_mm)
+          = (old.plan_id, old.number, old.material_id, old.size_mm)
+        """,
+    ),
+    db_rules.on_delete("steps_are_kept", "plan_step", "false"),
   ]
 }

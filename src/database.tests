@@ -4,7 +4,7 @@ import sql
 import server/scenarios
 import server/test_db
 import ./workshop/sizes { Length }
-import ./studio { ask, decide, mark, mold, rework, sculpt, stock, torn_mask, with_server }
+import ./studio { Shop, ask, decide, mark, mold, rework, sculpt, stock, torn_mask, with_server }
 
 with scenarios
 with Keys, keys.KeyChecks = studio.test_keys()
@@ -52,8 +52,8 @@ test "the database refuses what would break a rule" {
     expect breaks("piece_follows_its_parent", a_cast(shop.mold, stranger, shop.foam))
     expect breaks("piece_follows_its_parent", a_cast(shop.mask, shop.sculpture, shop.foam))
 
-    expect objection(copy_of_plan(first, source: shop.mold)) is none
-    expect breaks("plan_keeps_the_design", copy_of_plan(first, source: stranger))
+    expect objection(remake(shop).insert()) is none
+    expect breaks("plan_keeps_the_design", Draft { ..remake(shop), source: stranger }.insert())
   })
 }
 
@@ -116,11 +116,125 @@ fn a_rework(parent: Int) -> Sql {
     """
 }
 
-fn copy_of_plan(id: Int, source: Int) -> Sql {
+// ## Saved plans
+
+// A plan with exactly the size that's wanted. Each step has its number, its material and its size.
+data Draft {
+  piece: Int,
+  material: Int,
+  source: Int,
+  size: Length,
+  minutes: Int,
+  steps: List<(Int, Int, Length)>,
+}
+
+// The good plan for the torn mask, which each case below spoils in one way.
+fn remake(shop: Shop) -> Draft {
+  Draft {
+    piece: shop.mask,
+    material: shop.foam,
+    source: shop.sculpture,
+    size: 270,
+    minutes: 840,
+    steps: [(1, shop.plaster, 300), (2, shop.foam, 270)],
+  }
+}
+
+fn Draft.insert(self) -> Sql {
   """
-    insert into plan (
-      piece_id, material_id, target_mm, tolerance_percent, source_id, size_mm, minutes, proposed_by)
-    select piece_id, material_id, target_mm, tolerance_percent, {source}, size_mm, minutes, proposed_by
-    from plan where id = {id}
+    with added as (
+      insert into plan (
+        piece_id, material_id, target_mm, tolerance_percent, source_id, size_mm, minutes, proposed_by)
+      values ({@piece}, {@material}, {@size}, 0, {@source}, {@size}, {@minutes}, 1)
+      returning id)
+    insert into plan_step (plan_id, number, material_id, size_mm)
+    select added.id, step.* from added, unnest(
+      {@steps.map(step => step.0)}::bigint[],
+      {@steps.map(step => step.1)}::bigint[],
+      {@steps.map(step => step.2)}::numeric[]) step
     """
+}
+
+test "the database refuses steps that don't alternate" {
+  with_server(() => {
+    shop = torn_mask()
+    (good, plaster, foam) = (remake(shop), shop.plaster, shop.foam)
+    cast_of_a_sculpture = Draft { ..copy good, minutes: 240, steps: [(1, foam, 270)] }
+    mold_of_a_mold = Draft { ..copy good, source: shop.mold }
+    two_molds = Draft {
+      ..copy good,
+      minutes: 1440,
+      steps: [(1, plaster, 300), (2, plaster, 300), (3, foam, 270)],
+    }
+
+    with_a_gap = Draft { ..copy good, steps: [(1, plaster, 300), (3, foam, 270)] }
+    for bad in [cast_of_a_sculpture, mold_of_a_mold, two_molds, with_a_gap] {
+      expect breaks("steps_alternate", bad.insert())
+    }
+
+    expect objection(
+      Draft { ..copy good, source: shop.mold, minutes: 240, steps: [(1, foam, 270)] }.insert()
+    ) is none
+    expect breaks("plan_replaces_like_with_like", Draft { ..good, piece: shop.mold }.insert())
+  })
+}
+
+test "the database refuses a step whose size doesn't follow from the one before" {
+  with_server(() => {
+    shop = torn_mask()
+    (good, plaster, foam) = (remake(shop), shop.plaster, shop.foam)
+    first_is_off = Draft {
+      ..copy good,
+      size: 270.009,
+      steps: [(1, plaster, 300.01), (2, foam, 270.009)],
+    }
+
+    last_is_off = Draft { ..good, size: 270.001, steps: [(1, plaster, 300), (2, foam, 270.001)] }
+    for bad in [first_is_off, last_is_off] { expect breaks("steps_follow_in_size", bad.insert()) }
+  })
+}
+
+test "the database refuses steps that don't make up their plan" {
+  with_server(() => {
+    shop = torn_mask()
+    (good, plaster, foam) = (remake(shop), shop.plaster, shop.foam)
+    for bad in [
+      Draft { ..copy good, minutes: 839 },
+      Draft { ..copy good, size: 270.001 },
+      Draft { ..copy good, material: stock("cast", 10, minutes: 1) },
+      Draft { ..copy good, steps: [(1, plaster, 300)] },
+    ] {
+      expect breaks("steps_make_up_the_plan", bad.insert())
+    }
+
+    expect breaks("plan_has_steps", Draft { ..good, steps: [] }.insert())
+  })
+}
+
+test "the database keeps a plan as it was proposed" {
+  with_server(() => {
+    shop = torn_mask()
+    id = ask(shop.mask, 1).int_at("id")
+    changes: List<Sql> = [
+      "piece_id = {shop.mold}",
+      "material_id = {shop.plaster}",
+      "target_mm = 271",
+      "tolerance_percent = 2",
+      "source_id = {shop.mold}",
+      "size_mm = 271",
+      "minutes = 1",
+    ]
+    for change in changes {
+      expect breaks("plan_terms_are_final", "update plan set {change}")
+    }
+
+    expect breaks("step_terms_are_final", "update plan_step set size_mm = 271")
+    expect breaks("step_terms_are_final", "update plan_step set material_id = {shop.foam}")
+    expect breaks("step_terms_are_final", "update plan_step set number = 3 where number = 2")
+    expect breaks("steps_are_kept", "delete from plan_step where number = 1")
+    expect breaks(
+      "steps_make_up_the_plan",
+      "insert into plan_step values ({id}, 3, {shop.plaster}, 270)",
+    )
+  })
 }
