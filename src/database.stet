@@ -267,5 +267,65 @@ pub Migrations is db.Schema {
         """,
     ),
     db_rules.on_delete("steps_are_kept", "plan_step", "false"),
+
+    // A plan is proposed, then approved by a supervisor, and then carried out as it was written.
+    db_rules.on_insert(
+      "plan_starts_as_a_proposal",
+      "plan",
+      "new.status = 'proposed' and new.approved_by is null and new.approved_at is null",
+    ),
+    db_rules.on_update(
+      "status_moves_forward",
+      "plan",
+      """
+        new.status = old.status
+          or (old.status = 'proposed' and new.status in ('approved', 'canceled'))
+          or (old.status = 'approved' and new.status in ('completed', 'canceled', 'broken'))
+        """,
+    ),
+    db_rules.on_update(
+      "only_a_supervisor_approves",
+      "plan",
+      """
+        case when old.status = 'proposed' and new.status = 'approved'
+        then new.approved_at is not null
+          and exists (select 1 from account where id = new.approved_by and role = 'supervisor')
+        else (new.approved_by, new.approved_at) is not distinct from (old.approved_by, old.approved_at)
+        end
+        """,
+    ),
+    db_rules.always(
+      "plan_holds_what_it_needs_next",
+      "plan",
+      """
+        held_id is null or held_id = coalesce(
+          (select made_id from plan_step where plan_id = plan.id and made_id is not null
+            order by number desc limit 1),
+          source_id)
+        """,
+    ),
+    db_rules.always(
+      "completed_when_all_is_made",
+      "plan",
+      """
+        (status = 'completed')
+          = (not exists (select 1 from plan_step where plan_id = plan.id and made_id is null))
+        """,
+    ),
+    db_rules.on_update(
+      "step_makes_what_it_says",
+      "plan_step",
+      """
+        new.made_id is not distinct from old.made_id or (old.made_id is null and exists (
+          select 1 from plan, piece made
+          where plan.id = new.plan_id and plan.status in ('approved', 'completed')
+            and made.id = new.made_id and made.material_id = new.material_id
+            and made.parent_id = case new.number
+              when 1 then plan.source_id
+              else (
+                select made_id from plan_step where plan_id = new.plan_id and number = new.number - 1)
+              end))
+        """,
+    ),
   ]
 }

@@ -4,7 +4,9 @@ import sql
 import server/scenarios
 import server/test_db
 import ./workshop/sizes { Length }
-import ./studio { Shop, ask, decide, mark, mold, rework, sculpt, stock, torn_mask, with_server }
+import ./studio {
+  Shop, ask, decide, do_step, hire, mark, mold, rework, sculpt, stock, torn_mask, with_server,
+}
 
 with scenarios
 with Keys, keys.KeyChecks = studio.test_keys()
@@ -30,10 +32,7 @@ test "the database refuses what would break a rule" {
     stranger = rework(altered).int_at("id")
 
     expect breaks("never_overbooked", "update plan set held_id = {shop.mold} where id = {first}")
-    expect breaks(
-      "never_overbooked",
-      "update plan set status = 'approved', held_id = source_id where id = {second}",
-    )
+    expect breaks("never_overbooked", approval(second, by: 1))
     expect breaks(
       "never_overbooked",
       "update piece set condition = 'lost' where id = {shop.sculpture}",
@@ -236,5 +235,84 @@ test "the database keeps a plan as it was proposed" {
       "steps_make_up_the_plan",
       "insert into plan_step values ({id}, 3, {shop.plaster}, 270)",
     )
+  })
+}
+
+// ## Approving a plan, and carrying it out
+
+fn approval(plan: Int, by: Int?) -> Sql {
+  """
+    update plan set status = 'approved', held_id = source_id, approved_by = {by}, approved_at = now()
+    where id = {plan}
+    """
+}
+
+test "the database lets only a supervisor approve, and only a proposal" {
+  with_server(() => {
+    id = ask(torn_mask().mask, 0).int_at("id")
+    (_, _) = (hire("ann"), hire("sue", "supervisor"))
+    (ann, sue) = (2, 3)
+    expect breaks("only_a_supervisor_approves", approval(id, by: ann))
+    expect breaks("only_a_supervisor_approves", approval(id, by: none))
+    expect breaks("only_a_supervisor_approves", "update plan set approved_by = {sue}")
+    expect breaks(
+      "plan_starts_as_a_proposal",
+      """
+        with added as (
+          insert into plan (status, held_id, piece_id, material_id, target_mm, tolerance_percent,
+            source_id, size_mm, minutes, proposed_by)
+          select 'approved', source_id, piece_id, material_id, target_mm, tolerance_percent,
+            source_id, size_mm, minutes, proposed_by
+          from plan returning id)
+        insert into plan_step select added.id, number, material_id, size_mm from added, plan_step
+        """,
+    )
+
+    expect objection(approval(id, by: sue)) is none
+    expect breaks("only_a_supervisor_approves", "update plan set approved_by = 1")
+    expect breaks("status_moves_forward", "update plan set status = 'proposed', held_id = null")
+
+    _ = decide(id, "cancel")
+    expect breaks(
+      "status_moves_forward",
+      "update plan set status = 'approved', held_id = source_id",
+    )
+  })
+}
+
+// Records `piece` as what the step made, and moves the reservation on to it.
+fn step_done(number: Int, piece: Int) -> Sql {
+  """
+    with step as (update plan_step set made_id = {piece} where number = {number})
+    update plan set held_id = {piece} where status = 'approved'
+    """
+}
+
+test "the database keeps a plan's progress in step with the pieces that were made" {
+  with_server(() => {
+    shop = torn_mask()
+    id = ask(shop.mask, 0).int_at("id")
+    right = mold(shop.sculpture, shop.plaster)
+    other_material = mold(shop.sculpture, stock("mold", 0))
+    other_parent = mold(sculpt(300), shop.plaster)
+    expect breaks("step_makes_what_it_says", step_done(1, right))
+
+    _ = decide(id, "approve")
+    expect breaks("plan_holds_what_it_needs_next", "update plan set held_id = {right}")
+    expect breaks(
+      "plan_holds_what_it_needs_next",
+      "update plan_step set made_id = {right} where number = 1",
+    )
+    expect breaks(
+      "completed_when_all_is_made",
+      "update plan set status = 'completed', held_id = null",
+    )
+    for wrong in [other_material, other_parent] {
+      expect breaks("step_makes_what_it_says", step_done(1, wrong))
+    }
+
+    expect objection(step_done(1, right)) is none
+    expect do_step(id, 2).text_at("status") == "completed"
+    expect breaks("step_makes_what_it_says", step_done(1, shop.mold))
   })
 }
