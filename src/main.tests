@@ -3,8 +3,11 @@ import keys
 import random
 import sql
 import tasks
-import server/scenarios { Reply }
+import server/scenarios { Reply, wait }
 import server/test_db
+import ./model { Action, Model, Person, outcome, saved_lines }
+import ./workshop/material { Material }
+import ./workshop/samples { a_material }
 import ./studio {
   Shop, admin, ask, cast, decide, do_step, hire, mark, rework, set_uses, status_of, stock,
   torn_mask, try_to_take, with_server,
@@ -44,8 +47,109 @@ const harms: [Sql] = [
     """,
 ]
 
+// Plaster, foam latex, alginate and a rubber that swells.
+const shelf = [
+  Material { ..a_material(1, :mold, 0, 600), uses: 3 },
+  a_material(2, :cast, 10, 240),
+  Material { ..a_material(3, :mold, 3, 30), uses: 1 },
+  a_material(4, :cast, -11, 60),
+]
+
+fn open_the_studio() -> (Model, List<Person>) {
+  for material in shelf {
+    _ = stock(
+      material.makes.name,
+      material.shrinkage_percent,
+      material.minutes,
+      material.uses else 0,
+    )
+  }
+
+  people: List<Person> = [
+    Person { id: 1, is_supervisor: true, client: admin() },
+    Person { id: 2, is_supervisor: false, client: hire("ann") },
+    Person { id: 3, is_supervisor: true, client: hire("sue", "supervisor") },
+  ]
+
+  (Model { shelf: copy shelf[..] }, people)
+}
+
+// Mostly one of the three latest that are likely to work, so that people get in each other's way.
+// Otherwise it's any of them, or 0, which is nobody's.
+fn pick<T>(edit rng: random.Rng, all: Map<Int, T>, is_likely: fn(Int, T) -> Bool) -> Int {
+  likely = all.keys().filter(id => is_likely(id, all[id]))
+  if rng.below(5) == 0 {
+    rng.choice(all.keys() + [0]) else 0
+  } else {
+    rng.choice(likely.last_items(3)) else 0
+  }
+}
+
+fn some_action(edit rng: random.Rng, model: Model) -> Action {
+  if model.things.is_empty() { return :sculpt }
+  any_piece = pick(edit rng, model.things, (_, _) => true)
+  mold = pick(edit rng, model.things, (_, thing) => thing.kind == "mold")
+  positive = pick(edit rng, model.things, (_, thing) => thing.kind != "mold" and thing.is_sound())
+  ruined = pick(edit rng, model.things, (_, thing) => not thing.is_sound())
+  proposal = pick(edit rng, model.jobs, (_, job) => job.status == "proposed")
+  approved = pick(edit rng, model.jobs, (_, job) => job.status == "approved")
+  stale = pick(
+    edit rng,
+    model.jobs,
+    (_, job) => job.status == "proposed" and not model.things[job.source].is_sound(),
+  )
+  ended = pick(edit rng, model.jobs, (_, job) => job.status is not ("proposed" | "approved"))
+  held = model.jobs.get(approved)?.held() else 0
+  source = model.jobs.get(proposal)?.source else 0
+  piece = [any_piece, any_piece, held, source][rng.below(4)]
+
+  match rng.below(42) {
+    0 => :sculpt
+    1..=3 => :take_from(positive, "mold", 2 * rng.below(2))
+    4..=7 => :take_from(mold, "cast", 1 + 2 * rng.below(2))
+    8..=10 => :take_from(held, ["mold", "cast"][rng.below(2)], rng.below(4))
+    11..=14 => :mark(piece, ["damaged", "lost", "intact"][rng.below(3)])
+    15 => :mark(ruined, "intact")
+    16..=17 => :set_uses([held, mold, source][rng.below(3)], rng.below(3))
+    18..=19 => :rework(piece)
+    20 => :set_stock(rng.below(4), false)
+    21..=22 => :set_stock(model.shelf.find_where(material => not material.in_stock) else 0, true)
+    23..=28 => :ask(ruined, [1, 15][rng.below(2)])
+    29..=32 => :approve(proposal)
+    33..=34 => :approve(stale)
+    35..=36 => :cancel([proposal, approved, ended][rng.below(3)])
+    else => :do_step(approved, (model.jobs.get(approved)?.made.size else 0) + 1 + rng.below(5) / 4)
+  }
+}
+
+// How many pairs of an action and an outcome the model has. The test goes on until it has met all.
+const possible_outcomes = 44
+
+test "one person at a time gets just the replies that the model gives" {
+  set_time_limit(5m)
+  var outcomes = Set<Text>()
+  for seed in 0..20 {
+    if seed >= 3 and outcomes.size == possible_outcomes { break }
+    with_server(() => {
+      var (model, people) = open_the_studio()
+      var rng = random.new(seed)
+      for _ in 0..300 {
+        (who, action) = (people[rng.below(3)], some_action(edit rng, model))
+        reply = model.send(who.client, action)
+        expect (action, outcome(reply)) == (action, model.outcome(who, action))
+        expect model.follow(who, action, reply)
+        expect saved_lines() == model.lines()
+        outcomes.add("{"{action}".cut('(').0} {outcome(reply)}")
+        wait(1s)
+      }
+    })
+  }
+
+  expect outcomes.size == possible_outcomes
+}
+
 // Returns one of the ids that the query finds, or 0, which is nobody's.
-fn pick(edit rng: random.Rng, query: Sql) -> Int {
+fn pick_id(edit rng: random.Rng, query: Sql) -> Int {
   ids = test_db.rows(query)
   if ids.is_empty() {
     0
@@ -56,7 +160,7 @@ fn pick(edit rng: random.Rng, query: Sql) -> Int {
 
 fn do_something(seed: Int, shop: Shop) -> Reply {
   var rng = random.new(seed)
-  piece = pick(edit rng, "select id from piece order by id")
+  piece = pick_id(edit rng, "select id from piece order by id")
   match rng.below(16) {
     0 | 1 => try_to_take(piece, "molds", shop.plaster)
     2 | 3 | 4 => try_to_take(piece, "casts", shop.foam)
@@ -64,17 +168,19 @@ fn do_something(seed: Int, shop: Shop) -> Reply {
     7 => set_uses(piece, rng.below(3))
     8 => rework(piece)
     9 | 10 => {
-      id = pick(
+      id = pick_id(
         edit rng,
         "select id from piece where (condition <> 'intact' or uses_left = 0) order by id",
       )
       ask(id, if rng.below(2) == 0 { 1 } else { 15 })
     }
-    11 | 12 =>
-      decide(pick(edit rng, "select id from plan where status = 'proposed' order by id"), "approve")
-    13 => decide(pick(edit rng, "select id from plan order by id"), "cancel")
+    11 | 12 => decide(
+      pick_id(edit rng, "select id from plan where status = 'proposed' order by id"),
+      "approve",
+    )
+    13 => decide(pick_id(edit rng, "select id from plan order by id"), "cancel")
     else => do_step(
-      pick(edit rng, "select id from plan where status = 'approved' order by id"),
+      pick_id(edit rng, "select id from plan where status = 'approved' order by id"),
       1 + rng.below(2),
     )
   }

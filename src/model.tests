@@ -1,0 +1,313 @@
+// A plain model of the service, written from NOTES.md, that says which reply each request should
+// get. It takes new ids from the replies, and also the choice between equally quick plans.
+import json
+import server/scenarios { Reply, TestClient }
+import server/test_db
+import ./workshop/forward { best_forward, made_from }
+import ./workshop/material { Material }
+import ./workshop/samples { a_piece, an_order }
+import ./workshop/sizes { Length, Percent }
+
+pub data Person { id: Int, is_supervisor: Bool, client: TestClient }
+
+pub type Action =
+  | sculpt
+  | take_from(piece: Int, product: Text, material: Size)  // A material is a place on the shelf.
+  | mark(piece: Int, condition: Text)
+  | set_uses(piece: Int, uses: Int)
+  | rework(piece: Int)
+  | set_stock(material: Size, in_stock: Bool)
+  | ask(piece: Int, tolerance: Int)
+  | approve(plan: Int)
+  | cancel(plan: Int)
+  | do_step(plan: Int, number: Int)
+
+pub data Thing {
+  kind: Text,
+  design: Int,
+  parent: Int = 0,
+  material: Size? = none,
+  size: Int,  // In micrometers.
+  condition: Text = "intact",
+  uses: Int = 0,
+}
+
+pub data Job {
+  status: Text = "proposed",
+  piece: Int,
+  source: Int,
+  way: List<Size>,
+  made: List<Int> = [],
+  approved_by: Int = 0,
+  approved_at: Text = "",
+}
+
+pub data Model {
+  shelf: List<Material>,
+  things: Map<Int, Thing> = Map(),
+  jobs: Map<Int, Job> = Map(),
+}
+
+pub fn Model.send(self, client: TestClient, action: Action) -> Reply {
+  named = json.object().text("name", "Goblin")
+  match action {
+    :sculpt => client.post("/sculptures", named.int("size_mm", 300).finish())
+    :take_from(piece, product, material) => client.post(
+      "/pieces/{piece}/{product}s",
+      named.put("material_id", @shelf[material].id).finish(),
+    )
+    :mark(piece, condition) =>
+      client.patch("/pieces/{piece}", json.object().text("condition", condition).finish())
+    :set_uses(piece, uses) =>
+      client.patch("/pieces/{piece}", json.object().int("uses_left", uses).finish())
+    :rework(piece) => client.post("/pieces/{piece}/alterations", named.finish())
+    :set_stock(material, in_stock) => client.patch(
+      "/materials/{@shelf[material].id}",
+      json.object().put("in_stock", in_stock).finish(),
+    )
+    :ask(piece, tolerance) => client.post(
+      "/pieces/{piece}/plans",
+      json.object().int("tolerance_percent", tolerance).finish(),
+    )
+    :approve(plan) => client.post("/plans/{plan}/approve", "")
+    :cancel(plan) => client.post("/plans/{plan}/cancel", "")
+    :do_step(plan, number) => client.post("/plans/{plan}/steps/{number}", named.finish())
+  }
+}
+
+// ## Which requests are refused
+
+// A reply's status, or for a conflict, its code.
+pub fn outcome(reply: Reply) -> Text {
+  if reply.status() == 409 { reply.text_at("code") } else { "{reply.status()}" }
+}
+
+// Returns the outcome that the request should have.
+pub fn Model.outcome(self, who: Person, action: Action) -> Text {
+  match action {
+    :sculpt => "201"
+    :take_from(piece, product, material) => {
+      if @shelf[material].makes.name != product { return "400" }
+      parent = @things.get(piece) else return "404"
+      if (parent.kind == "mold") == (product == "mold") { return "wrong_kind" }
+      @why_not_free(piece) else "201"
+    }
+    :mark(piece, _) => {
+      thing = @things.get(piece) else return "404"
+      if thing.condition == "altered" { "not_intact" } else { "200" }
+    }
+    :set_uses(piece, _) => {
+      thing = @things.get(piece) else return "404"
+      if thing.kind == "mold" { "200" } else { "400" }
+    }
+    :rework(piece) => {
+      thing = @things.get(piece) else return "404"
+      if thing.kind == "mold" { return "wrong_kind" }
+      if thing.condition is "lost" | "altered" { return "not_intact" }
+      if @holders(piece).is_empty() { "201" } else { "reserved" }
+    }
+    :set_stock(_, _) => "200"
+    :ask(piece, tolerance) => {
+      thing = @things.get(piece) else return "404"
+      if thing.is_sound() { return "not_damaged" }
+      material = thing.material else return "400"
+      if not @shelf[material].in_stock { return "out_of_stock" }
+      if @best(piece, tolerance, @free_relatives(piece)) is none { "no_plan" } else { "201" }
+    }
+    :approve(plan) => {
+      if not who.is_supervisor { return "403" }
+      job = @jobs.get(plan) else return "404"
+      if job.status != "proposed" { return "wrong_status" }
+      if @jobs.any((_, other) => other.piece == job.piece and other.status == "approved") {
+        return "already_planned"
+      }
+
+      if @things[job.piece].is_sound() { return "not_damaged" }
+      @why_not_free(job.source)
+        else (if job.way.all(at => @shelf[at].in_stock) { "200" } else { "out_of_stock" })
+    }
+    :cancel(plan) => {
+      if not who.is_supervisor { return "403" }
+      job = @jobs.get(plan) else return "404"
+      if job.status is "proposed" | "approved" { "200" } else { "wrong_status" }
+    }
+    :do_step(plan, number) => {
+      job = @jobs.get(plan) else return "404"
+      if job.status != "approved" { return "wrong_status" }
+      if number == job.made.size + 1 { "200" } else { "out_of_order" }
+    }
+  }
+}
+
+pub fn Thing.is_sound(self) -> Bool { @condition == "intact" and (@kind != "mold" or @uses > 0) }
+
+// The piece that the plan has reserved, or 0.
+pub fn Job.held(self) -> Int {
+  if @status == "approved" { @made.last() else @source } else { 0 }
+}
+
+// The plans that have reserved the piece, in the order that they were approved.
+fn Model.holders(self, piece: Int) -> List<Int> {
+  ids = @jobs.keys().filter(id => @jobs[id].held() == piece)
+  ids.sorted_by(id => (@jobs[id].approved_at, id))
+}
+
+fn Model.why_not_free(self, piece: Int) -> Text? {
+  thing = @things[piece]
+  if thing.condition != "intact" { return "not_intact" }
+  if not thing.is_sound() { return "worn_out" }
+  if @holders(piece).size >= (if thing.kind == "mold" { thing.uses } else { 1 }) {
+    return "reserved"
+  }
+
+  none
+}
+
+fn Model.free_relatives(self, piece: Int) -> List<Int> {
+  @things.keys()
+    .filter(id => @things[id].design == @things[piece].design and @why_not_free(id) is none)
+}
+
+// The minutes and the steps of the best way to remake the piece from one of these.
+fn Model.best(self, piece: Int, tolerance: Int, sources: [Int]) -> (Int, Int)? {
+  thing = @things[piece]
+  order =
+    an_order(@shelf[try thing.material], Length.units(thing.size), Percent.units(tolerance * 1_000))
+  pieces = sources.map(id => {
+    a_piece(
+      id,
+      if @things[id].kind == "mold" { :mold } else { :cast },
+      Length.units(@things[id].size),
+    )
+  })
+
+  best_forward(order, pieces, @shelf.filter(material => material.in_stock))
+}
+
+// ## What a request changes
+
+// Returns false if this isn't the right reply. Otherwise it does what the request did.
+pub fn Model.follow(edit self, who: Person, action: Action, reply: Reply) -> Bool {
+  if outcome(reply) != @outcome(who, action) { return false }
+  if reply.status() >= 300 { return true }
+
+  match action {
+    :sculpt => {
+      id = reply.int_at("id")
+      @things[id] = Thing { kind: "sculpture", design: id, size: 300_000 }
+    }
+    :take_from(piece, _, material) => @make(reply.int_at("id"), piece, material)
+    :mark(piece, condition) => {
+      @things[piece].condition = condition
+      if condition != "intact" { @break_plans(piece, keep: 0) }
+    }
+    :set_uses(piece, uses) => {
+      @things[piece].uses = uses
+      @break_plans(piece, keep: uses)
+    }
+    :rework(piece) => {
+      id = reply.int_at("id")
+      @things[piece].condition = "altered"
+      @things[id] = Thing {
+        kind: "sculpture",
+        design: id,
+        parent: piece,
+        size: @things[piece].size,
+      }
+    }
+    :set_stock(material, in_stock) => @shelf[material].in_stock = in_stock
+    :ask(piece, tolerance) => {
+      way: List<Size> = List.filled_by(reply.int_at("steps.size"), step => {
+        id = reply.text_at("steps.{step}.material.id")
+        @shelf.find_where(material => "{material.id}" == id) else panic("it's on the shelf")
+      })
+
+      job = Job { piece, source: reply.int_at("source_id"), way }
+      if not @is_best(job, tolerance, reply.int_at("minutes")) { return false }
+      @jobs[reply.int_at("id")] = job
+    }
+    :approve(plan) => {
+      edit job = @jobs[plan]
+      job.status = "approved"
+      job.approved_by = who.id
+      job.approved_at = reply.text_at("approved_at")
+    }
+    :cancel(plan) => @jobs[plan].status = "canceled"
+    :do_step(plan, number) => {
+      id = reply.int_at("steps.{number - 1}.made_id")
+      @make(id, @jobs[plan].held(), @jobs[plan].way[number - 1])
+      edit job = @jobs[plan]
+      job.made.push(id)
+      if job.made.size == job.way.size { job.status = "completed" }
+    }
+  }
+
+  true
+}
+
+fn Model.make(edit self, id: Int, parent: Int, material: Size) {
+  if @things[parent].kind == "mold" { @things[parent].uses -= 1 }
+  @things[id] = Thing {
+    kind: @shelf[material].makes.name,
+    design: @things[parent].design,
+    parent,
+    material,
+    size: made_from(@things[parent].size, @shelf[material]),
+    uses: @shelf[material].uses else 0,
+  }
+}
+
+fn Model.break_plans(edit self, piece: Int, keep: Int) {
+  for place, id in @holders(piece) {
+    if place >= keep { @jobs[id].status = "broken" }
+  }
+}
+
+fn Model.is_best(self, job: Job, tolerance: Int, minutes: Int) -> Bool {
+  sources = @free_relatives(job.piece)
+  if not sources.has(job.source) { return false }
+
+  var size = @things[job.source].size, is_mold = @things[job.source].kind == "mold"
+  for at in job.way {
+    if not @shelf[at].in_stock or (@shelf[at].makes == :mold) == is_mold { return false }
+    size = made_from(size, @shelf[at])
+    is_mold = not is_mold
+  }
+
+  wanted = @things[job.piece]
+  job.way.last() == wanted.material
+    and (size - wanted.size).abs() * 100 <= wanted.size * tolerance
+    and minutes == job.way.sum(at => @shelf[at].minutes)
+    and @best(job.piece, tolerance, sources) == (minutes, job.way.size)
+}
+
+// ## Comparing it with the database
+
+// A line for each piece and each plan.
+pub fn Model.lines(self) -> List<Text> {
+  things = @things.keys().sorted().map(id => {
+    thing = @things[id]
+    material = if thing.material is some(at) { "{@shelf[at].id}" } else { "0" }
+    "{id} {thing.kind} {thing.design} {thing.parent} {material} {thing.size} {thing.condition} {thing.uses}"
+  })
+
+  things + @jobs.keys().sorted().map(id => {
+    job = @jobs[id]
+    "{id} {job.status} {job.piece} {job.source} {job.held()} {job.approved_by} {job.made}"
+  })
+}
+
+pub fn saved_lines() -> List<Text> {
+  things = test_db.rows("""
+    select concat_ws(' ', id, kind, design_id, coalesce(parent_id, 0), coalesce(material_id, 0),
+      (size_mm * 1000)::bigint, condition, coalesce(uses_left, 0))
+    from piece order by id
+    """)
+  jobs = test_db.rows("""
+    select concat_ws(' ', id, status, piece_id, source_id, coalesce(held_id, 0), coalesce(approved_by, 0),
+      (select concat('[', string_agg(made_id::text, ', ' order by number), ']')
+        from plan_step where plan_id = plan.id))
+    from plan order by id
+    """)
+  (things + jobs).filter_map(row => row[0])
+}
