@@ -9,8 +9,7 @@ import ./model { Action, Model, Person, outcome, saved_lines }
 import ./workshop/material { Material }
 import ./workshop/samples { a_material }
 import ./studio {
-  Shop, admin, ask, cast, decide, do_step, hire, mark, rework, set_uses, status_of, stock,
-  torn_mask, try_to_take, with_server,
+  admin, ask, decide, do_step, hire, set_uses, status_of, stock, torn_mask, with_server,
 }
 
 with scenarios
@@ -44,6 +43,22 @@ const harms: [Sql] = [
     join root wanted on wanted.id = plan.piece_id
     join root got on got.id in (plan.source_id, step.made_id)
     where wanted.sculpture <> got.sculpture
+    """,
+  // A plan has someone mold a mold, or cast from a positive.
+  """
+    with form (plan_id, place, is_mold) as (
+      select plan.id, 0, piece.kind = 'mold' from plan join piece on piece.id = plan.source_id
+      union all select plan_id, number, makes = 'mold'
+      from plan_step join material on material.id = plan_step.material_id)
+    select plan_id from form group by plan_id
+    having (count(distinct (place % 2 = 0) = is_mold) <> 1 or count(*) <> max(place) + 1 or count(*) < 2)
+    """,
+  // A plan reserved or made something, and no supervisor had approved it.
+  """
+    select plan.id from plan join plan_step step on step.plan_id = plan.id
+    left join account on account.id = plan.approved_by
+    where (plan.held_id is not null or step.made_id is not null)
+      and account.role is distinct from 'supervisor'
     """,
 ]
 
@@ -148,53 +163,35 @@ test "one person at a time gets just the replies that the model gives" {
   expect outcomes.size == possible_outcomes
 }
 
-// Returns one of the ids that the query finds, or 0, which is nobody's.
-fn pick_id(edit rng: random.Rng, query: Sql) -> Int {
-  ids = test_db.rows(query)
-  if ids.is_empty() {
-    0
-  } else {
-    ids[rng.below(ids.size)][0]?.to_int() else panic("it's an id")
-  }
-}
+const orders = [[0, 1, 2], [0, 2, 1], [1, 0, 2], [1, 2, 0], [2, 0, 1], [2, 1, 0]]
 
-fn do_something(seed: Int, shop: Shop) -> Reply {
-  var rng = random.new(seed)
-  piece = pick_id(edit rng, "select id from piece order by id")
-  match rng.below(16) {
-    0 | 1 => try_to_take(piece, "molds", shop.plaster)
-    2 | 3 | 4 => try_to_take(piece, "casts", shop.foam)
-    5 | 6 => mark(piece, ["damaged", "lost", "intact"][rng.below(3)])
-    7 => set_uses(piece, rng.below(3))
-    8 => rework(piece)
-    9 | 10 => {
-      id = pick_id(
-        edit rng,
-        "select id from piece where (condition <> 'intact' or uses_left = 0) order by id",
-      )
-      ask(id, if rng.below(2) == 0 { 1 } else { 15 })
+// Returns the model after these requests, if in some order it gives their replies and the saved
+// rows.
+fn explain(before: Model, people: [Person], actions: [Action], replies: [Reply]) -> Model? {
+  saved = saved_lines()
+  for order in orders {
+    var model = copy before
+    if order.all(at => model.follow(people[at], actions[at], replies[at]))
+        and model.lines() == saved {
+      return model
     }
-    11 | 12 => decide(
-      pick_id(edit rng, "select id from plan where status = 'proposed' order by id"),
-      "approve",
-    )
-    13 => decide(pick_id(edit rng, "select id from plan order by id"), "cancel")
-    else => do_step(
-      pick_id(edit rng, "select id from plan where status = 'approved' order by id"),
-      1 + rng.below(2),
-    )
   }
+
+  none
 }
 
-test "three people working at random do none of the harms" {
+test "three people working at once are answered as if they took turns, and do none of the harms" {
   set_time_limit(5m)
   with_server(() => {
-    shop = torn_mask()
-    _ = stock("cast", -11)
-    for round in 0..150 {
-      statuses = tasks.map_index(3, person => do_something(round * 3 + person, shop).status())
-      expect statuses.all(status => status is 200 | 201 | 400 | 404 | 409)
+    var (model, people) = open_the_studio()
+    var rng = random.new(each(100, 101))
+    for _ in 0..200 {
+      actions = List.filled_by(3, _ => some_action(edit rng, model))
+      replies = tasks.map_index(3, at => model.send(people[at].client, actions[at]))
+      model = explain(model, people, actions, replies)
+        else panic("no order of {actions} gives {replies.map(reply => outcome(reply))}")
       for harm in harms { expect test_db.rows(harm).is_empty() }
+      wait(1s)
     }
 
     expect test_db.rows("select id from plan where status = 'completed'").size >= 3
