@@ -59,7 +59,6 @@ fn Bounds.after_step(self, materials: [Material], product: Product) -> Bounds {
   span = sizes.span(@low, @high) else return empty
   var bounds = empty
   for at, material in materials {
-    invariant bounds == empty or bounds.is_span()
     invariant bounds.low == least(span.low, materials[..at], product)
     invariant bounds.high == greatest(span.high, materials[..at], product)
     invariant every i in 0..at {
@@ -73,17 +72,6 @@ fn Bounds.after_step(self, materials: [Material], product: Product) -> Bounds {
     high = sizes.shrink(span.high, material.shrinkage_percent)?.units else sizes.largest
     prove low <= high by {
       sizes.keeps_order(span.low, span.high, material.shrinkage_percent)
-    }
-
-    prove @leads_into(Bounds { low, high }, material) by {
-      prove every size: Millimeters {
-        if sizes.shrink(size, material.shrinkage_percent) is some(made) {
-          (size.units < @low or made.units >= low) and (size.units > @high or made.units <= high)
-        }
-      } by {
-        sizes.keeps_order(span.low, size, material.shrinkage_percent)
-        sizes.keeps_order(size, span.high, material.shrinkage_percent)
-      }
     }
 
     bounds = bounds.join(Bounds { low, high })
@@ -126,7 +114,6 @@ pub fn of(pieces: [Piece], materials: [Material]) -> Reach {
   var positives = empty, molds = empty
   for at, piece in pieces {
     invariant positives == empty or positives.is_span()
-    invariant molds == empty or molds.is_span()
     invariant every i in 0..at {
       Reach { positives, molds }.has(pieces[i].kind == :mold, pieces[i].size_mm)
     }

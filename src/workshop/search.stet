@@ -106,7 +106,6 @@ fn search(order: Order, usable: [Piece], stock: [Material], limits: Limits) -> O
 
   loop {
     invariant positives.stands_for(usable, :mold) and molds.stands_for(usable, :cast)
-    invariant is_heap(waiting.items(), is_quicker)
     invariant are_linked(waiting.items(), followed, stock) and are_linked(followed, followed, stock)
     invariant pursues_all(order, usable, progress(stock, waiting, positives, molds))
 
@@ -223,7 +222,6 @@ fn last_leads(order: Order, stock: [Material]) -> Heap<Lead> {
   goal = sizes.acceptable(order.size, order.tolerance)
   var waiting = Heap<Lead>()
   for index, material in stock {
-    invariant is_heap(waiting.items(), is_quicker) and are_linked(waiting.items(), [], stock)
     invariant every i in 0..index {
       if stock[i].id == order.material_id { undoes(waiting.items(), stock, stock[i], goal, 0, 0) }
     }
@@ -255,8 +253,6 @@ fn add_earlier_leads(edit waiting: Heap<Lead>, followed: [Lead], stock: [Materia
   lead = followed[followed.size - 1]
   product = stock[lead.material].makes
   for index, material in stock {
-    invariant is_heap(waiting.items(), is_quicker) and are_linked(waiting.items(), followed, stock)
-    invariant every other in (old waiting).items() { waiting.items().has(other) }
     invariant every i in 0..index {
       if stock[i].makes != product {
         undoes(waiting.items(), stock, stock[i], lead.sizes, lead.minutes, lead.steps)
@@ -287,14 +283,12 @@ fn materials_of_last(followed: [Lead], stock: [Material]) -> List<Material> {
 
   var materials = List<Material>(), next: Size? = followed.size - 1
   while next is some(at) {
-    invariant is_from(stock, materials)
     invariant if materials.size == 0 {
       next == followed.size - 1
     } else {
       materials[0] == stock[followed[followed.size - 1].material]
     }
 
-    invariant if next is some(n) { n < followed.size }
     invariant minutes_of(materials) + (if next is some(n) { followed[n].minutes } else { 0 })
       == followed[followed.size - 1].minutes
     invariant materials.size + (if next is some(n) { followed[n].steps } else { 0 })

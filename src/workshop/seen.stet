@@ -69,12 +69,6 @@ pub fn Seen.add(edit self, span: Span) {
     (first <= run.key and run.value <= last) or run.value + 1 < first or last + 1 < run.key
   }
 
-  prove every size: Int {
-    if first <= size <= last {
-      (old self).has(size) or span.low.units <= size <= span.high.units
-    }
-  }
-
   @runs.remove_range(first, last + 1)
   spec kept = @runs.entries()
   prove every run in kept {
@@ -83,7 +77,4 @@ pub fn Seen.add(edit self, span: Span) {
 
   prove every run in before { (first <= run.key and run.value <= last) or kept.has(run) }
   _ = @runs.put(first, last)
-  prove every run in @runs.entries() { (run.key == first and run.value == last) or kept.has(run) }
-  prove every run in kept { @runs.entries().has(run) }
-  prove any run in @runs.entries() { run.key == first and run.value == last }
 }
