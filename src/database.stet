@@ -327,5 +327,6 @@ pub Migrations is db.Schema {
               end))
         """,
     ),
+    db_rules.on_insert("step_starts_undone", "plan_step", "new.made_id is null"),
   ]
 }

@@ -247,6 +247,20 @@ fn approval(plan: Int, by: Int?) -> Sql {
     """
 }
 
+fn copy_of_the_plan(status: Str, first_made: Int?) -> Sql {
+  """
+    with added as (
+      insert into plan (status, held_id, piece_id, material_id, target_mm, tolerance_percent,
+        source_id, size_mm, minutes, proposed_by)
+      select {status}::text, case {status}::text when 'approved' then source_id end, piece_id,
+        material_id, target_mm, tolerance_percent, source_id, size_mm, minutes, proposed_by
+      from plan returning id)
+    insert into plan_step
+    select added.id, number, material_id, size_mm, case number when 1 then {first_made}::bigint end
+    from added, plan_step
+    """
+}
+
 test "the database lets only a supervisor approve, and only a proposal" {
   with_server(() => {
     id = ask(torn_mask().mask, 0).int_at("id")
@@ -257,15 +271,7 @@ test "the database lets only a supervisor approve, and only a proposal" {
     expect breaks("only_a_supervisor_approves", "update plan set approved_by = {sue}")
     expect breaks(
       "plan_starts_as_a_proposal",
-      """
-        with added as (
-          insert into plan (status, held_id, piece_id, material_id, target_mm, tolerance_percent,
-            source_id, size_mm, minutes, proposed_by)
-          select 'approved', source_id, piece_id, material_id, target_mm, tolerance_percent,
-            source_id, size_mm, minutes, proposed_by
-          from plan returning id)
-        insert into plan_step select added.id, number, material_id, size_mm from added, plan_step
-        """,
+      copy_of_the_plan(status: "approved", first_made: none),
     )
 
     expect objection(approval(id, by: sue)) is none
@@ -296,6 +302,7 @@ test "the database keeps a plan's progress in step with the pieces that were mad
     other_material = mold(shop.sculpture, stock("mold", 0))
     other_parent = mold(sculpt(300), shop.plaster)
     expect breaks("step_makes_what_it_says", step_done(1, right))
+    expect breaks("step_starts_undone", copy_of_the_plan(status: "proposed", first_made: right))
 
     _ = decide(id, "approve")
     expect breaks("plan_holds_what_it_needs_next", "update plan set held_id = {right}")
