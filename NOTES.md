@@ -7,6 +7,9 @@
 - **Does every material work with every other?** We assume so, and that any intact positive can be
   molded without harm. The supervisor is the one who knows better.
 - **Is a spare an answer?** We assume not, since it may be in use. A plan always makes a new piece.
+- **May the search give up on a plan that exists?** We assume so, if it says that it gave up and not
+  that there's none. With eight everyday materials, it does for a copy that's 4% larger than its
+  sculpture, within 0.1%. Within 1%, it finds a plan of 30 steps.
 
 ## Rules that must always hold
 1. Every plan alternates molds and positive forms.
@@ -40,7 +43,8 @@ Plans
 - Of equally quick plans, one with the fewest steps is chosen. If several pieces suit those steps,
   it starts from the one that ends nearest the wanted size.
 - A search gives up with 422 `search_too_large` after a million candidate steps, or if the quickest
-  plan has over 1,000 steps. That's likeliest with a tolerance near zero.
+  plan has over 1,000 steps. That's likeliest with a tolerance near zero, or if the piece has to
+  grow by way of a material that barely expands.
 - A proposal reserves nothing. It's refused at approval if it no longer works, or if its piece has
   been repaired. A piece has one approved plan at a time.
 - An approved plan reserves the piece that its next step is taken from: one use of a mold, or the

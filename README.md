@@ -54,23 +54,48 @@ A list has up to 100 `items`; pass its `next` as `?after=` for more. A refusal h
 needs no token. NOTES.md has the finer rules.
 
 ## What's proved, and what isn't
-**Proved**
+**Proved,** of the code in src/workshop/
 - Each step's size is the one before less its shrinkage, to the nearest micrometer, and the sizes
   that count as within a tolerance are exactly those that are.
-- The check on a plan only passes one that alternates molds and positives, ends within the tolerance
-  in the material asked for, uses materials in stock, and starts from an intact piece of the same
-  design that has room for one more reservation.
+- The check on a plan passes every good plan, and no other. A good plan alternates molds and
+  positives, ends within the tolerance in the material asked for, uses materials in stock, and starts
+  from an intact piece of the same design that has room for one more reservation. Its minutes are
+  the sum of its steps', and its size is what they make from its source.
+- If the search finds a plan, no good plan of any length is quicker, or as quick with fewer steps,
+  and no other piece that suits its steps would end nearer the wanted size. If it says that there's
+  no plan, there's no good one.
 - Given a piece's record, it counts as free exactly when it could serve one more plan. After damage
   or wear, the number of reservations to drop is the fewest that leaves none it can't serve.
 
+**Where the proofs stop**
+- They're about the pieces and materials that the code is handed. Loading those, saving a plan and
+  replying aren't proved.
+- They let the search give up, and don't say that it ends or never panics. That it does answer is
+  only tested.
+
 **Checked as it runs**
-- Every plan goes through that check when it's found, and again when it's approved. The search
-  itself isn't proved.
-- At each commit, the database refuses an overbooked piece, a plan outside its tolerance or from
-  another design, and a mold or a cast that doesn't alternate with its parent or share its design.
+- Every plan goes through that check when it's found, and again when it's approved.
+- At each commit, the database refuses these, whichever route or program sent them:
+  - A piece that's booked for more plans than it can serve.
+  - A mold or a cast that doesn't alternate with its parent, share its design or follow from its
+    size, or whose parent is damaged, lost or altered.
+  - A change to a piece's lineage or size, to a material apart from its stock, or to what a plan
+    and its steps were proposed as. An alteration can't be undone, nor a piece or a plan deleted.
+  - A plan that's outside its tolerance or from another design, or whose steps don't alternate,
+    follow in size, end in its size and material, or add up to its minutes.
+  - An approval that doesn't name a supervisor, or a plan that goes back to an earlier status.
+  - A step's piece that isn't in its material or taken from the piece before, a reservation on
+    anything but what the plan needs next, and a plan that's completed with a step left.
+- Most of those rules look at a row as it's written, so they don't go back over older ones.
 
 **Only tested**
-- That the plan is the quickest, and that one is found if there is one. The search is compared with
-  trying every sequence of up to six steps.
-- Loading and saving records, counting reservations, giving an altered piece a new design, who may
-  do what, and requests that race, repeat or meet a crash.
+- That the search answers within its quota. It's compared with trying every sequence of up to six
+  steps, and with a forward search for longer plans, such as ones of 22 to 70 steps in eight
+  everyday materials.
+- That a valid request is accepted, and any other gets the right refusal. Random requests about
+  pieces, stock and plans, one at a time and three at once, have to get the status and leave the
+  rows that a plain model says. That covers counting reservations, a cast using up a mold's use,
+  giving an altered piece a new design, and recording the real caller as the approver.
+- Signing in, who may manage accounts, and requests that repeat or meet a crash.
+- That the built server can be stopped or killed between a plan's steps or during one, and carry on
+  with no step lost or done twice.
