@@ -1,6 +1,6 @@
 import keys
 import server/scenarios { anonymous }
-import ./studio { admin, hire, with_server }
+import ./studio { admin, hire, is_conflict, with_server }
 
 with scenarios
 with Keys, keys.KeyChecks = studio.test_keys()
@@ -21,5 +21,13 @@ test "only a supervisor lists the accounts, and the list has no tokens" {
     expect hire("ann").get("/accounts").status() == 403
     expect admin().get("/accounts").json_at("items.1")
       == `{"id":2,"name":"ann","role":"technician"}`
+  })
+}
+
+test "the admin's token is a setting, so nobody is given a second one" {
+  with_server(() => {
+    expect is_conflict(hire("sue", "supervisor").post("/accounts/1/token", ""), "set_at_startup")
+    expect is_conflict(admin().post("/accounts/1/token", ""), "set_at_startup")
+    expect admin().get("/accounts").status() == 200
   })
 }
