@@ -328,5 +328,14 @@ pub Migrations is db.Schema {
         """,
     ),
     db_rules.on_insert("step_starts_undone", "plan_step", "new.made_id is null"),
+
+    // The admin signs in by ADMIN_TOKEN alone, so that changing it shuts out whoever had the last.
+    db.step(
+      "end_admins_stored_token",
+      """
+        update account set token_hash = null where id = 1;
+        alter table account add constraint admin_has_no_stored_token check (id <> 1 or token_hash is null)
+        """,
+    ),
   ]
 }

@@ -101,6 +101,14 @@ test "the database keeps an altered piece's descendants out of the earlier desig
   })
 }
 
+test "the database stores a token for anyone but the admin" {
+  with_server(() => {
+    _ = hire("ann")
+    expect breaks("admin_has_no_stored_token", "update account set token_hash = 'x' where id = 1")
+    expect objection("update account set token_hash = 'x' where id = 2") is none
+  })
+}
+
 fn a_cast(parent: Int, design: Int, material: Int, size: Length = 270) -> Sql {
   """
     insert into piece (name, kind, parent_id, design_id, material_id, size_mm)
