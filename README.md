@@ -36,7 +36,7 @@ Each needs a bearer token, and those marked S need a supervisor's. A `?` marks a
 | Route | Fields | |
 |-|-|-|
 | `POST /accounts` S | `name`, `role` (`technician` or `supervisor`) | `GET /accounts` S lists them |
-| `POST /accounts/:id/token` S | | Gives a new token, and ends the last one |
+| `POST /accounts/:id/token` S | | Gives a new token, and ends the last one. For the admin, change ADMIN_TOKEN instead |
 | `POST /materials` | `name`, `makes` (`mold` or `cast`), `shrinkage_percent`, `minutes`, and for molds `uses` | `GET /materials` lists them |
 | `PATCH /materials/:id` | `in_stock` | |
 | `POST /sculptures` | `name`, `size_mm` | Starts a design |
@@ -83,6 +83,7 @@ needs no token. NOTES.md has the finer rules.
     and its steps were proposed as. An alteration can't be undone, nor a piece or a plan deleted.
   - A plan that's outside its tolerance or from another design, or whose steps don't alternate,
     follow in size, end in its size and material, or add up to its minutes.
+  - A stored token for the admin.
   - An approval that doesn't name a supervisor, or a plan that goes back to an earlier status.
   - A step's piece that isn't in its material or taken from the piece before, a reservation on
     anything but what the plan needs next, and a plan that's completed with a step left.

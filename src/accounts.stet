@@ -1,4 +1,5 @@
 // Supervisors add accounts, and hand out their tokens.
+import error
 import json { Json }
 import sql { Row }
 import server/auth
@@ -37,6 +38,10 @@ fn list_accounts(supervisor: Supervisor, paging: owned.Wanted<100>) -> Page<Acco
 
 // The account's last token stops working. `must_change` fails with 404 if no row matches.
 fn replace_token(supervisor: Supervisor, edit tx: Tx, id: Int) -> http.Response {
+  if id == access.admin_id {
+    fail error.conflict("to replace the admin's token, change ADMIN_TOKEN", code: "set_at_startup")
+  }
+
   token = auth.new_token()
   tx.must_change(
     "update {access.accounts(supervisor)} set token_hash = {token.hash} where id = {id}"
