@@ -1,5 +1,6 @@
 import keys
-import server/scenarios { anonymous }
+import tasks
+import server/scenarios { TestClient, anonymous, wait }
 import ./studio { admin, hire, is_conflict, with_server }
 
 with scenarios
@@ -29,5 +30,34 @@ test "the admin's token is a setting, so nobody is given a second one" {
     expect is_conflict(hire("sue", "supervisor").post("/accounts/1/token", ""), "set_at_startup")
     expect is_conflict(admin().post("/accounts/1/token", ""), "set_at_startup")
     expect admin().get("/accounts").status() == 200
+  })
+}
+
+// Sends the request with a body that takes a second to arrive, and meanwhile ends the token of this
+// account. Returns the request's status.
+fn status_if_token_ends(
+  account: Int,
+  client: TestClient,
+  method: Str,
+  path: Str,
+  body: Str,
+) -> Int {
+  statuses = tasks.map_index(2, at => {
+    if at == 0 {
+      return client.with_slow_body(1s).call(method, path, body).status()
+    }
+
+    wait(300ms)
+    admin().post("/accounts/{account}/token", "").status()
+  })
+
+  expect statuses[1] == 201
+  statuses[0]
+}
+
+test "a supervisor whose token has ended can't finish a request for a new one" {
+  with_server(() => {
+    sue = hire("sue", "supervisor")
+    expect status_if_token_ends(2, sue, "POST", "/accounts/2/token", "\{}") == 401
   })
 }
