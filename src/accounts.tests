@@ -1,7 +1,8 @@
 import keys
 import tasks
 import server/scenarios { TestClient, anonymous, wait }
-import ./studio { admin, hire, is_conflict, with_server }
+import server/test_db
+import ./studio { admin, hire, is_conflict, new_token_for, torn_mask, with_server }
 
 with scenarios
 with Keys, keys.KeyChecks = studio.test_keys()
@@ -60,4 +61,49 @@ test "a supervisor whose token has ended can't finish a request for a new one" {
     sue = hire("sue", "supervisor")
     expect status_if_token_ends(2, sue, "POST", "/accounts/2/token", "\{}") == 401
   })
+}
+
+test "no write is saved for a token that ended while the request was arriving" {
+  with_server(() => {
+    shop = torn_mask()
+    _ = hire("sue", "supervisor")
+    _ = hire("ann")
+
+    // In this order, each of these works for a caller whose token is good.
+    for (method, path, body) in [
+      ("POST", "/accounts", `{"name":"Bob","role":"supervisor"}`),
+      ("POST", "/accounts/3/token", `{}`),
+      ("POST", "/pieces/{shop.mask}/plans", `{"tolerance_percent":0}`),
+      ("POST", "/plans/1/approve", `{}`),
+      ("POST", "/plans/1/steps/1", `{"name":"Mold"}`),
+      ("POST", "/plans/1/cancel", `{}`),
+      ("POST", "/pieces/{shop.sculpture}/molds", `{"name":"Mold","material_id":1}`),
+      ("PATCH", "/pieces/{shop.mold}", `{"uses_left":1}`),
+      ("POST", "/pieces/{shop.mold}/casts", `{"name":"Mask","material_id":2}`),
+      ("POST", "/pieces/{shop.sculpture}/alterations", `{"name":"Longer ears"}`),
+      ("POST", "/sculptures", `{"name":"Troll","size_mm":900}`),
+      ("POST", "/materials", `{"name":"Wax","makes":"cast","shrinkage_percent":2,"minutes":9}`),
+      ("PATCH", "/materials/{shop.foam}", `{"in_stock":false}`),
+    ] {
+      (sue, before) = (new_token_for("sue", 2), all_but_sues_token())
+      expect (path, status_if_token_ends(2, sue, method, path, body)) == (path, 401)
+      expect all_but_sues_token() == before
+
+      slow = new_token_for("sue", 2).with_slow_body(1s)
+      expect slow.call(method, path, body).status() is 200 | 201
+      expect all_but_sues_token() != before
+    }
+  })
+}
+
+fn all_but_sues_token() -> List<Text> {
+  rows = test_db.rows("""
+    select account::text from account where id <> 2
+    union all select material::text from material
+    union all select piece::text from piece
+    union all select plan::text from plan
+    union all select plan_step::text from plan_step
+    order by 1
+    """)
+  rows.filter_map(row => row[0])
 }

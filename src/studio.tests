@@ -25,8 +25,11 @@ pub fn admin() -> TestClient { with_token("admin", admin_token) }
 
 pub fn hire(name: Str, role: Str = "technician") -> TestClient {
   body = json.object().text("name", name).text("role", role).finish()
-  id = admin().post("/accounts", body).int_at("id")
-  with_token(name, admin().post("/accounts/{id}/token", "").text_at("token"))
+  new_token_for(name, admin().post("/accounts", body).int_at("id"))
+}
+
+pub fn new_token_for(name: Str, account: Int) -> TestClient {
+  with_token(name, admin().post("/accounts/{account}/token", "").text_at("token"))
 }
 
 pub fn is_conflict(reply: Reply, code: Str) -> Bool {
