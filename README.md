@@ -97,6 +97,7 @@ needs no token. NOTES.md has the finer rules.
   pieces, stock and plans, one at a time and three at once, have to get the status and leave the
   rows that a plain model says. That covers counting reservations, a cast using up a mold's use,
   giving an altered piece a new design, and recording the real caller as the approver.
-- Signing in, who may manage accounts, and requests that repeat or meet a crash.
+- Signing in, who may manage accounts, that a replaced token can't finish a request that was still
+  arriving, and requests that repeat or meet a crash.
 - That the built server can be stopped or killed between a plan's steps or during one, and carry on
   with no step lost or done twice.

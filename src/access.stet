@@ -1,19 +1,18 @@
 // Who is calling, and which rows they may reach. The studio's people all see the same workshop, so
 // only the accounts are kept apart.
 
+import error
 import json { Json }
 import keys
 import sql { Row }
 import server/auth
+import server/db { Tx }
 import server/http { SignedIn, Staff }
 import server/row_ids
 import server/tables
+import server/verbs
 
-// ## Callers
-// A handler that takes a SignedIn is for everyone in the studio. One that takes a Supervisor
-// refuses technicians.
-
-pub type Supervisor = Staff<Text>
+// ## Signing in
 
 // In order of rank, since the library knows a role by its number.
 pub type Role = technician | supervisor
@@ -23,26 +22,66 @@ pub Role is Row
 // The first migration adds this account, which is a supervisor.
 pub const admin_id = 1
 
+// Whose token a request began with. The admin's is a setting, and any other is stored as its hash.
+pub type Bearer { account_id: Int, stored_hash: [u8; 32]? }
+
 data TokenOwner is Row { id: Int, role: Role }
 
-// The admin's token is a setting. Every other is stored, as its hash.
-pub fn sign_in(request: http.SignInRequest, admin_token: keys.Key) -> auth.SignIn<Text> {
+pub fn sign_in(request: http.SignInRequest, admin_token: keys.Key) -> auth.SignIn<Bearer> {
   proof = auth.verify_key("ADMIN_TOKEN", request.bearer(), admin_token) catch e {
     return auth.key_unavailable(e)
   }
 
   if proof is not none {
-    return auth.by_proof_lookup(proof, _ => :found("{admin_id}", Int(Role.supervisor)))
+    return auth.by_proof_lookup_with_id(
+      proof,
+      _ => :found(Bearer { account_id: admin_id, stored_hash: none }, Int(Role.supervisor)),
+      bearer => "{bearer.account_id}",
+    )
   }
 
-  auth.by_hash(request.bearer(), hash => {
-    owner = Accounts.whole().find_by_token<TokenOwner>("token_hash", hash) else return :unknown
-    :found("{owner.id}", Int(owner.role))
-  })
+  auth.by_hash_with_id(
+    request.bearer(),
+    hash => {
+      owner = Accounts.whole().find_by_token<TokenOwner>("token_hash", hash) else return :unknown
+      :found(Bearer { account_id: owner.id, stored_hash: hash }, Int(owner.role))
+    },
+    bearer => "{bearer.account_id}",
+  )
 }
 
-pub fn account_id(caller_id: Str) -> Int {
-  caller_id.to_int() else panic("sign_in gives an account's number")
+// ## Callers
+// A handler that takes a Member is for everyone in the studio. One that takes a Supervisor refuses
+// technicians. A token may end while its request is arriving, so each is admitted only if the token
+// is still good in the handler's own transaction.
+
+pub check Member { pub account_id: Int }
+
+pub Member is verbs.Caller<Bearer> {
+  checks = ["current token"]
+
+  fn admit(take by: SignedIn<Bearer>, _given: (), edit tx: Tx) -> Member {
+    check_token(edit tx, by.id, by.owner())
+    Member { account_id: by.id.account_id }
+  }
+}
+
+pub check Supervisor { pub account_id: Int, staff: Staff<Bearer> }
+
+pub Supervisor is verbs.Caller<Bearer> {
+  checks = ["current token"]
+
+  fn admit(take by: Staff<Bearer>, _given: (), edit tx: Tx) -> Supervisor {
+    check_token(edit tx, by.id, http.caller_of_staff(by).owner())
+    Supervisor { account_id: by.id.account_id, staff: by }
+  }
+}
+
+fn check_token(edit tx: Tx, bearer: Bearer, me: auth.Owner) {
+  hash = bearer.stored_hash else return
+  if tx.one<Int>("select id from {Accounts.readable(me)} where token_hash = {hash}") is none {
+    fail error.new(401, "the token has been replaced")
+  }
 }
 
 // ## Tables
@@ -55,7 +94,7 @@ Accounts is tables.OfMember {
 }
 
 pub fn accounts(supervisor: Supervisor) -> sql.Writable<Accounts, sql.Everyone> {
-  Accounts.whole().for_staff(supervisor)
+  Accounts.whole().for_staff(supervisor.staff)
 }
 
 pub type Materials {}

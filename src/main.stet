@@ -11,7 +11,7 @@ import system
 import server/config
 import server/db { Db }
 import server/http
-import ./access { Role }
+import ./access { Bearer, Role }
 import ./accounts
 import ./database
 import ./materials
@@ -19,7 +19,7 @@ import ./pieces
 import ./plans
 import ./reservations
 
-fn add_routes(edit router: http.Router<Text>) {
+fn add_routes(edit router: http.Router<Bearer>) {
   accounts.add_routes(edit router)
   materials.add_routes(edit router)
   pieces.add_routes(edit router)

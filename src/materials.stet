@@ -2,15 +2,15 @@
 import error
 import json { Json }
 import server/db { Page, Tx }
-import server/http { Created, SignedIn }
+import server/http { Created }
 import server/owned
 import server/row_ids { Id }
 import server/verbs { Verbs }
-import ./access { Materials }
+import ./access { Bearer, Materials, Member }
 import ./workshop/material { Material, Minutes, Product, Uses }
 import ./workshop/sizes { Shrinkage }
 
-pub fn add_routes(edit router: http.Router<Text>) {
+pub fn add_routes(edit router: http.Router<Bearer>) {
   router.change("POST /materials", add_material)
   router.read("GET /materials", list_materials)
   router.change("PATCH /materials/:id", set_stock)
@@ -33,7 +33,7 @@ data NewMaterial is Json {
   uses: Uses?,
 }
 
-fn add_material(_: SignedIn<Text>, edit tx: Tx, new: NewMaterial) -> Created<Material> {
+fn add_material(_: Member, edit tx: Tx, new: NewMaterial) -> Created<Material> {
   match new.makes {
     :mold =>
       error.check(new.uses is some(uses) and uses > 0, "a mold material needs 1 or more uses")
@@ -50,14 +50,14 @@ fn add_material(_: SignedIn<Text>, edit tx: Tx, new: NewMaterial) -> Created<Mat
   Created(added)
 }
 
-fn list_materials(_: SignedIn<Text>, paging: owned.Wanted<100>) -> Page<Material> {
+fn list_materials(_: Member, paging: owned.Wanted<100>) -> Page<Material> {
   db.page<Material>(access.materials(), "id", paging.page())
 }
 
 data Stock is Json { in_stock: Bool }
 
 // A material that was entered wrongly is taken out of stock, and added again.
-fn set_stock(_: SignedIn<Text>, edit tx: Tx, id: Int, stock: Stock) -> Material {
+fn set_stock(_: Member, edit tx: Tx, id: Int, stock: Stock) -> Material {
   before = error.found(tx.find<Material>(access.materials(), id))
   namesake = tx.one<Int>("""
     select id from {access.materials()}

@@ -4,18 +4,18 @@ import format
 import json { Json }
 import sql
 import server/db { Page, Tx }
-import server/http { Created, SignedIn }
+import server/http { Created }
 import server/owned
 import server/row
 import server/row_ids { Id }
 import server/verbs { Verbs }
-import ./access { Materials, Pieces }
+import ./access { Bearer, Materials, Member, Pieces }
 import ./materials { Name }
 import ./workshop/material { Material, Product, Uses }
 import ./workshop/piece { Condition, Kind, Obstacle, Piece, gives }
 import ./workshop/sizes { Millimeters }
 
-pub fn add_routes(edit router: http.Router<Text>) {
+pub fn add_routes(edit router: http.Router<Bearer>) {
   router.change("POST /sculptures", add_sculpture)
   router.change("POST /pieces/:id/alterations", alter)
   router.change("POST /pieces/:id/molds", add_mold)
@@ -47,11 +47,11 @@ pub fn refusal(obstacle: Obstacle) -> error.Error {
 
 // ## Reading
 
-fn show_piece(_: SignedIn<Text>, edit tx: Tx, id: Id<Pieces>) -> Piece { find(edit tx, id) }
+fn show_piece(_: Member, edit tx: Tx, id: Id<Pieces>) -> Piece { find(edit tx, id) }
 
 data Filter is http.Query { design_id: Int?, kind: Kind?, condition: Condition? }
 
-fn list_pieces(_: SignedIn<Text>, filter: Filter, paging: owned.Wanted<100>) -> Page<Piece> {
+fn list_pieces(_: Member, filter: Filter, paging: owned.Wanted<100>) -> Page<Piece> {
   var rows = all()
   if filter.design_id is some(design_id) { rows = rows.where("design_id = {design_id}") }
   if filter.kind is some(kind) { rows = rows.where("kind = {kind}") }
@@ -63,7 +63,7 @@ fn list_pieces(_: SignedIn<Text>, filter: Filter, paging: owned.Wanted<100>) -> 
 
 data NewSculpture is Json { name: Name, size_mm: Millimeters }
 
-fn add_sculpture(_: SignedIn<Text>, edit tx: Tx, new: NewSculpture) -> Created<Piece> {
+fn add_sculpture(_: Member, edit tx: Tx, new: NewSculpture) -> Created<Piece> {
   Created(start_design(edit tx, new, reworked_from: none))
 }
 
@@ -71,7 +71,7 @@ data Alteration is Json { name: Name, size_mm: Millimeters? }
 
 // The reworked piece gets a new id and a new design. Whatever was taken from it before keeps the
 // earlier design, and nothing more can be taken under the old id.
-fn alter(_: SignedIn<Text>, edit tx: Tx, id: Id<Pieces>, change: Alteration) -> Created<Piece> {
+fn alter(_: Member, edit tx: Tx, id: Id<Pieces>, change: Alteration) -> Created<Piece> {
   before = find(edit tx, id)
   if before.kind == :mold {
     fail error.conflict("a mold can't be resculpted", code: "wrong_kind")
@@ -99,11 +99,11 @@ fn start_design(edit tx: Tx, new: NewSculpture, reworked_from: Id<Pieces>?) -> P
 
 data NewPiece is Json { name: Name, material_id: Id<Materials> }
 
-fn add_mold(_: SignedIn<Text>, edit tx: Tx, id: Id<Pieces>, new: NewPiece) -> Created<Piece> {
+fn add_mold(_: Member, edit tx: Tx, id: Id<Pieces>, new: NewPiece) -> Created<Piece> {
   Created(record(edit tx, id, :mold, new))
 }
 
-fn add_cast(_: SignedIn<Text>, edit tx: Tx, id: Id<Pieces>, new: NewPiece) -> Created<Piece> {
+fn add_cast(_: Member, edit tx: Tx, id: Id<Pieces>, new: NewPiece) -> Created<Piece> {
   Created(record(edit tx, id, :cast, new))
 }
 
@@ -144,7 +144,7 @@ Report is Json { null_is_none = false }
 data Reported is Json { piece: format.Flat<Piece>, broken_plan_ids: List<Int> }
 
 // Damage has already happened, so a reservation never stops it from being recorded.
-fn report(_: SignedIn<Text>, edit tx: Tx, id: Id<Pieces>, seen: Report) -> Reported {
+fn report(_: Member, edit tx: Tx, id: Id<Pieces>, seen: Report) -> Reported {
   before = find(edit tx, id)
   error.check(seen.uses_left is none or before.kind == :mold, "only a mold has uses")
   error.check(seen.condition != :altered, "record an alteration at /pieces/:id/alterations")

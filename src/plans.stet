@@ -4,12 +4,12 @@ import format
 import json { Json }
 import sql { Row }
 import server/db { Page, Tx }
-import server/http { Created, SignedIn }
+import server/http { Created }
 import server/owned
 import server/row
 import server/row_ids { Id }
 import server/verbs { Verbs }
-import ./access { Materials, Pieces, Plans }
+import ./access { Bearer, Materials, Member, Pieces, Plans }
 import ./materials
 import ./pieces
 import ./workshop/material { Material }
@@ -18,7 +18,7 @@ import ./workshop/recipe { Order, Recipe }
 import ./workshop/search
 import ./workshop/sizes { Millimeters, Tolerance }
 
-pub fn add_routes(edit router: http.Router<Text>) {
+pub fn add_routes(edit router: http.Router<Bearer>) {
   router.change_after("POST /pieces/:id/plans", find_recipe, propose)
   router.read("GET /plans", list_plans)
   router.query("GET /plans/:id", show_plan)
@@ -78,11 +78,11 @@ pub fn in_full(edit tx: Tx, id: Id<Plans>) -> FullPlan {
   FullPlan { plan: format.Flat(find(edit tx, id)), steps: steps_of(edit tx, id) }
 }
 
-fn show_plan(_: SignedIn<Text>, edit tx: Tx, id: Id<Plans>) -> FullPlan { in_full(edit tx, id) }
+fn show_plan(_: Member, edit tx: Tx, id: Id<Plans>) -> FullPlan { in_full(edit tx, id) }
 
 data Filter is http.Query { piece_id: Int?, status: Status? }
 
-fn list_plans(_: SignedIn<Text>, filter: Filter, paging: owned.Wanted<100>) -> Page<Plan> {
+fn list_plans(_: Member, filter: Filter, paging: owned.Wanted<100>) -> Page<Plan> {
   var rows = access.plans()
   if filter.piece_id is some(piece_id) { rows = rows.where("piece_id = {piece_id}") }
   if filter.status is some(status) { rows = rows.where("status = {status}") }
@@ -104,7 +104,7 @@ data Wanted is Json {
 // The search runs outside the transaction, so that it holds nobody up. The workshop may change
 // before the plan is saved, just as it may afterward.
 fn find_recipe(
-  _: SignedIn<Text>,
+  _: Member,
   take _key: http.CallKey,
   request: http.Request,
   id: Id<Pieces>,
@@ -174,14 +174,14 @@ data NewStep is Row {
   size_mm: Millimeters,
 }
 
-fn propose(caller: SignedIn<Text>, edit tx: Tx, found: Recipe) -> Created<FullPlan> {
+fn propose(caller: Member, edit tx: Tx, found: Recipe) -> Created<FullPlan> {
   order = found.order
   plan_id = row.required(tx.execute_one<Id<Plans>>("""
     insert into {access.plans()} (
       piece_id, material_id, target_mm, tolerance_percent, source_id, size_mm, minutes, proposed_by)
     values (
       {order.piece.id}, {order.material_id}, {order.size}, {order.tolerance},
-      {found.source.id}, {found.size()}, {found.minutes()}, {access.account_id(caller.id)})
+      {found.source.id}, {found.size()}, {found.minutes()}, {caller.account_id})
     returning id
     """))
 

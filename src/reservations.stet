@@ -3,17 +3,17 @@
 import error
 import json { Json }
 import server/db { Tx }
-import server/http { SignedIn }
+import server/http
 import server/row_ids { Id }
 import server/verbs { Verbs }
-import ./access { Plans, Supervisor }
+import ./access { Bearer, Member, Plans, Supervisor }
 import ./materials { Name }
 import ./pieces
 import ./plans { FullPlan, Plan }
 import ./workshop/piece { Piece }
 import ./workshop/recipe { Flaw, Order, Recipe }
 
-pub fn add_routes(edit router: http.Router<Text>) {
+pub fn add_routes(edit router: http.Router<Bearer>) {
   router.change("POST /plans/:id/approve", approve)
   router.change("POST /plans/:id/steps/:number", finish_step)
   router.change("POST /plans/:id/cancel", cancel)
@@ -38,7 +38,7 @@ fn approve(supervisor: Supervisor, edit tx: Tx, id: Id<Plans>) -> FullPlan {
   tx.must_change("""
     update {access.plans()}
     set status = 'approved', held_id = {current.source.id},
-      approved_by = {access.account_id(supervisor.id)}, approved_at = now()
+      approved_by = {supervisor.account_id}, approved_at = now()
     where id = {id}
     """)
   plans.in_full(edit tx, id)
@@ -70,7 +70,7 @@ fn refusal(flaw: Flaw) -> error.Error {
 data Made is Json { name: Name }
 
 // Records the step's piece, and moves the plan's reservation on to it.
-fn finish_step(_: SignedIn<Text>, edit tx: Tx, id: Id<Plans>, number: Int, new: Made) -> FullPlan {
+fn finish_step(_: Member, edit tx: Tx, id: Id<Plans>, number: Int, new: Made) -> FullPlan {
   plan = plans.find(edit tx, id)
   held_id = plan.held_id else fail wrong_status(plan)
   steps = plans.steps_of(edit tx, id)
