@@ -295,3 +295,26 @@ test "it agrees with the forward model in 300 workshops, whose plans are of any 
     expect lengths.count(steps => fewest <= steps <= most) >= 20
   }
 }
+
+// ## Remaking a piece the way that it was made
+
+const full_shelf: List<Material> = everyday_shelf[..] + [
+  a_material(9, :cast, 0.6, 15),      // fast resin
+  a_material(10, :cast, 1.5, 60),     // gelatin
+  a_material(11, :cast, 0.3, 720),    // epoxy
+  a_material(12, :cast, 4, 1440),     // slip latex
+  a_material(13, :cast, -0.39, 75),   // gypsum cement
+  a_material(14, :cast, 0.1, 240),    // silicone skin
+  a_material(15, :cast, 1.2, 30),     // urethane foam
+  a_material(16, :mold, 0.25, 20),    // lifecasting silicone
+  a_material(17, :mold, 0.4, 25),     // putty
+  a_material(18, :mold, 0.5, 1440),   // fiberglass
+  a_material(19, :mold, 0.15, 1440),  // urethane rubber
+  a_material(20, :mold, 0.05, 2880),  // epoxy
+]
+
+test "with twenty materials, a mask is remade exactly from its sculpture, in the same two steps" {
+  order = an_order(full_shelf[0], 269.73, 0)
+  outcome = quickest(order, [a_piece(1, :sculpture, 300)], full_shelf, plenty)
+  expect outcome is :found(found) and found.steps.size == 2 and found.minutes() == 1_200
+}
