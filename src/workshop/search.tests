@@ -1,7 +1,7 @@
 import random
 import server/row_ids { Id }
 import /src/access { Pieces }
-import ./forward { best_forward }
+import ./forward { best_forward, made_from }
 import ./piece { Kind }
 import ./samples { a_material, a_piece, an_order }
 import ./sizes { Length, Percent }
@@ -317,4 +317,33 @@ test "with twenty materials, a mask is remade exactly from its sculpture, in the
   order = an_order(full_shelf[0], 269.73, 0)
   outcome = quickest(order, [a_piece(1, :sculpture, 300)], full_shelf, plenty)
   expect outcome is :found(found) and found.steps.size == 2 and found.minutes() == 1_200
+}
+
+// Makes a piece in up to four steps, and asks for another like it. That there's a plan is known
+// beforehand, so giving up is no answer.
+fn is_remade(seed: Int) -> Bool {
+  var rng = random.new(seed)
+  materials = full_shelf.filter(material => everyday_shelf.has(material) or rng.below(4) > 0)
+  sculpture = a_piece(1, :sculpture, Length.units(20_000 + rng.below(480_000)))
+  var size = sculpture.size_mm.units, way = List<Material>()
+  for step in 0..1 + rng.below(4) {
+    suitable = materials.filter(material => material.makes == Product.all[step % 2])
+    way.push(suitable[rng.below(suitable.size)])
+    size = made_from(size, way[step])
+  }
+
+  tolerance = Percent.units([0, 1, 10, 100][rng.below(4)])
+  order = an_order(way[way.size - 1], Length.units(size), tolerance)
+  quickest(order, [sculpture], materials, plenty) is :found(found)
+    and found.minutes() <= way.sum(material => material.minutes)
+}
+
+test "in 200 workshops, what was made from a sculpture can be made again, however exactly" {
+  set_time_limit(5m)
+  var missed = List<Int>()
+  for seed in 0..200 {
+    if not is_remade(seed) { missed.push(seed) }
+  }
+
+  expect missed == []
 }
