@@ -8,8 +8,9 @@
   molded without harm. The supervisor is the one who knows better.
 - **Is a spare an answer?** We assume not, since it may be in use. A plan always makes a new piece.
 - **May the search give up on a plan that exists?** We assume so, if it says that it gave up and not
-  that there's none. With eight everyday materials, it does for a copy that's 4% larger than its
-  sculpture, within 0.1%. Within 1%, it finds a plan of 30 steps.
+  that there's none. With twenty materials, it does for an exact copy of a 1.8 m suit that came from
+  a fiberglass mold, though the two steps that made it would work. It can't show that they're the
+  quickest. We could offer such a plan, marked as maybe not the quickest.
 
 ## Rules that must always hold
 1. Every plan alternates molds and positive forms.
@@ -42,9 +43,9 @@ Plans
   positive as a cast, by default in its own material. A sculpture has none, so one has to be named.
 - Of equally quick plans, one with the fewest steps is chosen. If several pieces suit those steps,
   it starts from the one that ends nearest the wanted size.
-- A search gives up with 422 `search_too_large` after a million candidate steps, or if the quickest
-  plan has over 1,000 steps. That's likeliest with a tolerance near zero, or if the piece has to
-  grow by way of a material that barely expands.
+- A search weighs up to a million candidate steps, and then a million more among plans of up to
+  about ten weeks. After that, or if the quickest plan has over 1,000 steps, it gives up with 422
+  `search_too_large`. That's likeliest for a large piece with a tolerance under 0.01%.
 - A proposal reserves nothing. It's refused at approval if it no longer works, or if its piece has
   been repaired. A piece has one approved plan at a time.
 - An approved plan reserves the piece that its next step is taken from: one use of a mold, or the

@@ -92,7 +92,8 @@ needs no token. NOTES.md has the finer rules.
 **Only tested**
 - That the search answers within its quota. It's compared with trying every sequence of up to six
   steps, and with a forward search for longer plans, such as ones of 22 to 70 steps in eight
-  everyday materials.
+  everyday materials. It also has to remake 200 pieces from their sculptures, at tolerances from 0
+  to 0.1%, with up to twenty materials.
 - That a valid request is accepted, and any other gets the right refusal. Random requests about
   pieces, stock and plans, one at a time and three at once, have to get the status and leave the
   rows that a plain model says. That covers counting reservations, a cast using up a mold's use,

@@ -91,7 +91,7 @@ fn list_plans(_: Member, filter: Filter, paging: owned.Wanted<100>) -> Page<Plan
 
 // ## Proposing
 
-// A search that reaches these takes about half a second.
+// A search that reaches these takes about a second.
 const search_limits = search.Limits { leads: 1_000_000, steps: 1_000 }
 
 // The material and the size are the damaged piece's, unless they're given.

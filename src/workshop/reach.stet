@@ -13,6 +13,8 @@ pub spec fn Bounds.has(self, size: Millimeters) -> Bool { @low <= size.units <= 
 
 spec fn Bounds.is_span(self) -> Bool { 1 <= @low <= @high <= sizes.largest }
 
+spec fn Bounds.covers(self, other: Bounds) -> Bool { @low <= other.low and other.high <= @high }
+
 fn Bounds.join(self, other: Bounds) -> Bounds {
   Bounds { low: min(@low, other.low), high: max(@high, other.high) }
 }
@@ -66,18 +68,21 @@ fn Bounds.after_step(self, materials: [Material], product: Product) -> Bounds {
     }
 
     if material.makes != product { continue }
-
-    // If an end leaves the range of sizes, the sizes beside it may still come right up to its edge.
-    low = sizes.shrink(span.low, material.shrinkage_percent)?.units else 1
-    high = sizes.shrink(span.high, material.shrinkage_percent)?.units else sizes.largest
-    prove low <= high by {
-      sizes.keeps_order(span.low, span.high, material.shrinkage_percent)
-    }
-
-    bounds = bounds.join(Bounds { low, high })
+    bounds = bounds.join(taken_from(span, material))
   }
 
   bounds
+}
+
+// If an end leaves the range of sizes, the sizes beside it may still come right up to its edge.
+fn taken_from(span: Span, material: Material) -> Bounds {
+  claim result.is_span() by {
+    sizes.keeps_order(span.low, span.high, material.shrinkage_percent)
+  }
+
+  low = sizes.shrink(span.low, material.shrinkage_percent)?.units else 1
+  high = sizes.shrink(span.high, material.shrinkage_percent)?.units else sizes.largest
+  Bounds { low, high }
 }
 
 // Returns the sizes that are out of bounds.
@@ -91,25 +96,50 @@ pub fn Bounds.outside(self) -> List<Span> {
 
 pub data Reach { positives: Bounds, molds: Bounds }
 
+pub fn Reach.side(self, is_mold: Bool) -> Bounds {
+  if is_mold { @molds } else { @positives }
+}
+
 pub spec fn Reach.has(self, is_mold: Bool, size: Millimeters) -> Bool {
   if is_mold { @molds.has(size) } else { @positives.has(size) }
 }
 
-// Whether no step leads from a size that's in reach to one that isn't.
-pub spec fn Reach.is_closed(self, materials: [Material]) -> Bool {
-  every material in materials {
-    every size: Millimeters {
-      if @has(material.makes != :mold, size)
-          and sizes.shrink(size, material.shrinkage_percent) is some(made) {
-        @has(material.makes == :mold, made)
-      }
+pub spec fn Reach.covers(self, other: Reach) -> Bool {
+  @positives.covers(other.positives) and @molds.covers(other.molds)
+}
+
+// Whether whatever this material makes from a size that's in this reach is in the next.
+pub spec fn Reach.leads_into(self, next: Reach, material: Material) -> Bool {
+  every size: Millimeters {
+    if @has(material.makes != :mold, size)
+        and sizes.shrink(size, material.shrinkage_percent) is some(made) {
+      next.has(material.makes == :mold, made)
     }
   }
 }
 
-pub fn of(pieces: [Piece], materials: [Material]) -> Reach {
+// Returns this reach, widened by what the material makes from the sizes in `start`.
+pub fn Reach.with_step(self, start: Reach, material: Material) -> Reach {
+  claim result.covers(self) and start.leads_into(result, material)
+
+  before = start.side(material.makes != :mold)
+  made = taken_from(sizes.span(before.low, before.high) else return self, material)
+  match material.makes {
+    :mold => Reach { ..self, molds: @molds.join(made) }
+    :cast => Reach { ..self, positives: @positives.join(made) }
+  }
+}
+
+// Whether no step leads from a size that's in reach to one that isn't.
+pub spec fn Reach.is_closed(self, materials: [Material]) -> Bool {
+  every material in materials { @leads_into(self, material) }
+}
+
+// The sizes that the pieces have now.
+pub fn at_hand(pieces: [Piece]) -> Reach {
   claim every piece in pieces { result.has(piece.kind == :mold, piece.size_mm) }
-  claim result.is_closed(materials)
+  claim result.positives == empty or result.positives.is_span()
+  claim result.molds == empty or result.molds.is_span()
 
   var positives = empty, molds = empty
   for at, piece in pieces {
@@ -122,8 +152,18 @@ pub fn of(pieces: [Piece], materials: [Material]) -> Reach {
     bounds = bounds.join(Bounds { low: piece.size_mm.units, high: piece.size_mm.units })
   }
 
+  Reach { positives, molds }
+}
+
+pub fn of(pieces: [Piece], materials: [Material]) -> Reach {
+  claim every piece in pieces { result.has(piece.kind == :mold, piece.size_mm) }
+  claim result.is_closed(materials)
+
+  start = at_hand(pieces)
+  molds = start.molds
+
   // If one more generation passes a bound, the next may too. If it doesn't, none ever will.
-  positives = positives.join(molds.after_step(materials, :cast))
+  var positives = start.positives.join(molds.after_step(materials, :cast))
   copies = positives.after_step(materials, :mold).after_step(materials, :cast)
   if copies.low < positives.low { positives.low = 1 }
   if copies.high > positives.high { positives.high = sizes.largest }

@@ -4,8 +4,12 @@
 // of sizes into another span, so one lead stands for every size that its steps would suit, and the
 // work doesn't grow with the number of surviving pieces. The quickest leads are followed first, so
 // a size that has been seen is never worth seeing again. proofs/search.stet has the argument.
+//
+// Where many quick materials offer too many sizes, it searches again under a deadline, which rules
+// most of them out. It puts the deadline off a little at a time, until some plan meets it.
 part proofs/search
 
+import ./deadline { Deadline, allows_a_source, allows_a_step }
 import ./material { Material, Product }
 import ./piece { Piece, gives }
 import ./reach { Reach }
@@ -15,7 +19,8 @@ import ./sizes { Millimeters, Span }
 
 pub type Outcome = found(Recipe) | impossible | gave_up
 
-// The most leads to weigh, and the longest recipe to return. Past either, the search gives up.
+// The most leads to weigh, and the longest recipe to return. Past either, the search gives up. It
+// may weigh that many leads with no deadline, and as many again under all of its deadlines.
 pub data Limits { leads: Int, steps: Int }
 
 // Of equally quick recipes, this returns one with the fewest steps.
@@ -52,7 +57,10 @@ pub fn quickest(order: Order, pieces: [Piece], materials: [Material], limits: Li
     uses_stock(order, source.kind == :mold, source.size_mm, way)
   }
 
-  search(order, usable, stock, limits)
+  // Only a search with no deadline can tell that there's no plan.
+  var weighed = 0
+  outcome = search(order, usable, stock, Deadline.unset(), limits, edit weighed)
+  if outcome is :gave_up { search_by_deadlines(order, usable, stock, limits) } else { outcome }
 }
 
 pub spec fn is_from(materials: [Material], way: [Material]) -> Bool {
@@ -79,7 +87,15 @@ pub spec fn is_as_near(found: Recipe, size: Millimeters) -> Bool {
     <= (other.units - found.order.size.units).abs()
 }
 
-fn search(order: Order, usable: [Piece], stock: [Material], limits: Limits) -> Outcome {
+// About ten weeks, in minutes. A deadline takes memory and work for each of its minutes.
+const last_deadline = 100_000
+
+fn search_by_deadlines(
+  order: Order,
+  usable: [Piece],
+  stock: [Material],
+  limits: Limits,
+) -> Outcome {
   claim if result is :found(found) {
     found.order == order and usable.has(found.source) and is_from(stock, found.way())
   }
@@ -98,24 +114,79 @@ fn search(order: Order, usable: [Piece], stock: [Material], limits: Limits) -> O
     }
   }
 
+  var deadline = Deadline.now(usable), weighed = 0
+  while deadline.minutes() < last_deadline {
+    invariant deadline.is_set() and deadline.suits(usable, stock)
+
+    // The less time that the quickest plan has to spare, the more sizes are ruled out.
+    for _ in 0..=deadline.minutes() / 16 {
+      invariant deadline.is_set() and deadline.suits(usable, stock)
+
+      deadline.put_off(stock)
+    }
+
+    outcome = search(order, usable, stock, deadline, limits, edit weighed)
+    if outcome is not :impossible { return outcome }
+  }
+
+  :gave_up
+}
+
+// Here `:impossible` only means that no plan meets the deadline.
+fn search(
+  order: Order,
+  usable: [Piece],
+  stock: [Material],
+  deadline: Deadline,
+  limits: Limits,
+  edit weighed: Int,
+) -> Outcome {
+  proved require deadline.suits(usable, stock)
+  claim if result is :found(found) {
+    found.order == order and usable.has(found.source) and is_from(stock, found.way())
+  }
+
+  claim every source in usable {
+    every way: List<Material> {
+      if is_way(order, stock, source.kind == :mold, source.size_mm, way) {
+        is_fair_to(result, way)
+          or (result is :impossible and deadline.is_missed_by(minutes_of(way)))
+      }
+    }
+  }
+
+  claim if result is :found(found) {
+    every source in usable {
+      if fills(order, source.kind == :mold, source.size_mm, found.way()) {
+        is_as_near(found, source.size_mm)
+      }
+    }
+  }
+
   reachable = reach.of(usable, stock)
   var positives = Side.new(usable, :mold, reachable.positives)
   var molds = Side.new(usable, :cast, reachable.molds)
-  var waiting = last_leads(order, stock), followed = List<Lead>(), weighed = 0
-  proof all_start_pursued(order, usable, reachable, progress(stock, waiting, positives, molds))
+  var waiting = last_leads(order, stock), followed = List<Lead>()
+  proof all_start_pursued(
+    order,
+    usable,
+    reachable,
+    progress(stock, deadline, waiting, positives, molds),
+  )
 
   loop {
     invariant positives.stands_for(usable, :mold) and molds.stands_for(usable, :cast)
     invariant are_linked(waiting.items(), followed, stock) and are_linked(followed, followed, stock)
-    invariant pursues_all(order, usable, progress(stock, waiting, positives, molds))
+    invariant pursues_all(order, usable, progress(stock, deadline, waiting, positives, molds))
 
-    spec before = progress(stock, waiting, positives, molds)
+    spec before = progress(stock, deadline, waiting, positives, molds)
 
     lead = next_lead(edit waiting) else break
     product = stock[lead.material].makes
     edit side = if product == :mold { positives } else { molds }
-    fresh = side.seen.trim(lead.sizes) else {
-      spec after = progress(stock, waiting, positives, molds)
+    timely = deadline.trim(product == :cast, lead.sizes, lead.minutes)
+    fresh = (if timely is some(span) { side.seen.trim(span) } else { none }) else {
+      spec after = progress(stock, deadline, waiting, positives, molds)
       proof all_outlast_a_skip(order, usable, before, lead, after)
       continue
     }
@@ -133,11 +204,11 @@ fn search(order: Order, usable: [Piece], stock: [Material], limits: Limits) -> O
     weighed += stock.count(material => material.makes != product)
     if weighed > limits.leads { return :gave_up }
     add_earlier_leads(edit waiting, followed, stock)
-    spec after = progress(stock, waiting, positives, molds)
+    spec after = progress(stock, deadline, waiting, positives, molds)
     proof all_outlast_a_lead(order, usable, before, lead, fresh, after)
   }
 
-  proof none_is_left(order, usable, progress(stock, waiting, positives, molds))
+  proof none_is_left(order, usable, progress(stock, deadline, waiting, positives, molds))
 
   :impossible
 }

@@ -253,6 +253,7 @@ test "with eight everyday materials, a long plan is found and is the quickest" {
   expect steps_to_resin(15, 0.1) == 36
   expect steps_to_resin(31.2, 1) == 30
   expect steps_to_resin(33, 1) == 70
+  expect steps_to_resin(31.2, 0.1) == 36
 }
 
 test "a plan that's too hard to find isn't said to be impossible" {
@@ -260,6 +261,8 @@ test "a plan that's too hard to find isn't said to be impossible" {
   order = an_order(everyday_shelf[1], 31.2, 0.1)
   expect best_forward(order, [small_sculpture], everyday_shelf) is not none
   expect quickest(order, [small_sculpture], everyday_shelf, plenty) is not :impossible
+  expect quickest(order, [small_sculpture], everyday_shelf, Limits { ..plenty, leads: 100 })
+    is :gave_up
 }
 
 // Without a material that expands, the model runs out of sizes and can say that there's no plan.
@@ -287,10 +290,7 @@ fn compare_in_a_tiny_workshop(seed: Int) -> Int? {
 test "it agrees with the forward model in 300 workshops, whose plans are of any length" {
   set_time_limit(120s)
   lengths = List.filled_by(300, seed => compare_in_a_tiny_workshop(seed)).filter_map(steps => steps)
-
-  // In two, the piece has to grow, and what shrinks is hundreds of times quicker than what expands.
-  // The search spends its quota on sizes that are far too large.
-  expect lengths.size >= 298
+  expect lengths.size == 300
   for (fewest, most) in [(0, 0), (7, 15), (16, 40), (41, 1_000)] {
     expect lengths.count(steps => fewest <= steps <= most) >= 20
   }

@@ -5,13 +5,34 @@
 // size up to that one has been seen. Following a lead can only move that point toward the plan's
 // source. So leads don't run out before a source is found, and the one that finds it, being the
 // quickest that was waiting, is no worse than the plan.
+//
+// Under a deadline, that's so of each plan that meets it, since each of its pieces is made in time
+// for the rest. Any other plan is slower than one that's found.
 part of search
 
 // What the search knows between one lead and the next.
-spec data Progress { stock: [Material], waiting: [Lead], positives: Seen, molds: Seen }
+spec data Progress {
+  stock: [Material],
+  deadline: Deadline,
+  waiting: [Lead],
+  positives: Seen,
+  molds: Seen,
+}
 
-spec fn progress(stock: [Material], waiting: Heap<Lead>, positives: Side, molds: Side) -> Progress {
-  Progress { stock, waiting: waiting.items(), positives: positives.seen, molds: molds.seen }
+spec fn progress(
+  stock: [Material],
+  deadline: Deadline,
+  waiting: Heap<Lead>,
+  positives: Side,
+  molds: Side,
+) -> Progress {
+  Progress {
+    stock,
+    deadline,
+    waiting: waiting.items(),
+    positives: positives.seen,
+    molds: molds.seen,
+  }
 }
 
 spec fn Progress.has_seen(self, is_mold: Bool, size: Millimeters) -> Bool {
@@ -34,7 +55,10 @@ spec fn Lead.starts_from_mold(self, stock: [Material]) -> Bool {
 
 spec fn Progress.pursues(self, is_mold: Bool, size: Millimeters, way: [Material]) -> Bool {
   material = way.first() else return false
-  if @has_seen(is_mold, size) { return false }
+  if @has_seen(is_mold, size) or not @deadline.allows(is_mold, size, minutes_of(way)) {
+    return false
+  }
+
   is_led_to = any lead in @waiting {
     lead.starts_from_mold(@stock) == is_mold
       and lead.sizes.has(size)
@@ -46,12 +70,16 @@ spec fn Progress.pursues(self, is_mold: Bool, size: Millimeters, way: [Material]
       and @pursues(not is_mold, made, way[1..]))
 }
 
+spec fn Progress.keeps(self, source: Piece, way: [Material]) -> Bool {
+  @deadline.is_missed_by(minutes_of(way)) or @pursues(source.kind == :mold, source.size_mm, way)
+}
+
 spec fn pursues_all(order: Order, usable: [Piece], now: Progress) -> Bool {
   opaque
   every source in usable {
     every way: List<Material> {
       if is_way(order, now.stock, source.kind == :mold, source.size_mm, way) {
-        now.pursues(source.kind == :mold, source.size_mm, way)
+        now.keeps(source, way)
       }
     }
   }
@@ -155,8 +183,9 @@ proof fn uses_stock(order: Order, is_mold: Bool, size: Millimeters, way: [Materi
 
 // ## One plan, from the search's start to its end
 
-spec fn is_start(order: Order, reachable: Reach, now: Progress) -> Bool {
+spec fn is_start(order: Order, usable: [Piece], reachable: Reach, now: Progress) -> Bool {
   reachable.is_closed(now.stock)
+    and now.deadline.suits(usable, now.stock)
     and has_last_leads(now.waiting, order, now.stock)
     and (every size: Millimeters {
       if reachable.molds.has(size) { not now.molds.has(size.units) }
@@ -168,18 +197,21 @@ spec fn is_start(order: Order, reachable: Reach, now: Progress) -> Bool {
 
 proof fn starts_pursued(
   order: Order,
+  usable: [Piece],
   reachable: Reach,
   now: Progress,
   is_mold: Bool,
   size: Millimeters,
   way: [Material],
 ) {
-  require is_start(order, reachable, now), reachable.has(is_mold, size)
+  require is_start(order, usable, reachable, now), reachable.has(is_mold, size)
   require is_way(order, now.stock, is_mold, size, way)
+  require now.deadline.allows(is_mold, size, minutes_of(way))
   claim now.pursues(is_mold, size, way)
 
   if way.size > 1 and sizes.shrink(size, way[0].shrinkage_percent) is some(made) {
-    starts_pursued(order, reachable, now, not is_mold, made, way[1..])
+    allows_a_step(now.deadline, usable, now.stock, way[0], size, minutes_of(way[1..]))
+    starts_pursued(order, usable, reachable, now, not is_mold, made, way[1..])
   }
 }
 
@@ -199,12 +231,17 @@ proof fn first_is_no_worse(
   }
 }
 
-// The lead is dropped, since all of its sizes have been seen.
+// Whether the lead has this size, and a piece of that size might be made in time for it.
+spec fn Progress.offers(self, lead: Lead, size: Millimeters) -> Bool {
+  lead.sizes.has(size) and @deadline.allows(lead.starts_from_mold(@stock), size, lead.minutes)
+}
+
+// The lead is dropped, since all the sizes that it offers have been seen.
 spec fn is_skip(before: Progress, lead: Lead, after: Progress) -> Bool {
   identical(after, Progress { ..before, waiting: after.waiting })
     and is_taken_first(lead, before.waiting, after.waiting)
     and every size: Millimeters {
-      if lead.sizes.has(size) { before.has_seen(lead.starts_from_mold(before.stock), size) }
+      if before.offers(lead, size) { before.has_seen(lead.starts_from_mold(before.stock), size) }
     }
 }
 
@@ -229,10 +266,11 @@ proof fn outlasts_a_skip(
 spec fn is_follow(before: Progress, lead: Lead, fresh: Span, after: Progress) -> Bool {
   from_mold = lead.starts_from_mold(before.stock)
   identical(after.stock, before.stock)
+    and identical(after.deadline, before.deadline)
     and is_taken_first(lead, before.waiting, after.waiting)
     and has_earlier_leads(after.waiting, Lead { ..lead, sizes: fresh }, before.stock)
     and every size: Millimeters {
-      (not lead.sizes.has(size) or before.has_seen(from_mold, size) or fresh.has(size))
+      (not before.offers(lead, size) or before.has_seen(from_mold, size) or fresh.has(size))
         and after.has_seen(from_mold, size) == (before.has_seen(from_mold, size) or fresh.has(size))
         and after.has_seen(not from_mold, size) == before.has_seen(not from_mold, size)
     }
@@ -280,18 +318,21 @@ proof fn needs_a_lead(now: Progress, is_mold: Bool, size: Millimeters, way: [Mat
 // ## The same for every plan
 
 proof fn all_start_pursued(order: Order, usable: [Piece], reachable: Reach, now: Progress) {
-  require is_start(order, reachable, now)
+  require is_start(order, usable, reachable, now)
   require every source in usable { reachable.has(source.kind == :mold, source.size_mm) }
   claim pursues_all(order, usable, now)
 
   prove every source in usable {
     every way: List<Material> {
       if is_way(order, now.stock, source.kind == :mold, source.size_mm, way) {
-        now.pursues(source.kind == :mold, source.size_mm, way)
+        now.keeps(source, way)
       }
     }
   } by {
-    starts_pursued(order, reachable, now, source.kind == :mold, source.size_mm, way)
+    allows_a_source(now.deadline, usable, now.stock, source, minutes_of(way))
+    if not now.deadline.is_missed_by(minutes_of(way)) {
+      starts_pursued(order, usable, reachable, now, source.kind == :mold, source.size_mm, way)
+    }
   }
 }
 
@@ -308,11 +349,13 @@ proof fn all_outlast_a_skip(
   prove every source in usable {
     every way: List<Material> {
       if is_way(order, after.stock, source.kind == :mold, source.size_mm, way) {
-        after.pursues(source.kind == :mold, source.size_mm, way)
+        after.keeps(source, way)
       }
     }
   } by {
-    outlasts_a_skip(before, lead, after, source.kind == :mold, source.size_mm, way)
+    if not before.deadline.is_missed_by(minutes_of(way)) {
+      outlasts_a_skip(before, lead, after, source.kind == :mold, source.size_mm, way)
+    }
   }
 }
 
@@ -334,16 +377,19 @@ proof fn all_outlast_a_lead(
   prove every source in usable {
     every way: List<Material> {
       if is_way(order, after.stock, source.kind == :mold, source.size_mm, way) {
-        after.pursues(source.kind == :mold, source.size_mm, way)
+        after.keeps(source, way)
       }
     }
   } by {
-    outlasts_a_lead(order, before, lead, fresh, after, source.kind == :mold, source.size_mm, way)
+    if not before.deadline.is_missed_by(minutes_of(way)) {
+      outlasts_a_lead(order, before, lead, fresh, after, source.kind == :mold, source.size_mm, way)
+    }
   }
 }
 
 proof fn none_is_better(order: Order, usable: [Piece], now: Progress, lead: Lead) {
   require pursues_all(order, usable, now), is_first(lead, now.waiting)
+  require not now.deadline.is_missed_by(lead.minutes)
   claim every source in usable {
     every way: List<Material> {
       if is_way(order, now.stock, source.kind == :mold, source.size_mm, way) {
@@ -351,7 +397,9 @@ proof fn none_is_better(order: Order, usable: [Piece], now: Progress, lead: Lead
       }
     }
   } by {
-    first_is_no_worse(now, lead, source.kind == :mold, source.size_mm, way)
+    if not now.deadline.is_missed_by(minutes_of(way)) {
+      first_is_no_worse(now, lead, source.kind == :mold, source.size_mm, way)
+    }
   }
 }
 
@@ -359,7 +407,9 @@ proof fn none_is_left(order: Order, usable: [Piece], now: Progress) {
   require pursues_all(order, usable, now), now.waiting.size == 0
   claim every source in usable {
     every way: List<Material> {
-      not is_way(order, now.stock, source.kind == :mold, source.size_mm, way)
+      if is_way(order, now.stock, source.kind == :mold, source.size_mm, way) {
+        now.deadline.is_missed_by(minutes_of(way))
+      }
     }
   } by {
     needs_a_lead(now, source.kind == :mold, source.size_mm, way)
