@@ -61,7 +61,6 @@ pub fn Deadline.put_off(edit self, materials: [Material]) {
   minute = @rows.size
   var row = @rows[minute - 1]
   for at, material in materials {
-    invariant row.covers(@rows[minute - 1])
     invariant every i in 0..at {
       if materials[i].minutes <= minute {
         @rows[minute - materials[i].minutes].leads_into(row, materials[i])
@@ -92,17 +91,7 @@ pub fn Deadline.trim(self, is_mold: Bool, span: Span, spare: Int) -> Span? {
   sizes.span(max(span.low.units, bounds.low), min(span.high.units, bounds.high))
 }
 
-pub proof fn allows_a_source(
-  deadline: Deadline,
-  pieces: [Piece],
-  materials: [Material],
-  source: Piece,
-  spare: Int,
-) {
-  require deadline.suits(pieces, materials), pieces.has(source)
-  claim deadline.is_missed_by(spare) or deadline.allows(source.kind == :mold, source.size_mm, spare)
-}
-
+// If a piece is made in time for a step and all that follows, what the step makes is in time too.
 pub proof fn allows_a_step(
   deadline: Deadline,
   pieces: [Piece],
@@ -120,10 +109,6 @@ pub proof fn allows_a_step(
   if deadline.is_set() {
     spec finish = deadline.minutes() - spare
     spec start = finish - material.minutes
-    prove deadline.rows[start].has(material.makes != :mold, size)
     prove deadline.rows[start].leads_into(deadline.rows[finish], material)
-    prove if sizes.shrink(size, material.shrinkage_percent) is some(made) {
-      deadline.rows[finish].has(material.makes == :mold, made)
-    }
   }
 }

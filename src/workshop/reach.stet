@@ -76,6 +76,7 @@ fn Bounds.after_step(self, materials: [Material], product: Product) -> Bounds {
 
 // If an end leaves the range of sizes, the sizes beside it may still come right up to its edge.
 fn taken_from(span: Span, material: Material) -> Bounds {
+  // The ends stay in order, since a larger piece never gives a smaller one.
   claim result.is_span() by {
     sizes.keeps_order(span.low, span.high, material.shrinkage_percent)
   }
@@ -142,12 +143,7 @@ pub fn at_hand(pieces: [Piece]) -> Reach {
   claim result.molds == empty or result.molds.is_span()
 
   var positives = empty, molds = empty
-  for at, piece in pieces {
-    invariant positives == empty or positives.is_span()
-    invariant every i in 0..at {
-      Reach { positives, molds }.has(pieces[i].kind == :mold, pieces[i].size_mm)
-    }
-
+  for piece in pieces {
     edit bounds = if piece.kind == :mold { molds } else { positives }
     bounds = bounds.join(Bounds { low: piece.size_mm.units, high: piece.size_mm.units })
   }

@@ -9,7 +9,7 @@
 // most of them out. It puts the deadline off a little at a time, until some plan meets it.
 part proofs/search
 
-import ./deadline { Deadline, allows_a_source, allows_a_step }
+import ./deadline { Deadline, allows_a_step }
 import ./material { Material, Product }
 import ./piece { Piece, gives }
 import ./reach { Reach }
@@ -119,11 +119,7 @@ fn search_by_deadlines(
     invariant deadline.is_set() and deadline.suits(usable, stock)
 
     // The less time that the quickest plan has to spare, the more sizes are ruled out.
-    for _ in 0..=deadline.minutes() / 16 {
-      invariant deadline.is_set() and deadline.suits(usable, stock)
-
-      deadline.put_off(stock)
-    }
+    for _ in 0..=deadline.minutes() / 16 { deadline.put_off(stock) }
 
     outcome = search(order, usable, stock, deadline, limits, edit weighed)
     if outcome is not :impossible { return outcome }

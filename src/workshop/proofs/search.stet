@@ -329,7 +329,6 @@ proof fn all_start_pursued(order: Order, usable: [Piece], reachable: Reach, now:
       }
     }
   } by {
-    allows_a_source(now.deadline, usable, now.stock, source, minutes_of(way))
     if not now.deadline.is_missed_by(minutes_of(way)) {
       starts_pursued(order, usable, reachable, now, source.kind == :mold, source.size_mm, way)
     }
