@@ -3,7 +3,14 @@
 ## Open questions
 - **What is the tolerance measured against?** We compare the finished piece with the size that the
   damaged one had, since a foam mask is meant to be smaller than its sculpture. A request may name
-  another size. The pieces made along the way may be any size.
+  another size. The pieces made along the way may be any size. So remakes of remakes can drift: two
+  that were each within 4% took a mask from 294 mm to 277 mm. We could compare with the first piece.
+- **May a piece be remade twice?** We assume so. Once a remake is completed, the torn piece is still
+  damaged, so another proposal for it can be approved and use up a mold. And an approved plan keeps
+  its reservation if its piece is repaired. Both rely on a supervisor noticing.
+- **Are all supervisors trusted alike?** We assume so. One can get a token for any account but the
+  admin's, and so approve a plan in another's name. An account can't be removed, only given a new
+  token, and the accounts that its owner added stay.
 - **Does every material work with every other?** We assume so, and that any intact positive can be
   molded without harm. The supervisor is the one who knows better.
 - **Is a spare an answer?** We assume not, since it may be in use. A plan always makes a new piece.
@@ -19,6 +26,7 @@
 4. A piece descended from an altered sculpture never stands in for the earlier design.
 5. Only a supervisor approves a plan, and nobody else's work takes what was reserved for it.
 6. I'm offered the quickest plan, and I'm never told that there's none when there is one.
+7. Once a token has been replaced, it can't change anything.
 
 ## Other rules
 Sizes and materials

@@ -88,6 +88,8 @@ needs no token. NOTES.md has the finer rules.
   - A step's piece that isn't in its material or taken from the piece before, a reservation on
     anything but what the plan needs next, and a plan that's completed with a step left.
 - Most of those rules look at a row as it's written, so they don't go back over older ones.
+- Only the service counts a mold's casts. The database would let another program add a cast from a
+  worn-out mold, or without taking one of its uses.
 
 **Only tested**
 - That the search answers within its quota. It's compared with trying every sequence of up to six
