@@ -91,6 +91,16 @@ pub fn do_step(plan_id: Int, number: Int) -> Reply {
   admin().post("/plans/{plan_id}/steps/{number}", `{"name":"Goblin, remade"}`)
 }
 
+// Approves the proposal and does its steps. Returns the pieces that they made.
+pub fn carry_out(proposal: Reply) -> List<Int> {
+  id = proposal.int_at("id")
+  expect decide(id, "approve").status() == 200
+  List.filled_by(
+    proposal.int_at("steps.size"),
+    at => do_step(id, at + 1).int_at("steps.{at}.made_id"),
+  )
+}
+
 pub fn status_of(plan_id: Int) -> Text { admin().get("/plans/{plan_id}").text_at("status") }
 
 // ## The story in SPEC.md
