@@ -27,7 +27,8 @@ pub data Thing {
   design: Int,
   parent: Int = 0,
   material: Size? = none,
-  size: Int,  // In micrometers.
+  size: Int,                   // In micrometers.
+  stands_in_for: Int? = none,  // For a replacement, the size that was wanted.
   condition: Text = "intact",
   uses: Int = 0,
 }
@@ -35,6 +36,7 @@ pub data Thing {
 pub data Job {
   status: Text = "proposed",
   piece: Int,
+  target: Int,
   source: Int,
   way: List<Size>,
   made: List<Int> = [],
@@ -141,6 +143,8 @@ pub fn Model.outcome(self, who: Person, action: Action) -> Text {
 
 pub fn Thing.is_sound(self) -> Bool { @condition == "intact" and (@kind != "mold" or @uses > 0) }
 
+fn Thing.wanted_size(self) -> Int { @stands_in_for else @size }
+
 // The piece that the plan has reserved, or 0.
 pub fn Job.held(self) -> Int {
   if @status == "approved" { @made.last() else @source } else { 0 }
@@ -171,8 +175,11 @@ fn Model.free_relatives(self, piece: Int) -> List<Int> {
 // The minutes and the steps of the best way to remake the piece from one of these.
 fn Model.best(self, piece: Int, tolerance: Int, sources: [Int]) -> (Int, Int)? {
   thing = @things[piece]
-  order =
-    an_order(@shelf[try thing.material], Length.units(thing.size), Percent.units(tolerance * 1_000))
+  order = an_order(
+    @shelf[try thing.material],
+    Length.units(thing.wanted_size()),
+    Percent.units(tolerance * 1_000),
+  )
   pieces = sources.map(id => {
     a_piece(
       id,
@@ -222,7 +229,13 @@ pub fn Model.follow(edit self, who: Person, action: Action, reply: Reply) -> Boo
         @shelf.find_where(material => "{material.id}" == id) else panic("it's on the shelf")
       })
 
-      job = Job { piece, source: reply.int_at("source_id"), way }
+      job = Job {
+        piece,
+        target: @things[piece].wanted_size(),
+        source: reply.int_at("source_id"),
+        way,
+      }
+
       if not @is_best(job, tolerance, reply.int_at("minutes")) { return false }
       @jobs[reply.int_at("id")] = job
     }
@@ -238,7 +251,7 @@ pub fn Model.follow(edit self, who: Person, action: Action, reply: Reply) -> Boo
       @make(id, @jobs[plan].held(), @jobs[plan].way[number - 1])
       edit job = @jobs[plan]
       job.made.push(id)
-      if job.made.size == job.way.size { job.status = "completed" }
+      if job.made.size == job.way.size { @complete(plan, replacement: id) }
     }
   }
 
@@ -255,6 +268,11 @@ fn Model.make(edit self, id: Int, parent: Int, material: Size) {
     size: made_from(@things[parent].size, @shelf[material]),
     uses: @shelf[material].uses else 0,
   }
+}
+
+fn Model.complete(edit self, plan: Int, replacement: Int) {
+  @jobs[plan].status = "completed"
+  @things[replacement].stands_in_for = @jobs[plan].target
 }
 
 fn Model.break_plans(edit self, piece: Int, keep: Int) {
@@ -274,9 +292,8 @@ fn Model.is_best(self, job: Job, tolerance: Int, minutes: Int) -> Bool {
     is_mold = not is_mold
   }
 
-  wanted = @things[job.piece]
-  job.way.last() == wanted.material
-    and (size - wanted.size).abs() * 100 <= wanted.size * tolerance
+  job.way.last() == @things[job.piece].material
+    and (size - job.target).abs() * 100 <= job.target * tolerance
     and minutes == job.way.sum(at => @shelf[at].minutes)
     and @best(job.piece, tolerance, sources) == (minutes, job.way.size)
 }
@@ -293,7 +310,7 @@ pub fn Model.lines(self) -> List<Text> {
 
   things + @jobs.keys().sorted().map(id => {
     job = @jobs[id]
-    "{id} {job.status} {job.piece} {job.source} {job.held()} {job.approved_by} {job.made}"
+    "{id} {job.status} {job.piece} {job.target} {job.source} {job.held()} {job.approved_by} {job.made}"
   })
 }
 
@@ -304,7 +321,8 @@ pub fn saved_lines() -> List<Text> {
     from piece order by id
     """)
   jobs = test_db.rows("""
-    select concat_ws(' ', id, status, piece_id, source_id, coalesce(held_id, 0), coalesce(approved_by, 0),
+    select concat_ws(' ', id, status, piece_id, (target_mm * 1000)::bigint, source_id,
+      coalesce(held_id, 0), coalesce(approved_by, 0),
       (select concat('[', string_agg(made_id::text, ', ' order by number), ']')
         from plan_step where plan_id = plan.id))
     from plan order by id

@@ -1,7 +1,10 @@
 // What one remake means for the next.
+import json
 import keys
-import server/scenarios
-import ./studio { ask, carry_out, cast, is_conflict, mark, mold, sculpt, stock, with_server }
+import random
+import server/scenarios { Reply }
+import ./workshop/sizes { Length }
+import ./studio { admin, ask, carry_out, cast, is_conflict, mark, mold, sculpt, stock, with_server }
 
 with scenarios
 with Keys, keys.KeyChecks = studio.test_keys()
@@ -30,5 +33,49 @@ test "a remake of a remake is measured against the first piece" {
     _ = mark(shop.b, "lost")
     _ = mark(c, "damaged")
     expect is_conflict(ask(c, 3), "no_plan")
+  })
+}
+
+fn length_at(reply: Reply, path: Str) -> Length { json.decode<Length>(reply.json_at(path)) }
+
+// Takes a copy of the piece in that material, and then loses everything else. So what replaces the
+// piece has to come from its own copy, which is how sizes drift.
+fn leave_only_a_copy(piece: Int, material: Int, is_mold: Bool) {
+  survivors = admin().get("/pieces?condition=intact")
+  _ = if is_mold { cast(piece, material) } else { mold(piece, material) }
+  for at in 0..survivors.int_at("items.size") {
+    _ = mark(survivors.int_at("items.{at}.id"), "lost")
+  }
+}
+
+test "however often a piece is remade, it fits the first size or the last that was named" {
+  set_time_limit(2m)
+  with_server(() => {
+    molds = [stock("mold", 0, minutes: 600), stock("mold", 1.5, minutes: 30)]
+    casts = [stock("cast", 2), stock("cast", -3, minutes: 900)]
+    var rng = random.new(1)
+    for is_mold in [false, true, false, true] {
+      (own, other) = if is_mold { (molds, casts) } else { (casts, molds) }
+      var piece = mold(sculpt(Length.units(50_000 + rng.below(900_000))), molds[rng.below(2)])
+      if not is_mold { piece = cast(piece, casts[rng.below(2)]) }
+
+      var wanted = length_at(admin().get("/pieces/{piece}"), "size_mm")
+      for _ in 0..8 {
+        leave_only_a_copy(piece, other[rng.below(2)], is_mold)
+        tolerance = 2 + rng.below(4)
+        var body = json.object().int("tolerance_percent", tolerance)
+        if rng.below(3) == 0 { body = body.int("material_id", own[rng.below(2)]) }
+        if rng.below(4) == 0 {
+          wanted = Length.units(wanted.units * (97 + rng.below(7)) / 100)
+          body = body.put("size_mm", wanted)
+        }
+
+        plan = admin().post("/pieces/{piece}/plans", body.finish())
+        piece = carry_out(plan).last() else panic("a plan has a step")
+        made = length_at(admin().get("/pieces/{piece}"), "size_mm")
+        expect (made.units - wanted.units).abs() * 100 <= wanted.units * tolerance
+        expect length_at(plan, "target_mm") == wanted
+      }
+    }
   })
 }
