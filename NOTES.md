@@ -1,10 +1,10 @@
 # Notes
 
 ## Open questions
-- **What is the tolerance measured against?** We compare the finished piece with the size that the
-  damaged one had, since a foam mask is meant to be smaller than its sculpture. A request may name
-  another size. The pieces made along the way may be any size. So remakes of remakes can drift: two
-  that were each within 4% took a mask from 294 mm to 277 mm. We could compare with the first piece.
+- **What about a chain that had already drifted?** Older plans took their target from the damaged
+  replacement, and nothing saved says whether a target was named. They keep their targets, so we count
+  each as named, even in a proposal that's still waiting. To bring such a chain back to its first
+  size, give `size_mm` once.
 - **May a piece be remade twice?** We assume so. Once a remake is completed, the torn piece is still
   damaged, so another proposal for it can be approved and use up a mold. And an approved plan keeps
   its reservation if its piece is repaired. Both rely on a supervisor noticing.
@@ -27,6 +27,8 @@
 5. Only a supervisor approves a plan, and nobody else's work takes what was reserved for it.
 6. I'm offered the quickest plan, and I'm never told that there's none when there is one.
 7. Once a token has been replaced, it can't change anything.
+8. However often a piece is remade, each remake is within its tolerance of the first piece's size, or
+   of the last size that was named along that chain.
 
 ## Other rules
 Sizes and materials
@@ -49,6 +51,9 @@ Pieces
 Plans
 - Only a piece that's damaged, lost, altered or worn out is remade. A mold is remade as a mold and a
   positive as a cast, by default in its own material. A sculpture has none, so one has to be named.
+- The piece that a plan's last step makes is a replacement. Unless a request names a size, the wanted
+  size is the `target_mm` of the plan that made a replacement, and any other piece's own size. What's
+  taken from a replacement follows from its own size. Pieces made along the way may be any size.
 - Of equally quick plans, one with the fewest steps is chosen. If several pieces suit those steps,
   it starts from the one that ends nearest the wanted size.
 - A search weighs up to a million candidate steps, and then a million more among plans of up to

@@ -94,7 +94,7 @@ fn list_plans(_: Member, filter: Filter, paging: owned.Wanted<100>) -> Page<Plan
 // A search that reaches these takes about a second.
 const search_limits = search.Limits { leads: 1_000_000, steps: 1_000 }
 
-// The material and the size are the damaged piece's, unless they're given.
+// Unless they're given, the material is the damaged piece's, and the size is its `intended_size`.
 data Wanted is Json {
   tolerance_percent: Tolerance,
   material_id: Id<Materials>?,
@@ -148,9 +148,20 @@ fn read_order(edit tx: Tx, id: Id<Pieces>, wanted: Wanted) -> Order {
   Order {
     piece,
     material_id: material.id,
-    size: wanted.size_mm else piece.size_mm,
+    size: wanted.size_mm else intended_size(edit tx, piece),
     tolerance: wanted.tolerance_percent,
   }
+}
+
+// What a plan's last step makes is a replacement. It was meant to be the plan's target, and going
+// by its own size would let the misses add up from one remake to the next.
+fn intended_size(edit tx: Tx, piece: Piece) -> Millimeters {
+  target = tx.one<Millimeters>("""
+    select plan.target_mm from {access.plans()} join {access.steps()} on plan_step.plan_id = plan.id
+    where plan_step.made_id = {piece.id}
+      and plan_step.number = (select max(step.number) from {access.steps()} step where step.plan_id = plan.id)
+    """)
+  target else piece.size_mm
 }
 
 // Until its damage is recorded, a torn mask could be chosen as the master for its own remake.

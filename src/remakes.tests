@@ -4,7 +4,10 @@ import keys
 import random
 import server/scenarios { Reply }
 import ./workshop/sizes { Length }
-import ./studio { admin, ask, carry_out, cast, is_conflict, mark, mold, sculpt, stock, with_server }
+import ./studio {
+  admin, ask, carry_out, cast, decide, do_step, is_conflict, mark, mold, sculpt, set_uses, stock,
+  with_server,
+}
 
 with scenarios
 with Keys, keys.KeyChecks = studio.test_keys()
@@ -25,18 +28,78 @@ fn two_casts() -> Pair {
 
 // ## The wanted size
 
+fn length_at(reply: Reply, path: Str) -> Length { json.decode<Length>(reply.json_at(path)) }
+
+data Offer { steps: Int, source: Int, target: Length, size: Length }
+
+fn offer(plan: Reply) -> Offer {
+  Offer {
+    steps: plan.int_at("steps.size"),
+    source: plan.int_at("source_id"),
+    target: length_at(plan, "target_mm"),
+    size: length_at(plan, "size_mm"),
+  }
+}
+
+fn ask_for_size(id: Int, tolerance: Int, size: Length) -> Reply {
+  body = json.object().int("tolerance_percent", tolerance).put("size_mm", size).finish()
+  admin().post("/pieces/{id}/plans", body)
+}
+
 test "a remake of a remake is measured against the first piece" {
   with_server(() => {
     shop = two_casts()
     [m, c] = carry_out(ask(shop.a, 3)) else panic("it takes a mold and a cast")
-    _ = cast(m, shop.resin)
+    d = cast(m, shop.resin)
     _ = mark(shop.b, "lost")
     _ = mark(c, "damaged")
     expect is_conflict(ask(c, 3), "no_plan")
+    second = ask(c, 4)
+    expect offer(second) == Offer { steps: 2, source: d, target: 294, size: 282.358 }
+
+    [n, e] = carry_out(second) else panic("it takes a mold and a cast")
+    _ = mark(e, "damaged")
+    expect offer(ask(e, 4)) == Offer { steps: 1, source: n, target: 294, size: 282.358 }
+    expect offer(ask_for_size(e, 0, 282.358))
+      == Offer { steps: 1, source: n, target: 282.358, size: 282.358 }
+
+    // N was only made on the way, and D was recorded by hand.
+    _ = mark(n, "damaged")
+    expect offer(ask(n, 0)) == Offer { steps: 1, source: d, target: 288.12, size: 288.12 }
+    _ = set_uses(m, 1)
+    _ = mark(d, "damaged")
+    expect offer(ask(d, 0)) == Offer { steps: 1, source: m, target: 288.12, size: 288.12 }
   })
 }
 
-fn length_at(reply: Reply, path: Str) -> Length { json.decode<Length>(reply.json_at(path)) }
+test "a size that was named is wanted of later remakes too" {
+  with_server(() => {
+    [m, c] = carry_out(ask_for_size(two_casts().a, 1, 290)) else panic("it takes a mold and a cast")
+    expect length_at(mark(c, "damaged"), "size_mm") == 288.12
+    expect offer(ask(c, 1)) == Offer { steps: 1, source: m, target: 290, size: 288.12 }
+  })
+}
+
+test "a mold's remake is measured against the first mold" {
+  with_server(() => {
+    shop = two_casts()
+    [m] = carry_out(ask(shop.mold, 2)) else panic("it takes just a mold")
+    expect length_at(mark(m, "damaged"), "size_mm") == 294
+    expect is_conflict(ask(m, 1), "no_plan")
+    expect offer(ask(m, 2)) == Offer { steps: 1, source: shop.b, target: 300, size: 294 }
+  })
+}
+
+test "the last piece that an unfinished plan made isn't a replacement" {
+  with_server(() => {
+    shop = two_casts()
+    id = ask_for_size(shop.a, 1, 290).int_at("id")
+    _ = decide(id, "approve")
+    m = do_step(id, 1).int_at("held_id")
+    _ = mark(m, "damaged")
+    expect offer(ask(m, 0)) == Offer { steps: 1, source: shop.b, target: 294, size: 294 }
+  })
+}
 
 // Takes a copy of the piece in that material, and then loses everything else. So what replaces the
 // piece has to come from its own copy, which is how sizes drift.
