@@ -142,3 +142,15 @@ test "however often a piece is remade, it fits the first size or the last that w
     }
   })
 }
+
+// ## Leftover proposals
+
+test "a proposal that was waiting when its piece was remade is never approved" {
+  with_server(() => {
+    shop = two_casts()
+    (p, q) = (ask(shop.a, 3), ask(shop.a, 4).int_at("id"))
+    _ = carry_out(p)
+    expect is_conflict(decide(q, "approve"), "wrong_status")
+    expect admin().get("/pieces/{shop.b}").int_at("reservations") == 0
+  })
+}
