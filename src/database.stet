@@ -337,5 +337,15 @@ pub Migrations is db.Schema {
         alter table account add constraint admin_has_no_stored_token check (id <> 1 or token_hash is null)
         """,
     ),
+
+    // Only a proposal can be approved, so none may be left when its piece has just been remade.
+    db_rules.on_update(
+      "completion_leaves_no_proposal",
+      "plan",
+      """
+        old.status = 'completed' or new.status <> 'completed'
+          or not exists (select 1 from plan where piece_id = new.piece_id and status = 'proposed')
+        """,
+    ),
   ]
 }

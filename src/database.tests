@@ -331,3 +331,21 @@ test "the database keeps a plan's progress in step with the pieces that were mad
     expect breaks("step_makes_what_it_says", step_done(1, shop.mold))
   })
 }
+
+test "the database doesn't let a plan be completed while a proposal for its piece is waiting" {
+  with_server(() => {
+    shop = torn_mask()
+    (id, twin) = (ask(shop.mold, 0).int_at("id"), ask(shop.mold, 1).int_at("id"))
+    _ = ask(shop.mask, 0)
+    made = mold(shop.sculpture, shop.plaster)
+    _ = decide(id, "approve")
+    completion: Sql = """
+      with step as (update plan_step set made_id = {made} where plan_id = {id})
+      update plan set status = 'completed', held_id = null where id = {id}
+      """
+    expect breaks("completion_leaves_no_proposal", completion)
+
+    _ = decide(twin, "cancel")
+    expect objection(completion) is none
+  })
+}

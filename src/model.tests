@@ -273,6 +273,12 @@ fn Model.make(edit self, id: Int, parent: Int, material: Size) {
 fn Model.complete(edit self, plan: Int, replacement: Int) {
   @jobs[plan].status = "completed"
   @things[replacement].stands_in_for = @jobs[plan].target
+  piece = @jobs[plan].piece
+  for id in @jobs.keys() {
+    if @jobs[id].piece == piece and @jobs[id].status == "proposed" {
+      @jobs[id].status = "superseded"
+    }
+  }
 }
 
 fn Model.break_plans(edit self, piece: Int, keep: Int) {
