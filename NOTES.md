@@ -5,9 +5,8 @@
   replacement, and nothing saved says whether a target was named. They keep their targets, so we count
   each as named, even in a proposal that's still waiting. To bring such a chain back to its first
   size, give `size_mm` once.
-- **May a piece be remade twice?** We assume so. Once a remake is completed, the torn piece is still
-  damaged, so another proposal for it can be approved and use up a mold. And an approved plan keeps
-  its reservation if its piece is repaired. Both rely on a supervisor noticing.
+- **Should a repair end a reservation?** We assume not, so an approved plan keeps its reservation if
+  its piece is repaired.
 - **Are all supervisors trusted alike?** We assume so. One can get a token for any account but the
   admin's, and so approve a plan in another's name. An account can't be removed, only given a new
   token, and the accounts that its owner added stay.
@@ -29,6 +28,7 @@
 7. Once a token has been replaced, it can't change anything.
 8. However often a piece is remade, each remake is within its tolerance of the first piece's size, or
    of the last size that was named along that chain.
+9. A proposal that was waiting when its piece's remake was completed is never approved.
 
 ## Other rules
 Sizes and materials
@@ -67,4 +67,8 @@ Plans
   `broken`, the latest approved first, and stay so even if it's repaired.
 - Pieces that a plan has made stay in the workshop if it's canceled or broken. The damaged piece
   keeps its condition when its remake is completed.
+- When a plan is completed, every other proposal for its piece becomes `superseded`. That's final, and
+  reserves nothing. A new plan for the piece can still be asked for and approved.
+- In data from before that rule, every proposal for a piece with a completed plan is superseded. A
+  plan that was already approved stays so.
 - A supervisor may do all that a technician does, and may approve their own proposal.

@@ -347,5 +347,24 @@ pub Migrations is db.Schema {
           or not exists (select 1 from plan where piece_id = new.piece_id and status = 'proposed')
         """,
     ),
+    db_rules.on_update(
+      "status_only_moves_forward",
+      "plan",
+      """
+        new.status = old.status
+          or (old.status = 'proposed' and new.status in ('approved', 'canceled'))
+          or (old.status = 'approved' and new.status in ('completed', 'canceled', 'broken'))
+          or (old.status = 'proposed' and new.status = 'superseded'
+            and exists (select 1 from plan where piece_id = new.piece_id and status = 'completed'))
+        """,
+    ),
+    db_rules.drop("status_moves_forward"),
+    db.step(
+      "supersede_leftover_proposals",
+      """
+        update plan set status = 'superseded'
+        where status = 'proposed' and piece_id in (select piece_id from plan where status = 'completed')
+        """,
+    ),
   ]
 }

@@ -5,7 +5,8 @@ import server/scenarios
 import server/test_db
 import ./workshop/sizes { Length }
 import ./studio {
-  Shop, ask, decide, do_step, hire, mark, mold, rework, sculpt, stock, torn_mask, with_server,
+  Shop, ask, carry_out, decide, do_step, hire, mark, mold, rework, sculpt, stock, torn_mask,
+  with_server,
 }
 
 with scenarios
@@ -284,11 +285,14 @@ test "the database lets only a supervisor approve, and only a proposal" {
 
     expect objection(approval(id, by: sue)) is none
     expect breaks("only_a_supervisor_approves", "update plan set approved_by = 1")
-    expect breaks("status_moves_forward", "update plan set status = 'proposed', held_id = null")
+    expect breaks(
+      "status_only_moves_forward",
+      "update plan set status = 'proposed', held_id = null",
+    )
 
     _ = decide(id, "cancel")
     expect breaks(
-      "status_moves_forward",
+      "status_only_moves_forward",
       "update plan set status = 'approved', held_id = source_id",
     )
   })
@@ -347,5 +351,21 @@ test "the database doesn't let a plan be completed while a proposal for its piec
 
     _ = decide(twin, "cancel")
     expect objection(completion) is none
+  })
+}
+
+test "the database supersedes only a proposal whose piece has been remade, and that's final" {
+  with_server(() => {
+    shop = torn_mask()
+    (plan, twin) = (ask(shop.mask, 0), ask(shop.mask, 1).int_at("id"))
+    other = ask(shop.mold, 0).int_at("id")
+    _ = carry_out(plan)
+    changes: List<Sql> = [
+      "update plan set status = 'superseded' where id = {other}",
+      "update plan set status = 'proposed' where id = {twin}",
+      "update plan set status = 'canceled' where id = {twin}",
+      "update plan set status = 'approved', held_id = source_id where id = {twin}",
+    ]
+    for change in changes { expect breaks("status_only_moves_forward", change) }
   })
 }

@@ -2,11 +2,12 @@
 import json
 import keys
 import random
+import tasks
 import server/scenarios { Reply }
 import ./workshop/sizes { Length }
 import ./studio {
-  admin, ask, carry_out, cast, decide, do_step, is_conflict, mark, mold, sculpt, set_uses, stock,
-  with_server,
+  admin, ask, carry_out, cast, decide, do_step, is_conflict, mark, mold, sculpt, set_uses,
+  status_of, stock, with_server,
 }
 
 with scenarios
@@ -148,9 +149,54 @@ test "however often a piece is remade, it fits the first size or the last that w
 test "a proposal that was waiting when its piece was remade is never approved" {
   with_server(() => {
     shop = two_casts()
-    (p, q) = (ask(shop.a, 3), ask(shop.a, 4).int_at("id"))
-    _ = carry_out(p)
-    expect is_conflict(decide(q, "approve"), "wrong_status")
+    (p, q) = (ask(shop.a, 3).int_at("id"), ask(shop.a, 4).int_at("id"))
+    r = ask(shop.mold, 2).int_at("id")
+    _ = decide(p, "approve")
+    new_mold = do_step(p, 1).int_at("steps.0.made_id")
+    expect status_of(q) == "proposed"
+
+    _ = do_step(p, 2)
+    expect [p, q, r].map(id => status_of(id)) == ["completed", "superseded", "proposed"]
+    for refused in [decide(q, "approve"), decide(q, "cancel"), do_step(q, 1)] {
+      expect is_conflict(refused, "wrong_status")
+    }
+
     expect admin().get("/pieces/{shop.b}").int_at("reservations") == 0
+    listed = admin().get("/plans?status=superseded")
+    expect listed.int_at("items.size") == 1 and listed.int_at("items.0.id") == q
+
+    // It can still be remade again on purpose.
+    again = ask(shop.a, 3)
+    expect offer(again) == Offer { steps: 1, source: new_mold, target: 294, size: 288.12 }
+    _ = carry_out(again)
+    expect status_of(again.int_at("id")) == "completed"
+  })
+}
+
+test "a plan that's canceled or broken supersedes nothing" {
+  with_server(() => {
+    shop = two_casts()
+    ids = List.filled_by(3, _ => ask(shop.a, 3).int_at("id"))
+    _ = decide(ids[0], "approve")
+    _ = decide(ids[0], "cancel")
+    _ = decide(ids[1], "approve")
+    _ = mark(do_step(ids[1], 1).int_at("held_id"), "damaged")
+    expect ids.map(id => status_of(id)) == ["canceled", "broken", "proposed"]
+    expect decide(ids[2], "approve").status() == 200
+  })
+}
+
+test "approvals that race the last step never get a leftover proposal through" {
+  with_server(() => {
+    shop = two_casts()
+    [p, q, r] = List.filled_by(3, _ => ask(shop.a, 3).int_at("id")) else panic("there are three")
+    _ = decide(p, "approve")
+    _ = do_step(p, 1)
+    statuses = tasks.map_index(3, at => {
+      if at == 1 { do_step(p, 2).status() } else { decide([q, p, r][at], "approve").status() }
+    })
+
+    expect statuses == [409, 200, 409]
+    expect [q, r].map(id => status_of(id)) == ["superseded", "superseded"]
   })
 }

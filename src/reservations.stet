@@ -91,12 +91,20 @@ fn finish_step(_: Member, edit tx: Tx, id: Id<Plans>, number: Int, new: Made) ->
   if number < steps.size {
     tx.must_change("update {access.plans()} set held_id = {made.id} where id = {id}")
   } else {
-    tx.must_change(
-      "update {access.plans()} set status = 'completed', held_id = null where id = {id}"
-    )
+    complete(edit tx, plan)
   }
 
   plans.in_full(edit tx, id)
+}
+
+fn complete(edit tx: Tx, plan: Plan) {
+  tx.must_change(
+    "update {access.plans()} set status = 'completed', held_id = null where id = {plan.id}"
+  )
+  tx.execute("""
+    update {access.plans()} set status = 'superseded'
+    where piece_id = {plan.piece_id} and status = 'proposed'
+    """)
 }
 
 fn cancel(_: Supervisor, edit tx: Tx, id: Id<Plans>) -> FullPlan {

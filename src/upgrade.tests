@@ -1,0 +1,89 @@
+// Starts the server on rows that an earlier release saved.
+import keys
+import sql
+import server/db { Schema }
+import server/scenarios
+import server/test_db
+import ./database
+import ./main
+import ./studio { ask, decide, is_conflict, mark, status_of }
+
+with scenarios
+with Keys, keys.KeyChecks = studio.test_keys()
+
+// How many migrations there were before proposals could be superseded.
+const earlier_steps = 36
+
+// A plan to cast the piece from mold 2, which gives 294 mm.
+fn proposal(piece: Int, target: Int) -> Sql {
+  """
+    with added as (
+      insert into plan (
+        piece_id, material_id, target_mm, tolerance_percent, source_id, size_mm, minutes, proposed_by)
+      values ({piece}, 2, {target}, 3, 2, 294, 60, 1) returning id)
+    insert into plan_step select id, 1, 2, 294 from added
+    """
+}
+
+fn approval(plan: Int) -> Sql {
+  "update plan set status = 'approved', held_id = 2, approved_by = 1, approved_at = now() where id = {plan}"
+}
+
+fn completion(plan: Int, made: Int) -> Sql {
+  """
+    with step as (update plan_step set made_id = {made} where plan_id = {plan})
+    update plan set status = 'completed', held_id = null where id = {plan}
+    """
+}
+
+// Casts 3 and 4 are damaged. Cast 3 was remade by plan 2 and then by plan 1, which made 5 and 6.
+// Plan 3 was left waiting for it, and plan 4 was approved. Cast 4 has plans 5, canceled, and 6.
+fn earlier_rows() -> List<Sql> {
+  [
+    """
+      insert into material (name, makes, shrinkage_percent, minutes, uses)
+      values ('Plaster', 'mold', 0, 600, 10), ('Resin', 'cast', 2, 60, null)
+      """,
+    """
+      insert into piece (name, kind, design_id, parent_id, material_id, size_mm, uses_left)
+      values ('Goblin', 'sculpture', 1, null, null, 300, null), ('Mold', 'mold', 1, 1, 1, 300, 6)
+      """,
+    """
+      insert into piece (name, kind, design_id, parent_id, material_id, size_mm)
+      select 'Mask', 'cast', 1, 2, 2, 294 from generate_series(3, 6)
+      """,
+    "update piece set condition = 'damaged' where id in (3, 4)",
+    proposal(3, target: 290),
+    proposal(3, target: 294),
+    proposal(3, target: 294),
+    proposal(3, target: 294),
+    proposal(4, target: 294),
+    proposal(4, target: 294),
+    approval(2),
+    completion(2, made: 5),
+    approval(1),
+    completion(1, made: 6),
+    approval(4),
+    "update plan set status = 'canceled' where id = 5",
+  ]
+}
+
+fn after_upgrade(scene: fn()) {
+  test_db.run(main.main, database.Migrations.steps[..earlier_steps], inserts: earlier_rows(), scene)
+}
+
+test "saved proposals for a piece that has been remade are superseded, and no other plan changes" {
+  after_upgrade(() => {
+    expect [1, 2, 3, 4, 5, 6].map(id => status_of(id))
+      == ["completed", "completed", "superseded", "approved", "canceled", "proposed"]
+    expect is_conflict(decide(3, "approve"), "wrong_status")
+    expect decide(6, "approve").status() == 200
+  })
+}
+
+test "a replacement that was made before the upgrade is remade at its plan's target" {
+  after_upgrade(() => {
+    _ = mark(6, "damaged")
+    expect ask(6, 3).json_at("target_mm") == "290.000"
+  })
+}
