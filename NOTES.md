@@ -66,7 +66,8 @@ Plans
 - Damage, loss and wear can always be recorded. Plans that the piece can no longer serve become
   `broken`, the latest approved first, and stay so even if it's repaired.
 - Pieces that a plan has made stay in the workshop if it's canceled or broken. The damaged piece
-  keeps its condition when its remake is completed.
+  keeps its condition when its remake is completed, and shows `replaced_by_id`, the replacement from
+  its most recently completed plan.
 - When a plan is completed, every other proposal for its piece becomes `superseded`. That's final, and
   reserves nothing. A new plan for the piece can still be asked for and approved.
 - In data from before that rule, every proposal for a piece with a completed plan is superseded. A

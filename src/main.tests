@@ -157,6 +157,8 @@ test "one person at a time gets just the replies that the model gives" {
         outcomes.add("{"{action}".cut('(').0} {outcome(reply)}")
         wait(1s)
       }
+
+      expect model.shows_replacements(admin())
     })
   }
 
@@ -195,6 +197,7 @@ test "three people working at once are answered as if they took turns, and do no
     }
 
     expect test_db.rows("select id from plan where status = 'completed'").size >= 3
+    expect model.shows_replacements(admin())
   })
 }
 

@@ -31,6 +31,7 @@ pub data Thing {
   stands_in_for: Int? = none,  // For a replacement, the size that was wanted.
   condition: Text = "intact",
   uses: Int = 0,
+  replaced_by: Int? = none,
 }
 
 pub data Job {
@@ -274,6 +275,7 @@ fn Model.complete(edit self, plan: Int, replacement: Int) {
   @jobs[plan].status = "completed"
   @things[replacement].stands_in_for = @jobs[plan].target
   piece = @jobs[plan].piece
+  @things[piece].replaced_by = replacement
   for id in @jobs.keys() {
     if @jobs[id].piece == piece and @jobs[id].status == "proposed" {
       @jobs[id].status = "superseded"
@@ -317,6 +319,14 @@ pub fn Model.lines(self) -> List<Text> {
   things + @jobs.keys().sorted().map(id => {
     job = @jobs[id]
     "{id} {job.status} {job.piece} {job.target} {job.source} {job.held()} {job.approved_by} {job.made}"
+  })
+}
+
+// Replacements aren't stored, so this asks the server.
+pub fn Model.shows_replacements(self, client: TestClient) -> Bool {
+  @things.all((id, thing) => {
+    shown = json.parse(client.get("/pieces/{id}").body)
+    shown.at("replaced_by_id").opt_int() == thing.replaced_by
   })
 }
 

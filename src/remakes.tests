@@ -200,3 +200,31 @@ test "approvals that race the last step never get a leftover proposal through" {
     expect [q, r].map(id => status_of(id)) == ["superseded", "superseded"]
   })
 }
+
+// ## Replacements
+
+test "a piece that has been remade shows its latest replacement, and keeps its condition" {
+  with_server(() => {
+    shop = two_casts()
+    id = ask(shop.a, 3).int_at("id")
+    _ = decide(id, "approve")
+    _ = do_step(id, 1)
+    expect not admin().get("/pieces").contains("replaced_by_id")
+
+    first = do_step(id, 2).int_at("steps.1.made_id")
+    a = admin().get("/pieces/{shop.a}")
+    expect a.int_at("replaced_by_id") == first and a.text_at("condition") == "damaged"
+    expect admin().get("/pieces?condition=damaged").json_at("items.0") == a.body
+    expect admin().get("/pieces").body.count("replaced_by_id") == 1
+
+    [second] = carry_out(ask(shop.a, 3)) else panic("the new mold has a cast left")
+    expect admin().get("/pieces/{shop.a}").int_at("replaced_by_id") == second
+
+    // A later plan that's never finished changes nothing, and nor does a repair.
+    unfinished = ask(shop.a, 3).int_at("id")
+    _ = decide(unfinished, "approve")
+    expect do_step(unfinished, 1).text_at("status") == "approved"
+    _ = decide(unfinished, "cancel")
+    expect mark(shop.a, "intact").int_at("replaced_by_id") == second
+  })
+}

@@ -6,7 +6,7 @@ import server/scenarios
 import server/test_db
 import ./database
 import ./main
-import ./studio { ask, decide, is_conflict, mark, status_of }
+import ./studio { admin, ask, decide, is_conflict, mark, status_of }
 
 with scenarios
 with Keys, keys.KeyChecks = studio.test_keys()
@@ -85,5 +85,12 @@ test "a replacement that was made before the upgrade is remade at its plan's tar
   after_upgrade(() => {
     _ = mark(6, "damaged")
     expect ask(6, 3).json_at("target_mm") == "290.000"
+  })
+}
+
+test "a saved piece shows the replacement that was made last, though its plan was proposed first" {
+  after_upgrade(() => {
+    expect admin().get("/pieces/3").int_at("replaced_by_id") == 6
+    expect admin().get("/pieces").body.count("replaced_by_id") == 1
   })
 }

@@ -25,8 +25,9 @@ pub data Piece {
   material_id: Id<Materials>?,
   size_mm: Millimeters,
   condition: Condition,
-  uses_left: Uses?,    // Only a mold has these.
-  reservations: Size,  // How many approved plans are waiting to take a piece from it.
+  uses_left: Uses?,             // Only a mold has these.
+  reservations: Size,           // How many approved plans are waiting to take a piece from it.
+  replaced_by_id: Id<Pieces>?,  // What its most recently completed plan made.
 } where (kind == :mold) == (uses_left is not none)
 
 pub Piece is Json

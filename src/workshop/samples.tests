@@ -31,6 +31,7 @@ pub fn a_piece(id: Int, kind: Kind, size: Millimeters) -> Piece {
     condition: :intact,
     uses_left: if kind == :mold { 5 } else { none },
     reservations: 0,
+    replaced_by_id: none,
   }
 }
 
