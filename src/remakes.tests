@@ -3,11 +3,11 @@ import json
 import keys
 import random
 import tasks
-import server/scenarios { Reply }
+import server/scenarios { Reply, set_peer, wait }
 import ./workshop/sizes { Length }
 import ./studio {
   admin, ask, carry_out, cast, decide, do_step, is_conflict, mark, mold, sculpt, set_uses,
-  status_of, stock, with_server,
+  status_of, stock, torn_mask, with_server,
 }
 
 with scenarios
@@ -198,6 +198,32 @@ test "approvals that race the last step never get a leftover proposal through" {
 
     expect statuses == [409, 200, 409]
     expect [q, r].map(id => status_of(id)) == ["superseded", "superseded"]
+  })
+}
+
+test "a plan that was being searched for as its piece was remade is superseded too" {
+  with_server(() => {
+    shop = torn_mask()
+    _ = set_uses(shop.mold, 1)
+    spare = cast(shop.mold, shop.foam)
+    set_peer("sql", :slow(10ms))
+
+    // The sculpture is reserved until the step is done, so a plan's source says when it was found.
+    var sources = Set<Int>()
+    for lead in -10..=10 {
+      id = ask(shop.mold, 10).int_at("id")
+      expect decide(id, "approve").int_at("held_id") == shop.sculpture
+      replies = tasks.map_index(2, at => {
+        wait(if at == 0 { 300ms } else { 300ms + 30ms * lead })
+        if at == 0 { ask(shop.mold, 10) } else { do_step(id, 1) }
+      })
+
+      (source, status) = (replies[0].int_at("source_id"), status_of(replies[0].int_at("id")))
+      expect (lead, status) == (lead, if source == spare { "superseded" } else { "proposed" })
+      sources.add(source)
+    }
+
+    expect sources == Set.of([spare, shop.sculpture])
   })
 }
 
