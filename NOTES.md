@@ -70,6 +70,7 @@ Plans
   its most recently completed plan.
 - When a plan is completed, every other proposal for its piece becomes `superseded`. That's final, and
   reserves nothing. A new plan for the piece can still be asked for and approved.
+- So does a plan that was still being searched for at that moment. Its 201 says `superseded`.
 - In data from before that rule, every proposal for a piece with a completed plan is superseded. A
   plan that was already approved stays so.
 - A supervisor may do all that a technician does, and may approve their own proposal.

@@ -208,5 +208,11 @@ fn propose(caller: Member, edit tx: Tx, found: Recipe) -> Created<FullPlan> {
   }
 
   _ = tx.insert_all(access.steps(), steps)
+
+  // If the piece was remade during the search, this is a leftover that the completion couldn't see.
+  if pieces.find(edit tx, order.piece.id).replaced_by_id != order.piece.replaced_by_id {
+    tx.must_change("update {access.plans()} set status = 'superseded' where id = {plan_id}")
+  }
+
   Created(in_full(edit tx, plan_id))
 }
