@@ -34,6 +34,14 @@ test "the admin's token is a setting, so nobody is given a second one" {
   })
 }
 
+test "an account's name can't be blank" {
+  with_server(() => {
+    reply = admin().post("/accounts", `{"name":"  ","role":"supervisor"}`)
+    expect reply.status() == 400 and reply.text_at("field") == "name"
+    expect admin().get("/accounts").int_at("items.size") == 1
+  })
+}
+
 // Sends the request with a body that takes a second to arrive, and meanwhile ends the token of this
 // account. Returns the request's status.
 fn status_if_token_ends(
