@@ -1,4 +1,5 @@
 // Tests of the whole service against the rules in NOTES.md.
+import json
 import keys
 import random
 import sql
@@ -198,6 +199,39 @@ test "three people working at once are answered as if they took turns, and do no
 
     expect test_db.rows("select id from plan where status = 'completed'").size >= 3
     expect model.shows_replacements(admin())
+  })
+}
+
+// ## Names
+
+test "every route takes a name up to its limit, and refuses one that's blank or longer" {
+  with_server(() => {
+    shop = torn_mask()
+    plan = ask(shop.mask, 0).int_at("id")
+    _ = decide(plan, "approve")
+    _ = set_uses(shop.mold, 1)
+
+    for (method, path, other_fields, limit) in [
+      ("POST", "/sculptures", `,"size_mm":900`, 200),
+      ("POST", "/materials", `,"makes":"cast","shrinkage_percent":2,"minutes":9`, 200),
+      ("POST", "/plans/{plan}/steps/1", "", 200),
+      ("POST", "/pieces/{shop.sculpture}/molds", `,"material_id":1`, 200),
+      ("POST", "/pieces/{shop.mold}/casts", `,"material_id":2`, 200),
+      ("POST", "/pieces/{shop.sculpture}/alterations", "", 200),
+      ("PATCH", "/pieces/{shop.mask}", "", 200),
+      ("POST", "/accounts", `,"role":"technician"`, 100),
+    ] {
+      longest: Text = " " + "é".repeat(limit - 1)
+      for name in ["", " ", "\t\r\n", "\u{a0}\u{3000}", "\u{200b}", longest + "é", longest] {
+        reply = admin().call(method, path, "\{\"name\":{json.quote(name)}{other_fields}}")
+        if name == longest {
+          expect reply.status() is 200 | 201
+        } else {
+          expect "{path} '{name}' {reply.status()}" == "{path} '{name}' 400"
+          expect reply.text_at("field") == "name"
+        }
+      }
+    }
   })
 }
 
