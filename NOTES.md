@@ -74,3 +74,7 @@ Plans
 - In data from before that rule, every proposal for a piece with a completed plan is superseded. A
   plan that was already approved stays so.
 - A supervisor may do all that a technician does, and may approve their own proposal.
+
+Accounts
+- A new account's name has 1 to 100 characters, and isn't blank. One that's already saved goes on
+  working, whatever its name.

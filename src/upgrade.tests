@@ -6,7 +6,7 @@ import server/scenarios
 import server/test_db
 import ./database
 import ./main
-import ./studio { admin, ask, decide, is_conflict, mark, status_of }
+import ./studio { admin, ask, decide, is_conflict, mark, new_token_for, status_of }
 
 with scenarios
 with Keys, keys.KeyChecks = studio.test_keys()
@@ -40,6 +40,7 @@ fn completion(plan: Int, made: Int) -> Sql {
 // Plan 3 was left waiting for it, and plan 4 was approved. Cast 4 has plans 5, canceled, and 6.
 fn earlier_rows() -> List<Sql> {
   [
+    "insert into account (name, role) values ('  ', 'supervisor')",
     """
       insert into material (name, makes, shrinkage_percent, minutes, uses)
       values ('Plaster', 'mold', 0, 600, 10), ('Resin', 'cast', 2, 60, null)
@@ -92,5 +93,13 @@ test "a saved piece shows the replacement that was made last, though its plan wa
   after_upgrade(() => {
     expect admin().get("/pieces/3").int_at("replaced_by_id") == 6
     expect admin().get("/pieces").body.count("replaced_by_id") == 1
+  })
+}
+
+test "a saved account with a blank name goes on working" {
+  after_upgrade(() => {
+    nameless = new_token_for("nameless", 2)
+    expect nameless.get("/accounts").text_at("items.1.name") == "  "
+    expect nameless.post("/plans/6/approve", "").int_at("approved_by") == 2
   })
 }
