@@ -76,6 +76,23 @@ def two_copies_never_overbook(plaster, resin):
     assert ok("GET", f"/pieces/{mold}")["reservations"] == 7
 
 
+def two_copies_leave_no_leftover(plaster, resin):
+    mask = torn_cast(new_mold(300, plaster), resin)
+    chosen, *leftovers = [ok("POST", f"/pieces/{mask}/plans", {"tolerance_percent": 0})["id"]
+                          for _ in range(101)]
+    ok("POST", f"/plans/{chosen}/approve")
+    with ThreadPoolExecutor(8) as pool:
+        def approve(ids):
+            return [pool.submit(call, "POST", f"/plans/{id}/approve", copy=id % 2) for id in ids]
+
+        approvals = approve(leftovers[:50])
+        step = pool.submit(ok, "POST", f"/plans/{chosen}/steps/1", {"name": "Mask"})
+        approvals += approve(leftovers[50:])
+    assert [approval.result()[0] for approval in approvals] == [409] * 100
+    assert [plan["id"] for plan in ok("GET", "/plans?status=superseded")["items"]] == leftovers
+    assert ok("GET", f"/pieces/{mask}")["replaced_by_id"] == step.result()["steps"][0]["made_id"]
+
+
 def the_longest_plan(plaster, resin):
     # Each cast loses a micrometer, so 500 of them lose half a millimeter.
     mask = torn_cast(new_mold(100, plaster), resin)
@@ -118,6 +135,7 @@ try:
         wait_until_up(copy)
     basics = material("mold", 0, 600), material("cast", 0.001, 240)
     two_copies_never_overbook(*basics)
+    two_copies_leave_no_leftover(*basics)
     the_longest_plan(*basics)
     a_large_family_and_shelf(*basics)
 except BaseException:
