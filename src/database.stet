@@ -366,5 +366,14 @@ pub Migrations is db.Schema {
         where status = 'proposed' and piece_id in (select piece_id from plan where status = 'completed')
         """,
     ),
+
+    // Every read of a piece looks for its replacement.
+    db.step(
+      "index_completed_plans",
+      """
+        create index concurrently if not exists completed_plan_by_piece on plan (piece_id)
+        where status = 'completed'
+        """,
+    ),
   ]
 }

@@ -27,15 +27,13 @@ pub fn add_routes(edit router: http.Router<Bearer>) {
 
 // Reservations and replacements are read from the plans, so that they can't disagree. A piece's
 // plans are carried out one at a time, though not always in the order of their ids, so its latest
-// replacement is the newest piece that a completed one made. With the status in a `where`, Postgres
-// may read every completed plan for each piece.
+// replacement is the newest piece that a completed one made.
 pub fn all() -> sql.Rows<Piece> {
   """
     select piece.*,
       (select count(*) from {access.plans()} where plan.held_id = piece.id) as reservations,
       (select max((select made_id from {access.steps()} where plan_id = plan.id order by number desc limit 1))
-          filter (where plan.status = 'completed')
-        from {access.plans()} where plan.piece_id = piece.id) as replaced_by_id
+        from {access.plans()} where plan.piece_id = piece.id and plan.status = 'completed') as replaced_by_id
     from {access.pieces()}
     """
 }
