@@ -5,18 +5,6 @@
   replacement, and nothing saved says whether a target was named. They keep their targets, so we count
   each as named, even in a proposal that's still waiting. To bring such a chain back to its first
   size, give `size_mm` once.
-- **Should a repair end a reservation?** We assume not, so an approved plan keeps its reservation if
-  its piece is repaired.
-- **Are all supervisors trusted alike?** We assume so. One can get a token for any account but the
-  admin's, and so approve a plan in another's name. An account can't be removed, only given a new
-  token, and the accounts that its owner added stay.
-- **Does every material work with every other?** We assume so, and that any intact positive can be
-  molded without harm. The supervisor is the one who knows better.
-- **Is a spare an answer?** We assume not, since it may be in use. A plan always makes a new piece.
-- **May the search give up on a plan that exists?** We assume so, if it says that it gave up and not
-  that there's none. With twenty materials, it does for an exact copy of a 1.8 m suit that came from
-  a fiberglass mold, though the two steps that made it would work. It can't show that they're the
-  quickest. We could offer such a plan, marked as maybe not the quickest.
 
 ## Rules that must always hold
 1. Every plan alternates molds and positive forms.
@@ -31,6 +19,16 @@
 9. A proposal that was waiting when its piece's remake was completed is never approved.
 
 ## Other rules
+Decided by the owner
+- An approved plan keeps its reservation when its piece is repaired, since a patch is often a stopgap.
+- All supervisors are trusted alike. One can get a token for any account but the admin's, and so
+  approve a plan in another's name. An account can't be removed, only given a new token.
+- A spare isn't a plan. A plan always makes a new piece.
+- Every material works with every other, for now, and any intact positive can be molded. Materials'
+  names are compared exactly, so "PL" and "pl " differ.
+- The search may give up if it says so. It never offers a plan that it can't show is the quickest.
+- A write may get 503 when many callers collide. README.md says what to do then.
+
 Sizes and materials
 - A size is one reference length, from 0.001 mm to 100 m. Only a sculpture's is entered. Every other
   follows from its parent's and its material's shrinkage, rounded to the micrometer at each step.
@@ -70,8 +68,8 @@ Plans
   its most recently completed plan.
 - When a plan is completed, every other proposal for its piece becomes `superseded`. That's final, and
   reserves nothing. A new plan for the piece can still be asked for and approved.
-- So does a plan that was still being searched for at that moment. Its 201 says `superseded`.
-- In data from before that rule, every proposal for a piece with a completed plan is superseded. A
+- A plan that was still being searched for at that moment is saved as `superseded`, as its 201 shows.
+- In data from before that status, every proposal for a piece with a completed plan is superseded. A
   plan that was already approved stays so.
 - A supervisor may do all that a technician does, and may approve their own proposal.
 

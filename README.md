@@ -11,6 +11,9 @@ It needs Postgres 14 or later. `stet build` writes the program to tmp/main.
     export ADMIN_TOKEN=$(openssl rand -hex 16)    # signs in as the first supervisor
     DATABASE_URL=postgres://… tmp/main            # serves http://127.0.0.1:8080; see HOST and PORT
 
+It migrates the database as it starts. Stop any copies from before plans could be `superseded` first,
+since they can't read that status.
+
 To try it on a development database, run `kit/bin/with-database tmp/main`. Then, with the same
 ADMIN_TOKEN, a mask tears and is remade:
 
@@ -43,15 +46,20 @@ Each needs a bearer token, and those marked S need a supervisor's. A `?` marks a
 | `POST /pieces/:id/molds` or `/casts` | `name`, `material_id` | A cast takes one of its mold's uses |
 | `POST /pieces/:id/alterations` | `name`, `size_mm?` | Reworks a positive into a new design |
 | `PATCH /pieces/:id` | `name?`, `condition?` (`intact`, `damaged` or `lost`), `uses_left?` | Replies with any `broken_plan_ids` |
-| `GET /pieces`, `GET /pieces/:id` | Filters: `design_id`, `kind`, `condition` | |
-| `POST /pieces/:id/plans` | `tolerance_percent`, `material_id?`, `size_mm?` | Proposes the quickest plan, or is 409 `no_plan` |
+| `GET /pieces`, `GET /pieces/:id` | Filters: `design_id`, `kind`, `condition` | One that has been remade has a `replaced_by_id` |
+| `POST /pieces/:id/plans` | `tolerance_percent`, `material_id?`, `size_mm?` | Proposes the quickest plan, or is 409 `no_plan`. A replacement is remade at the `target_mm` of the plan that made it, unless `size_mm` is given |
 | `POST /plans/:id/approve` or `/cancel` S | | Makes or ends the reservation |
-| `POST /plans/:id/steps/:number` | `name` | Records the next step's piece |
-| `GET /plans`, `GET /plans/:id` | Filters: `piece_id`, `status` | |
+| `POST /plans/:id/steps/:number` | `name` | Records the next step's piece. The last step supersedes the other proposals for the remade piece |
+| `GET /plans`, `GET /plans/:id` | Filters: `piece_id`, `status` | A status is `proposed`, `approved`, `completed`, `canceled`, `broken` or `superseded` |
 
 A list has up to 100 `items`; pass its `next` as `?after=` for more. A refusal has an `error`, and a
-409 has a `code` too. To retry a write safely, send an `Idempotency-Key` header. `GET /healthz`
-needs no token. NOTES.md has the finer rules.
+409 has a `code` too. `GET /healthz` needs no token. NOTES.md has the finer rules.
+
+**A write may get 503 when many callers collide.** Nothing was saved, so wait for the seconds in its
+`Retry-After` header, plus a little at random, and send it again. After a 503 without that header,
+another 5xx or no reply, the write may have been saved. So give each write its own `Idempotency-Key`
+header, and retry with the same key and body. Within a day, it's then done only once. A request for a
+token ignores the key, so use the token from the last try.
 
 ## What's proved, and what isn't
 **Proved,** of the code in src/workshop/
@@ -68,8 +76,8 @@ needs no token. NOTES.md has the finer rules.
   or wear, the number of reservations to drop is the fewest that leaves none it can't serve.
 
 **Where the proofs stop**
-- They're about the pieces and materials that the code is handed. Loading those, saving a plan and
-  replying aren't proved.
+- They're about the pieces and materials that the code is handed. Loading those, choosing the wanted
+  size, saving a plan and replying aren't proved.
 - They let the search give up, and don't say that it ends or never panics. That it does answer is
   only tested.
 
@@ -85,6 +93,8 @@ needs no token. NOTES.md has the finer rules.
     follow in size, end in its size and material, or add up to its minutes.
   - A stored token for the admin.
   - An approval that doesn't name a supervisor, or a plan that goes back to an earlier status.
+  - A completion that leaves a proposal for the same piece waiting, any change to a superseded
+    plan's status, and superseding a proposal whose piece hasn't been remade.
   - A step's piece that isn't in its material or taken from the piece before, a reservation on
     anything but what the plan needs next, and a plan that's completed with a step left.
 - Most of those rules look at a row as it's written, so they don't go back over older ones.
@@ -100,6 +110,11 @@ needs no token. NOTES.md has the finer rules.
   pieces, stock and plans, one at a time and three at once, have to get the status and leave the
   rows that a plain model says. That covers counting reservations, a cast using up a mold's use,
   giving an altered piece a new design, and recording the real caller as the approver.
+- That a remake of a remake is measured against the first size, or the last that was named. Drawn
+  chains of molds and of casts, eight remakes long, have to stay within their tolerances.
+- That a piece shows its latest replacement, and that a plan is superseded if its piece was remade
+  while it was being searched for.
+- That older data gets its replacements, targets and superseded proposals, and that no new name is blank.
 - Signing in, who may manage accounts, that a replaced token can't finish a request that was still
   arriving, and requests that repeat or meet a crash.
 - That the built server can be stopped or killed between a plan's steps or during one, and carry on
