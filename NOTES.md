@@ -1,10 +1,7 @@
 # Notes
 
 ## Open questions
-- **What about a chain that had already drifted?** Older plans took their target from the damaged
-  replacement, and nothing saved says whether a target was named. They keep their targets, so we count
-  each as named, even in a proposal that's still waiting. To bring such a chain back to its first
-  size, give `size_mm` once.
+None.
 
 ## Rules that must always hold
 1. Every plan alternates molds and positive forms.
@@ -12,11 +9,14 @@
 3. A mold is never booked for more casts than it has left.
 4. A piece descended from an altered sculpture never stands in for the earlier design.
 5. Only a supervisor approves a plan, and nobody else's work takes what was reserved for it.
-6. I'm offered the quickest plan, and I'm never told that there's none when there is one.
+6. I'm offered the quickest plan that has no clashing step, and I'm never told that there's none when
+   there is one.
 7. Once a token has been replaced, it can't change anything.
 8. However often a piece is remade, each remake is within its tolerance of the first piece's size, or
    of the last size that was named along that chain.
 9. A proposal that was waiting when its piece's remake was completed is never approved.
+10. An approved plan never has a clashing step left to do, even when the clash and the approval arrive
+    together.
 
 ## Other rules
 Decided by the owner
@@ -24,9 +24,13 @@ Decided by the owner
 - All supervisors are trusted alike. One can get a token for any account but the admin's, and so
   approve a plan in another's name. An account can't be removed, only given a new token.
 - A spare isn't a plan. A plan always makes a new piece.
-- Every material works with every other, for now, and any intact positive can be molded. Materials'
-  names are compared exactly, so "PL" and "pl " differ.
+- Materials work with each other unless a clash says otherwise. Their names are compared exactly, so
+  "PL" and "pl " differ.
 - The search may give up if it says so. It never offers a plan that it can't show is the quickest.
+  It shouldn't give up on a remake of a few steps at a tolerance of 0.1% or more, with twenty materials
+  and thirty clashes.
+- A chain of remakes that had already drifted keeps its saved targets, even in a proposal that's still
+  waiting. To bring it back to its first size, give `size_mm` once.
 - A write may get 503 when many callers collide. README.md says what to do then.
 
 Sizes and materials
@@ -72,6 +76,22 @@ Plans
 - In data from before that status, every proposal for a piece with a completed plan is superseded. A
   plan that was already approved stays so.
 - A supervisor may do all that a technician does, and may approve their own proposal.
+
+Clashes
+- A clash says that a piece in one material can't be taken from a piece in another. It goes one way,
+  and holds whether or not either is in stock. One is a mold material, and the other a casting material.
+- If its `material_id` is left out or null, nothing can be taken from the parent material, even in one
+  that's added later. Such a clash may stand beside particular ones, but no two in force are the same.
+- Its `reason` has 1 to 200 characters and isn't blank, like a piece's name.
+- Lifting a clash is final, and leaves the others standing. It stays listed, and may be recorded anew.
+- A step clashes if a clash in force covers its material and that of the piece that it's taken from. A
+  sculpture has no material, even one reworked from a cast, so nothing clashes with it.
+- A proposal with a clashing step is refused with 409 `clash` and a clash's reason, and stays
+  `proposed`. That comes after `already_planned` and `not_damaged`, and before any refusal about its
+  source or stock.
+- Recording a clash breaks each approved plan that has a clashing step still to do, and frees its
+  reservation. It stays `broken` if the clash is lifted. Steps that are already recorded don't count.
+- A clash never refuses a mold or a cast that's recorded by hand, which can be a source like any other.
 
 Accounts
 - A new account's name has 1 to 100 characters, and isn't blank. One that's already saved goes on
