@@ -107,6 +107,16 @@ pub Materials is row_ids.Table {
 
 pub fn materials() -> sql.Writable<Materials, sql.Everyone> { Materials.rows() }
 
+pub type Clashes {}
+Clashes is tables.Shared { name = "clash" }
+
+pub Clashes is row_ids.Table {
+  Key = Int
+  fn column() -> row_ids.Column { Clashes.whole().ids_in("id") }
+}
+
+pub fn clashes() -> sql.Writable<Clashes, sql.Everyone> { Clashes.rows() }
+
 pub type Pieces {}
 Pieces is tables.Shared { name = "piece" }
 

@@ -92,6 +92,8 @@ test "no write is saved for a token that ended while the request was arriving" {
       ("POST", "/sculptures", `{"name":"Troll","size_mm":900}`),
       ("POST", "/materials", `{"name":"Wax","makes":"cast","shrinkage_percent":2,"minutes":9}`),
       ("PATCH", "/materials/{shop.foam}", `{"in_stock":false}`),
+      ("POST", "/clashes", `{"parent_material_id":1,"reason":"it crumbles"}`),
+      ("POST", "/clashes/1/lift", `{}`),
     ] {
       (sue, before) = (new_token_for("sue", 2), all_but_sues_token())
       expect (path, status_if_token_ends(2, sue, method, path, body)) == (path, 401)
@@ -108,6 +110,7 @@ fn all_but_sues_token() -> List<Text> {
   rows = test_db.rows("""
     select account::text from account where id <> 2
     union all select material::text from material
+    union all select clash::text from clash
     union all select piece::text from piece
     union all select plan::text from plan
     union all select plan_step::text from plan_step

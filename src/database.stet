@@ -375,5 +375,28 @@ pub Migrations is db.Schema {
         where status = 'completed'
         """,
     ),
+
+    // A clash with no `material_id` covers every material. No material has the id 0.
+    db.step(
+      "create_clash",
+      """
+        create table clash (
+          id bigserial primary key,
+          parent_material_id bigint not null references material,
+          material_id bigint references material,
+          reason text not null,
+          in_force boolean not null default true);
+        create unique index clash_in_force on clash (parent_material_id, coalesce(material_id, 0))
+          where in_force
+        """,
+    ),
+    db_rules.on_update(
+      "a_clash_is_only_lifted",
+      "clash",
+      """
+        not new.in_force and (new.id, new.parent_material_id, new.material_id, new.reason)
+          is not distinct from (old.id, old.parent_material_id, old.material_id, old.reason)
+        """,
+    ),
   ]
 }

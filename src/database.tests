@@ -5,7 +5,7 @@ import server/scenarios
 import server/test_db
 import ./workshop/sizes { Length }
 import ./studio {
-  Shop, ask, carry_out, decide, do_step, hire, mark, mold, rework, sculpt, stock, torn_mask,
+  Shop, ask, carry_out, clash, decide, do_step, hire, mark, mold, rework, sculpt, stock, torn_mask,
   with_server,
 }
 
@@ -367,5 +367,21 @@ test "the database supersedes only a proposal whose piece has been remade, and t
       "update plan set status = 'approved', held_id = source_id where id = {twin}",
     ]
     for change in changes { expect breaks("status_only_moves_forward", change) }
+  })
+}
+
+// ## Clashes
+
+test "the database lets nothing happen to a clash but being lifted" {
+  with_server(() => {
+    shop = torn_mask()
+    _ = clash(shop.foam, from: shop.plaster)
+    changes: List<Sql> = ["material_id = null", "parent_material_id = {shop.foam}", "reason = 'x'"]
+    for change in changes {
+      expect breaks("a_clash_is_only_lifted", "update clash set in_force = false, {change}")
+    }
+
+    expect objection("update clash set in_force = false") is none
+    expect breaks("a_clash_is_only_lifted", "update clash set in_force = true")
   })
 }

@@ -13,6 +13,7 @@ import server/db { Db }
 import server/http
 import ./access { Bearer, Role }
 import ./accounts
+import ./clashes
 import ./database
 import ./materials
 import ./pieces
@@ -22,6 +23,7 @@ import ./reservations
 fn add_routes(edit router: http.Router<Bearer>) {
   accounts.add_routes(edit router)
   materials.add_routes(edit router)
+  clashes.add_routes(edit router)
   pieces.add_routes(edit router)
   plans.add_routes(edit router)
   reservations.add_routes(edit router)

@@ -16,9 +16,9 @@ pub fn add_routes(edit router: http.Router<Bearer>) {
   router.change("PATCH /materials/:id", set_stock)
 }
 
-// Returns the material that a request's `material_id` names.
-pub fn named(edit tx: Tx, id: Id<Materials>) -> Material {
-  error.check_field("material_id", tx.find<Material>(access.materials(), id), "isn't a material")
+// Returns the material that a request's field names.
+pub fn named(edit tx: Tx, id: Id<Materials>, field: Str = "material_id") -> Material {
+  error.check_field(field, tx.find<Material>(access.materials(), id), "isn't a material")
 }
 
 pub type Name = Text

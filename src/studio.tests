@@ -62,7 +62,22 @@ pub fn cast(parent: Int, material_id: Int) -> Int {
   try_to_take(parent, "casts", material_id).int_at("id")
 }
 
+pub fn clash(material_id: Int?, from: Int) -> Int { try_to_clash(material_id, from).int_at("id") }
+
 // ## Requests
+
+pub fn set_in_stock(id: Int, in_stock: Bool) {
+  body = json.object().put("in_stock", in_stock).finish()
+  expect admin().patch("/materials/{id}", body).status() == 200
+}
+
+pub fn try_to_clash(material_id: Int?, from: Int, reason: Str = "it doesn't set") -> Reply {
+  var body = json.object().int("parent_material_id", from).text("reason", reason)
+  if material_id is some(id) { body = body.int("material_id", id) }
+  admin().post("/clashes", body.finish())
+}
+
+pub fn lift(id: Int) -> Reply { admin().post("/clashes/{id}/lift", "") }
 
 pub fn try_to_take(parent: Int, products: Str, material_id: Int) -> Reply {
   body = json.object().text("name", "Goblin").int("material_id", material_id).finish()

@@ -1,0 +1,56 @@
+// The routes that record which materials clash.
+import error
+import json { Json }
+import server/db { Page, Tx }
+import server/http { Created }
+import server/owned
+import server/row_ids { Id }
+import server/verbs { Verbs }
+import ./access { Bearer, Clashes, Materials, Member, Supervisor }
+import ./materials { Name }
+import ./workshop/clash { Clash }
+
+pub fn add_routes(edit router: http.Router<Bearer>) {
+  router.change("POST /clashes", record_clash)
+  router.read("GET /clashes", list_clashes)
+  router.change("POST /clashes/:id/lift", lift_clash)
+}
+
+data NewClash is Json {
+  parent_material_id: Id<Materials>,
+  material_id: Id<Materials>?,
+  reason: Name,
+}
+
+fn record_clash(_: Supervisor, edit tx: Tx, new: NewClash) -> Created<Clash> {
+  parent = materials.named(edit tx, new.parent_material_id, field: "parent_material_id")
+  if new.material_id is some(id) and materials.named(edit tx, id).makes == parent.makes {
+    fail error.with_field(
+      error.bad_request("a {parent.makes} is never taken from a {parent.makes}"),
+      "material_id",
+    )
+  }
+
+  added = tx.execute_one<Clash>("""
+    insert into {access.clashes()} (parent_material_id, material_id, reason)
+    values ({new.parent_material_id}, {new.material_id}, {new.reason})
+    on conflict do nothing returning *
+    """)
+    else fail error.conflict("that clash is already in force", code: "already_recorded")
+
+  Created(added)
+}
+
+fn list_clashes(_: Member, paging: owned.Wanted<100>) -> Page<Clash> {
+  db.page<Clash>(access.clashes(), "id", paging.page())
+}
+
+fn lift_clash(_: Supervisor, edit tx: Tx, id: Id<Clashes>) -> Clash {
+  before = tx.find<Clash>(access.clashes(), id) else fail error.not_found("there's no such clash")
+  if not before.in_force {
+    fail error.conflict("the clash has been lifted", code: "wrong_status")
+  }
+
+  tx.must_change("update {access.clashes()} set in_force = false where id = {id}")
+  Clash { ..before, in_force: false }
+}

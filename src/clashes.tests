@@ -1,0 +1,127 @@
+import keys
+import tasks
+import server/scenarios { anonymous }
+import ./studio {
+  admin, cast, clash, hire, is_conflict, lift, mark, mold, sculpt, set_in_stock, set_uses, stock,
+  try_to_clash, with_server,
+}
+
+with scenarios
+with Keys, keys.KeyChecks = studio.test_keys()
+
+// Each material's id, in the order that `mask_and_master` adds them.
+const ultracal = 1
+const alginate = 2
+const foam = 3
+const resin = 4
+const plaster = 5
+
+data Family { master: Int, mask: Int, spare: Int, mold: Int }
+
+// A foam mask has torn. Its sculpture is lost and its mold is worn out, but a resin master and a
+// foam spare survive.
+fn mask_and_master() -> Family {
+  expect stock("mold", -0.08, minutes: 720, uses: 12) == ultracal
+  expect stock("mold", 1, minutes: 30, uses: 1) == alginate
+  expect stock("cast", 8, minutes: 360) == foam
+  expect stock("cast", 0.5, minutes: 45) == resin
+  expect stock("cast", -0.15, minutes: 90) == plaster
+
+  sculpture = sculpt(300)
+  old_mold = mold(sculpture, ultracal)
+  (master, mask, spare) = (cast(old_mold, resin), cast(old_mold, foam), cast(old_mold, foam))
+  _ = mark(sculpture, "lost")
+  _ = set_uses(old_mold, 0)
+  _ = mark(mask, "damaged")
+  Family { master, mask, spare, mold: old_mold }
+}
+
+// ## Recording and lifting
+
+test "only a supervisor records or lifts a clash, and everyone can list them" {
+  with_server(() => {
+    _ = mask_and_master()
+    (ann, sue) = (hire("ann"), hire("sue", "supervisor"))
+    body = `{"parent_material_id":2,"material_id":3,"reason":"can't be baked"}`
+    expect ann.post("/clashes", body).status() == 403
+
+    added = sue.post("/clashes", body)
+    expect added.status() == 201
+    expect added.body
+      == `{"id":1,"parent_material_id":2,"material_id":3,"reason":"can't be baked","in_force":true}`
+    expect is_conflict(sue.post("/clashes", body), "already_recorded")
+
+    expect ann.post("/clashes/1/lift", "").status() == 403
+    lifted = sue.post("/clashes/1/lift", "")
+    expect lifted.status() == 200 and lifted.json_at("in_force") == "false"
+    expect is_conflict(lift(1), "wrong_status")
+    expect lift(99).status() == 404
+
+    again = sue.post("/clashes", body)
+    expect again.status() == 201 and again.int_at("id") != 1
+
+    listed = ann.get("/clashes")
+    expect listed.int_at("items.size") == 2 and listed.json_at("items.0") == lifted.body
+    expect listed.json_at("items.1.in_force") == "true"
+    expect anonymous().get("/clashes").status() == 401
+  })
+}
+
+test "a clash that makes no sense is refused, and the reply names the field" {
+  with_server(() => {
+    _ = mask_and_master()
+    for (reply, field) in [
+      (try_to_clash(alginate, from: ultracal), "material_id"),
+      (try_to_clash(foam, from: resin), "material_id"),
+      (try_to_clash(foam, from: foam), "material_id"),
+      (try_to_clash(99, from: alginate), "material_id"),
+      (try_to_clash(foam, from: 99), "parent_material_id"),
+      (try_to_clash(none, from: 99), "parent_material_id"),
+      (try_to_clash(foam, from: alginate, reason: "  "), "reason"),
+      (try_to_clash(foam, from: alginate, reason: "é".repeat(201)), "reason"),
+    ] {
+      expect (reply.status(), reply.text_at("field")) == (400, field)
+    }
+
+    expect admin().get("/clashes").int_at("items.size") == 0
+  })
+}
+
+test "a clash with every material stands beside particular ones, whatever is in stock" {
+  with_server(() => {
+    _ = mask_and_master()
+    for id in [foam, alginate] { set_in_stock(id, false) }
+    particular = clash(alginate, from: foam)
+    blanket = try_to_clash(none, from: foam)
+    expect blanket.status() == 201 and not blanket.contains(`"material_id"`)
+    expect is_conflict(try_to_clash(none, from: foam), "already_recorded")
+    for (material, parent) in [(ultracal, foam), (foam, alginate)] {
+      expect try_to_clash(material, from: parent).status() == 201
+    }
+
+    _ = lift(particular)
+    expect admin().get("/clashes").body.count(`"in_force":true`) == 3
+  })
+}
+
+test "a clash that two supervisors record or lift at once is recorded or lifted once" {
+  with_server(() => {
+    _ = mask_and_master()
+    material = each(some(foam), none)
+    replies = tasks.map_index(2, _ => try_to_clash(material, from: alginate))
+    expect replies.map(reply => reply.status()).sorted() == [201, 409]
+
+    id = admin().get("/clashes").int_at("items.0.id")
+    expect tasks.map_index(2, _ => lift(id).status()).sorted() == [200, 409]
+  })
+}
+
+test "clashes are listed a hundred at a time" {
+  with_server(() => {
+    _ = mask_and_master()
+    for _ in 0..101 { _ = lift(clash(foam, from: alginate)) }
+    first = admin().get("/clashes")
+    expect first.int_at("items.size") == 100
+    expect admin().get("/clashes?after={first.text_at("next")}").int_at("items.size") == 1
+  })
+}
