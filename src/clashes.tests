@@ -2,8 +2,8 @@ import keys
 import tasks
 import server/scenarios { anonymous }
 import ./studio {
-  admin, cast, clash, hire, is_conflict, lift, mark, mold, sculpt, set_in_stock, set_uses, stock,
-  try_to_clash, with_server,
+  admin, ask, cast, clash, decide, status_of, hire, is_conflict, lift, mark, mold, sculpt,
+  set_in_stock, set_uses, stock, try_to_clash, with_server,
 }
 
 with scenarios
@@ -123,5 +123,43 @@ test "clashes are listed a hundred at a time" {
     first = admin().get("/clashes")
     expect first.int_at("items.size") == 100
     expect admin().get("/clashes?after={first.text_at("next")}").int_at("items.size") == 1
+  })
+}
+
+// ## Plans that already exist
+
+test "a proposal with a step that now clashes isn't approved until nothing clashes" {
+  with_server(() => {
+    family = mask_and_master()
+    id = ask(family.mask, 2).int_at("id")
+    with_source = try_to_clash(none, from: resin, reason: "too brittle").int_at("id")
+    between_steps = try_to_clash(foam, from: alginate, reason: "can't be baked").int_at("id")
+    set_in_stock(resin, false)
+
+    for (met, reason) in [(with_source, "too brittle"), (between_steps, "can't be baked")] {
+      refused = decide(id, "approve")
+      expect is_conflict(refused, "clash") and refused.text_at("error").contains(reason)
+      expect status_of(id) == "proposed"
+      expect admin().get("/pieces/{family.master}").int_at("reservations") == 0
+      _ = lift(met)
+    }
+
+    expect decide(id, "approve").status() == 200
+  })
+}
+
+test "a refusal has the clash's reason just as it was written" {
+  with_server(() => {
+    id = ask(mask_and_master().mask, 2).int_at("id")
+    for reason in [`"wet" \ {reason} <b>`, "two\nlines", "👺".repeat(200)] {
+      met = try_to_clash(foam, from: alginate, reason).int_at("id")
+      keyed = admin().with_header("idempotency-key", "approval {met}")
+      for client in [admin(), keyed, keyed] {
+        expect client.post("/plans/{id}/approve", "").text_at("error")
+          == "a step meets clash {met}: {reason}"
+      }
+
+      _ = lift(met)
+    }
   })
 }

@@ -59,7 +59,7 @@ pub fn main() {
         port,
         http_config,
         request => access.sign_in(request, admin_token),
-        http.json_errors,
+        clashes.errors,
         add_routes,
       )
     }

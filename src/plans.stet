@@ -151,6 +151,7 @@ fn read_order(edit tx: Tx, id: Id<Pieces>, wanted: Wanted) -> Order {
     material_id: material.id,
     size: wanted.size_mm else intended_size(edit tx, piece),
     tolerance: wanted.tolerance_percent,
+    clashes: [],
   }
 }
 

@@ -7,6 +7,7 @@ import server/http
 import server/row_ids { Id }
 import server/verbs { Verbs }
 import ./access { Bearer, Member, Plans, Supervisor }
+import ./clashes
 import ./materials { Name }
 import ./pieces
 import ./plans { FullPlan, Plan }
@@ -44,13 +45,15 @@ fn approve(supervisor: Supervisor, edit tx: Tx, id: Id<Plans>) -> FullPlan {
   plans.in_full(edit tx, id)
 }
 
-// Anything may have happened to the pieces and the materials since the plan was proposed.
+// Anything may have happened to the pieces, the materials and the clashes since the plan was
+// proposed.
 fn vet_again(edit tx: Tx, plan: Plan) -> Recipe {
   order = Order {
     piece: plans.find_damaged(edit tx, plan.piece_id),
     material_id: plan.material_id,
     size: plan.target_mm,
     tolerance: plan.tolerance_percent,
+    clashes: clashes.in_force(edit tx),
   }
 
   source = pieces.find(edit tx, plan.source_id)
@@ -60,6 +63,7 @@ fn vet_again(edit tx: Tx, plan: Plan) -> Recipe {
 
 fn refusal(flaw: Flaw) -> error.Error {
   match flaw {
+    :clash(met) => clashes.refusal(met)
     :source(obstacle) => pieces.refusal(obstacle)
     :out_of_stock => plans.out_of_stock()
     :other_design | :out_of_turn | :wrong_material | :wrong_size =>

@@ -2,12 +2,19 @@
 // approved from a Recipe, and `vet` is the only way to get one.
 import server/row_ids { Id }
 import /src/access { Materials }
+import ./clash { Clash, is_barred, is_clear }
 import ./material { Material }
 import ./piece { Obstacle, Piece, can_serve, gives }
 import ./sizes { Millimeters, Tolerance }
 
-// What's wanted in place of `piece`.
-pub data Order { piece: Piece, material_id: Id<Materials>, size: Millimeters, tolerance: Tolerance }
+// What's wanted in place of `piece`, and the clashes to keep clear of on the way.
+pub data Order {
+  piece: Piece,
+  material_id: Id<Materials>,
+  size: Millimeters,
+  tolerance: Tolerance,
+  clashes: List<Clash>,
+}
 
 // Each step makes one piece from the one before, and the first makes one from the source.
 pub data Step { material: Material, size: Millimeters }
@@ -40,6 +47,12 @@ pub type Recipe {
   claim can_serve(@source, @source.reservations + 1)
   claim every step in @steps { step.material.in_stock }
 
+  // No piece is taken from one that it clashes with.
+  claim not is_barred(@order.clashes, @source.material_id, @steps[0].material.id)
+  claim every i in 1..@steps.size {
+    not is_barred(@order.clashes, @steps[i - 1].material.id, @steps[i].material.id)
+  }
+
 spec fn follows(size_before: Millimeters, step: Step) -> Bool {
   sizes.shrinks_to(size_before.units, step.material.shrinkage_percent.units, step.size.units)
 }
@@ -49,10 +62,11 @@ spec fn follows(size_before: Millimeters, step: Step) -> Bool {
 pub spec fn works(order: Order, source: Piece, way: [Material]) -> Bool {
   source.design_id == order.piece.design_id
     and can_serve(source, source.reservations + 1)
+    and is_clear(order.clashes, source.material_id, way)
     and fills(order, source.kind == :mold, source.size_mm, way)
 }
 
-// The same, for any mold or positive of this size.
+// The same, for any mold or positive of this size, and leaving clashes aside.
 pub spec fn fills(order: Order, is_mold: Bool, size: Millimeters, way: [Material]) -> Bool {
   claim if result { way.size > 0 and way[way.size - 1].id == order.material_id }
 
@@ -73,6 +87,7 @@ pub spec fn size_after(size: Millimeters, way: [Material]) -> Millimeters? {
 
 pub type Flaw =
   | other_design
+  | clash(Clash)
   | source(Obstacle)
   | out_of_stock
   | out_of_turn
@@ -92,6 +107,10 @@ pub fn vet(order: Order, source: Piece, materials: [Material]) -> Recipe {
   }
 
   if source.design_id != order.piece.design_id { fail Flaw.other_design }
+  if clash.first_met(order.clashes, source.material_id, materials) is some(met) {
+    fail Flaw.clash(met)
+  }
+
   if source.obstacle() is some(obstacle) { fail Flaw.source(obstacle) }
   if materials.last()?.id != order.material_id { fail Flaw.wrong_material }
 

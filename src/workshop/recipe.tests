@@ -1,5 +1,5 @@
 import /src/access { Pieces }
-import ./samples { a_material, a_piece, an_order }
+import ./samples { a_clash, a_material, a_piece, an_order }
 
 const silicone = a_material(1, :mold, 1, 600)
 const foam = a_material(2, :cast, 10, 240)
@@ -33,4 +33,22 @@ test "the source has to be of the design, and everything has to be at hand" {
     :worn_out
   )
   expect vet(mask, master, [Material { ..silicone, in_stock: false }, foam]) fails :out_of_stock
+}
+
+test "no step may clash with the one before, nor the first with the source" {
+  spare = Piece { ..master, material_id: foam.id }
+  for met in [
+    a_clash(foam, from: silicone),
+    a_clash(silicone, from: foam),
+    a_clash(none, from: foam),
+  ] {
+    expect vet(Order { ..mask, clashes: [met] }, spare, [silicone, foam]) fails :clash(_)
+    lifted = Clash { ..met, in_force: false }
+    expect vet(Order { ..mask, clashes: [lifted] }, spare, [silicone, foam]).minutes() == 840
+  }
+}
+
+test "a clash goes one way, and none is with a sculpture" {
+  order = Order { ..mask, clashes: [a_clash(silicone, from: foam), a_clash(none, from: foam)] }
+  expect vet(order, a_piece(1, :sculpture, 300), [silicone, foam]).minutes() == 840
 }

@@ -1,6 +1,7 @@
 // Pieces, materials and orders for tests that use no database.
 import server/row_ids { Id }
-import /src/access { Materials, Pieces }
+import /src/access { Clashes, Materials, Pieces }
+import ./clash { Clash }
 import ./material { Material, Minutes, Product }
 import ./piece { Kind, Piece }
 import ./recipe { Order }
@@ -38,5 +39,16 @@ pub fn a_piece(id: Int, kind: Kind, size: Millimeters) -> Piece {
 // An order to replace a damaged cast of design 1.
 pub fn an_order(wanted: Material, size: Millimeters, tolerance: Tolerance) -> Order {
   torn = Piece { ..a_piece(99, :cast, size), condition: :damaged }
-  Order { piece: torn, material_id: wanted.id, size, tolerance }
+  Order { piece: torn, material_id: wanted.id, size, tolerance, clashes: [] }
+}
+
+// With no material, nothing can be taken from the other.
+pub fn a_clash(material: Material?, from: Material) -> Clash {
+  Clash {
+    id: Id<Clashes>(1),
+    parent_material_id: from.id,
+    material_id: material?.id,
+    reason: "it doesn't set",
+    in_force: true,
+  }
 }
