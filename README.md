@@ -42,7 +42,7 @@ Each needs a bearer token, and those marked S need a supervisor's. A `?` marks a
 | `POST /accounts/:id/token` S | | Gives a new token, and ends the last one. For the admin, change ADMIN_TOKEN instead |
 | `POST /materials` | `name`, `makes` (`mold` or `cast`), `shrinkage_percent`, `minutes`, and for molds `uses` | `GET /materials` lists them |
 | `PATCH /materials/:id` | `in_stock` | |
-| `POST /clashes` S | `parent_material_id`, `material_id?`, `reason` | Says that the material, or with none any material, can't be taken from a piece in the parent material. `GET /clashes` lists them for everyone, lifted ones too |
+| `POST /clashes` S | `parent_material_id`, `material_id?`, `reason` | Says that the material, or with none any material, can't be taken from a piece in the parent material. Replies with any `broken_plan_ids`. `GET /clashes` lists them for everyone, lifted ones too |
 | `POST /clashes/:id/lift` S | | Ends a clash |
 | `POST /sculptures` | `name`, `size_mm` | Starts a design |
 | `POST /pieces/:id/molds` or `/casts` | `name`, `material_id` | A cast takes one of its mold's uses |

@@ -1,5 +1,6 @@
 // The routes that record which materials clash.
 import error
+import format
 import json { Json }
 import server/db { Page, Tx }
 import server/http { Created }
@@ -40,7 +41,9 @@ data NewClash is Json {
   reason: Name,
 }
 
-fn record_clash(_: Supervisor, edit tx: Tx, new: NewClash) -> Created<Clash> {
+data Recorded is Json { clash: format.Flat<Clash>, broken_plan_ids: List<Int> }
+
+fn record_clash(_: Supervisor, edit tx: Tx, new: NewClash) -> Created<Recorded> {
   parent = materials.named(edit tx, new.parent_material_id, field: "parent_material_id")
   if new.material_id is some(id) and materials.named(edit tx, id).makes == parent.makes {
     fail error.with_field(
@@ -56,7 +59,24 @@ fn record_clash(_: Supervisor, edit tx: Tx, new: NewClash) -> Created<Clash> {
     """)
     else fail error.conflict("that clash is already in force", code: "already_recorded")
 
-  Created(added)
+  broken_plan_ids = break_plans(edit tx, added)
+  Created(Recorded { clash: format.Flat(added), broken_plan_ids })
+}
+
+// Breaks the approved plans that still have a step to do which meets this clash.
+fn break_plans(edit tx: Tx, met: Clash) -> List<Int> {
+  ids = tx.all<Int>("""
+    select distinct plan.id from {access.plans()}
+    join {access.pieces()} source on source.id = plan.source_id
+    join {access.steps()} step on step.plan_id = plan.id
+    left join {access.steps()} prior on prior.plan_id = plan.id and prior.number = step.number - 1
+    where plan.status = 'approved' and step.made_id is null
+      and coalesce(prior.material_id, source.material_id) = {met.parent_material_id}
+      and step.material_id = coalesce({met.material_id}, step.material_id)
+    order by plan.id
+    """)
+  tx.execute("update {access.plans()} set status = 'broken', held_id = null where id = any({ids})")
+  ids
 }
 
 fn list_clashes(_: Member, paging: owned.Wanted<100>) -> Page<Clash> {

@@ -1,8 +1,8 @@
 import keys
 import tasks
-import server/scenarios { anonymous }
+import server/scenarios { anonymous, set_peer, wait }
 import ./studio {
-  admin, ask, cast, clash, decide, status_of, hire, is_conflict, lift, mark, mold, sculpt,
+  admin, ask, do_step, cast, clash, decide, status_of, hire, is_conflict, lift, mark, mold, sculpt,
   set_in_stock, set_uses, stock, try_to_clash, with_server,
 }
 
@@ -48,7 +48,7 @@ test "only a supervisor records or lifts a clash, and everyone can list them" {
     added = sue.post("/clashes", body)
     expect added.status() == 201
     expect added.body
-      == `{"id":1,"parent_material_id":2,"material_id":3,"reason":"can't be baked","in_force":true}`
+      == `{"id":1,"parent_material_id":2,"material_id":3,"reason":"can't be baked","in_force":true,"broken_plan_ids":[]}`
     expect is_conflict(sue.post("/clashes", body), "already_recorded")
 
     expect ann.post("/clashes/1/lift", "").status() == 403
@@ -161,5 +161,68 @@ test "a refusal has the clash's reason just as it was written" {
 
       _ = lift(met)
     }
+  })
+}
+
+fn plans_broken_by(material: Int?, from: Int) -> Text {
+  try_to_clash(material, from).json_at("broken_plan_ids")
+}
+
+test "a clash breaks the approved plans with such a step still to do, and no others" {
+  with_server(() => {
+    family = mask_and_master()
+    _ = set_uses(family.mold, 8)
+    masks = List.filled_by(4, _ => cast(family.mold, foam))
+    for _ in 0..4 { _ = cast(family.mold, resin) }
+    _ = mark(family.spare, "lost")
+    for mask in masks { _ = mark(mask, "damaged") }
+
+    // Each is Alginate and Foam, from a resin master of its own.
+    ids = masks.map(mask => {
+      id = ask(mask, 2).int_at("id")
+      expect decide(id, "approve").status() == 200
+      id
+    })
+
+    waiting = ask(family.mask, 2).int_at("id")
+    for (plan, number) in [(ids[1], 1), (ids[2], 1), (ids[2], 2)] { _ = do_step(plan, number) }
+    expect plans_broken_by(alginate, from: foam) == "[]"
+    expect plans_broken_by(ultracal, from: resin) == "[]"
+    expect plans_broken_by(none, from: foam) == "[]"
+
+    expect plans_broken_by(each(some(alginate), none), from: resin) == "[{ids[0]},{ids[3]}]"
+    expect ids.map(id => status_of(id)) == ["broken", "approved", "completed", "broken"]
+    expect plans_broken_by(none, from: alginate) == "[{ids[1]}]"
+    expect status_of(ids[2]) == "completed" and status_of(waiting) == "proposed"
+    expect not admin().get("/pieces").contains(`"reservations":1`)
+  })
+}
+
+test "a clash and an approval that arrive together never leave the plan approved" {
+  with_server(() => {
+    family = mask_and_master()
+    set_peer("sql", :slow(10ms))
+
+    var endings = Set<Text>()
+    for lead in -12..=12 {
+      id = ask(family.mask, 2).int_at("id")
+      replies = tasks.map_index(2, at => {
+        wait(if at == 0 { 300ms } else { 300ms + 20ms * lead })
+        if at == 0 { decide(id, "approve") } else { try_to_clash(foam, from: alginate) }
+      })
+
+      broken_ids = replies[1].json_at("broken_plan_ids")
+      if replies[0].status() == 200 {
+        expect status_of(id) == "broken" and broken_ids == "[{id}]"
+      } else {
+        expect is_conflict(replies[0], "clash")
+        expect status_of(id) == "proposed" and broken_ids == "[]"
+      }
+
+      endings.add(status_of(id))
+      _ = lift(replies[1].int_at("id"))
+    }
+
+    expect endings.size == 2
   })
 }

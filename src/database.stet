@@ -398,5 +398,34 @@ pub Migrations is db.Schema {
           is not distinct from (old.id, old.parent_material_id, old.material_id, old.reason)
         """,
     ),
+
+    // An approved plan could only come by a clashing step in one of these two ways.
+    db_rules.on_update(
+      "approval_meets_no_clash",
+      "plan",
+      """
+        old.status = 'approved' or new.status <> 'approved' or not exists (
+          select 1 from plan_step step
+          join piece source on source.id = new.source_id
+          left join plan_step prior on prior.plan_id = new.id and prior.number = step.number - 1
+          join clash on clash.parent_material_id = coalesce(prior.material_id, source.material_id)
+          where step.plan_id = new.id and clash.in_force
+            and (clash.material_id is null or clash.material_id = step.material_id))
+        """,
+    ),
+    db_rules.on_insert(
+      "clash_leaves_no_approved_step",
+      "clash",
+      """
+        not exists (
+          select 1 from plan
+          join piece source on source.id = plan.source_id
+          join plan_step step on step.plan_id = plan.id
+          left join plan_step prior on prior.plan_id = plan.id and prior.number = step.number - 1
+          where plan.status = 'approved' and step.made_id is null
+            and coalesce(prior.material_id, source.material_id) = new.parent_material_id
+            and (new.material_id is null or new.material_id = step.material_id))
+        """,
+    ),
   ]
 }

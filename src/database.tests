@@ -5,8 +5,8 @@ import server/scenarios
 import server/test_db
 import ./workshop/sizes { Length }
 import ./studio {
-  Shop, ask, carry_out, clash, decide, do_step, hire, mark, mold, rework, sculpt, stock, torn_mask,
-  with_server,
+  Shop, ask, carry_out, cast, clash, lift, set_uses, decide, do_step, hire, mark, mold, rework,
+  sculpt, stock, torn_mask, with_server,
 }
 
 with scenarios
@@ -383,5 +383,43 @@ test "the database lets nothing happen to a clash but being lifted" {
 
     expect objection("update clash set in_force = false") is none
     expect breaks("a_clash_is_only_lifted", "update clash set in_force = true")
+  })
+}
+
+fn a_clash(material: Int?, from: Int) -> Sql {
+  "insert into clash (parent_material_id, material_id, reason) values ({from}, {material}, 'x')"
+}
+
+test "the database leaves no approved plan with a clashing step to do" {
+  with_server(() => {
+    shop = torn_mask()
+    _ = set_uses(shop.mold, 1)
+    resin = stock("cast", 0)
+    _ = cast(shop.mold, resin)
+    _ = mark(shop.sculpture, "lost")
+    id = ask(shop.mask, 0).int_at("id")
+    in_the_way: List<(Int?, Int)> = [
+      (shop.plaster, resin),
+      (none, resin),
+      (shop.foam, shop.plaster),
+      (none, shop.plaster),
+    ]
+
+    for (material, parent) in in_the_way {
+      met = clash(material, from: parent)
+      expect breaks("approval_meets_no_clash", approval(id, by: 1))
+      _ = lift(met)
+    }
+
+    expect objection(a_clash(none, from: shop.foam)) is none
+    expect objection(a_clash(resin, from: shop.plaster)) is none
+    expect objection(approval(id, by: 1)) is none
+    for (material, parent) in in_the_way {
+      expect breaks("clash_leaves_no_approved_step", a_clash(material, from: parent))
+    }
+
+    _ = do_step(id, 1)
+    expect objection(a_clash(none, from: resin)) is none
+    expect breaks("clash_leaves_no_approved_step", a_clash(none, from: shop.plaster))
   })
 }

@@ -24,8 +24,9 @@ pub fn add_routes(edit router: http.Router<Bearer>) {
   router.query("GET /plans/:id", show_plan)
 }
 
-// A plan is broken if what it had reserved turned out to be damaged, lost or worn out. A proposal
-// is superseded if another plan remade its piece while it was waiting.
+// A plan is broken if what it had reserved turned out to be damaged, lost or worn out, or a step
+// that it had left turned out to clash. A proposal is superseded if another plan remade its piece
+// while it was waiting.
 pub type Status = proposed | approved | completed | canceled | broken | superseded
 pub Status is Json
 pub Status is Row

@@ -6,7 +6,7 @@ import server/scenarios
 import server/test_db
 import ./database
 import ./main
-import ./studio { admin, ask, decide, is_conflict, mark, new_token_for, status_of }
+import ./studio { admin, ask, decide, is_conflict, mark, new_token_for, status_of, try_to_clash }
 
 with scenarios
 with Keys, keys.KeyChecks = studio.test_keys()
@@ -101,5 +101,13 @@ test "a saved account with a blank name goes on working" {
     nameless = new_token_for("nameless", 2)
     expect nameless.get("/accounts").text_at("items.1.name") == "  "
     expect nameless.post("/plans/6/approve", "").int_at("approved_by") == 2
+  })
+}
+
+test "saved data starts with no clashes, and a new one breaks a plan that was approved earlier" {
+  after_upgrade(() => {
+    expect admin().get("/clashes").int_at("items.size") == 0
+    expect try_to_clash(2, from: 1).json_at("broken_plan_ids") == "[4]"
+    expect is_conflict(decide(6, "approve"), "clash")
   })
 }
