@@ -1,7 +1,6 @@
 // Bounds the sizes that could be made from some pieces by a certain time. With these, the search
 // can drop a size that would take too long to grow or shrink to.
-import ./material { Material }
-import ./piece { Piece }
+import ./chart { Chart, Move }
 import ./reach { Reach }
 import ./sizes { Millimeters, Span }
 
@@ -18,23 +17,22 @@ pub fn Deadline.minutes(self) -> Int { @rows.size - 1 }
 pub spec fn Deadline.is_missed_by(self, minutes: Int) -> Bool { @is_set() and minutes > @minutes() }
 
 // Whether a piece of this size might be made with this many minutes to spare.
-pub spec fn Deadline.allows(self, is_mold: Bool, size: Millimeters, spare: Int) -> Bool {
+pub spec fn Deadline.allows(self, group: Size, size: Millimeters, spare: Int) -> Bool {
   not @is_set() or any minute in 0..@rows.size {
-    minute + spare < @rows.size and @rows[minute].has(is_mold, size)
+    minute + spare < @rows.size and @rows[minute].has(group, size)
   }
 }
 
-// Whether the rows have the pieces, and whatever these materials can make in their time.
-pub spec fn Deadline.suits(self, pieces: [Piece], materials: [Material]) -> Bool {
+// Whether the rows have the chart's starts, and whatever its moves can make in their time.
+pub spec fn Deadline.suits(self, chart: Chart) -> Bool {
   not @is_set()
-    or ((every piece in pieces { @rows[0].has(piece.kind == :mold, piece.size_mm) })
-      and every minute in 0..@rows.size {
-        every material in materials {
-          if material.minutes <= minute {
-            @rows[minute - material.minutes].leads_into(@rows[minute], material)
-          }
+    or (@rows[0].has_starts(chart) and every minute in 0..@rows.size {
+      every move in chart.moves {
+        if move.material.minutes <= minute {
+          @rows[minute - move.material.minutes].leads_into(@rows[minute], move)
         }
-      })
+      }
+    })
 }
 
 pub fn Deadline.unset() -> Deadline {
@@ -43,42 +41,37 @@ pub fn Deadline.unset() -> Deadline {
   Deadline { rows: [] }
 }
 
-pub fn Deadline.now(pieces: [Piece]) -> Deadline {
-  claim result.is_set()
-  claim every materials: List<Material> { result.suits(pieces, materials) }
+pub fn Deadline.now(chart: Chart) -> Deadline {
+  claim result.is_set() and result.suits(chart)
 
-  Deadline { rows: [reach.at_hand(pieces)] }
+  Deadline { rows: [reach.at_hand(chart)] }
 }
 
 // Moves the deadline on by a minute.
-pub fn Deadline.put_off(edit self, materials: [Material]) {
-  proved require @is_set()
-  claim @is_set()
-  claim every pieces: List<Piece> {
-    if (old self).suits(pieces, materials) { @suits(pieces, materials) }
-  }
+pub fn Deadline.put_off(edit self, chart: Chart) {
+  proved require @is_set() and @suits(chart)
+  claim @is_set() and @suits(chart)
 
   minute = @rows.size
-  var row = @rows[minute - 1]
-  for at, material in materials {
-    invariant every i in 0..at {
-      if materials[i].minutes <= minute {
-        @rows[minute - materials[i].minutes].leads_into(row, materials[i])
+  var row = copy @rows[minute - 1]
+  for at, move in chart.moves {
+    invariant row.covers(@rows[minute - 1])
+    invariant every earlier in chart.moves[..at] {
+      if earlier.material.minutes <= minute {
+        @rows[minute - earlier.material.minutes].leads_into(row, earlier)
       }
     }
 
-    if material.minutes <= minute {
-      row = row.with_step(@rows[minute - material.minutes], material)
-    }
+    if move.material.minutes <= minute { row.add_step(@rows[minute - move.material.minutes], move) }
   }
 
   @rows.push(row)
 }
 
 // Returns the span less the ends that can't be made with this many minutes to spare.
-pub fn Deadline.trim(self, is_mold: Bool, span: Span, spare: Int) -> Span? {
+pub fn Deadline.trim(self, group: Size, span: Span, spare: Int) -> Span? {
   claim every size: Millimeters {
-    if span.has(size) and @allows(is_mold, size, spare) {
+    if span.has(size) and @allows(group, size, spare) {
       result is some(timely) and timely.has(size)
     }
   }
@@ -87,28 +80,28 @@ pub fn Deadline.trim(self, is_mold: Bool, span: Span, spare: Int) -> Span? {
 
   if @rows.is_empty() { return span }
   if spare > @minutes() { return none }
-  bounds = @rows[@minutes() - spare].side(is_mold)
+  bounds = @rows[@minutes() - spare].groups[group]
   sizes.span(max(span.low.units, bounds.low), min(span.high.units, bounds.high))
 }
 
 // If a piece is made in time for a step and all that follows, what the step makes is in time too.
 pub proof fn allows_a_step(
   deadline: Deadline,
-  pieces: [Piece],
-  materials: [Material],
-  material: Material,
+  chart: Chart,
+  move: Move,
+  group: Size,
   size: Millimeters,
   spare: Int,
 ) {
-  require deadline.suits(pieces, materials), materials.has(material), spare >= 0
-  require deadline.allows(material.makes != :mold, size, material.minutes + spare)
-  claim if sizes.shrink(size, material.shrinkage_percent) is some(made) {
-    deadline.allows(material.makes == :mold, made, spare)
+  require deadline.suits(chart), chart.moves.has(move), move.parents.has(group), spare >= 0
+  require deadline.allows(group, size, move.material.minutes + spare)
+  claim if sizes.shrink(size, move.material.shrinkage_percent) is some(made) {
+    deadline.allows(move.group, made, spare)
   }
 
   if deadline.is_set() {
     spec finish = deadline.minutes() - spare
-    spec start = finish - material.minutes
-    prove deadline.rows[start].leads_into(deadline.rows[finish], material)
+    spec start = finish - move.material.minutes
+    prove deadline.rows[start].leads_into(deadline.rows[finish], move)
   }
 }

@@ -3,14 +3,19 @@
 // This is Dijkstra's algorithm, run backward from the finished piece. Undoing a step turns a span
 // of sizes into another span, so one lead stands for every size that its steps would suit, and the
 // work doesn't grow with the number of surviving pieces. The quickest leads are followed first, so
-// a size that has been seen is never worth seeing again. proofs/search.stet has the argument.
+// a size that has been seen in one of the chart's groups is never worth seeing there again.
+// proofs/search.stet has the argument.
 //
 // Where many quick materials offer too many sizes, it searches again under a deadline, which rules
 // most of them out. It puts the deadline off a little at a time, until some plan meets it.
 part proofs/search
 
+import server/row_ids { Id }
+import /src/access { Materials }
+import ./chart { Chart, Move, Start }
+import ./clash { is_clear }
 import ./deadline { Deadline, allows_a_step }
-import ./material { Material, Product }
+import ./material { Material }
 import ./piece { Piece, gives }
 import ./reach { Reach }
 import ./recipe { Order, Recipe, fills, minutes_of, size_after, works }
@@ -47,20 +52,22 @@ pub fn quickest(order: Order, pieces: [Piece], materials: [Material], limits: Li
   })
 
   stock = materials.filter(material => material.in_stock)
+  charted = chart.of(usable, stock, order.clashes)
   prove every source in pieces {
     every way: List<Material> {
       if is_from(materials, way) and works(order, source, way) {
-        usable.has(source) and is_from(stock, way)
+        any start in charted.starts { is_way(order, charted, start.group, start.size, way) }
       }
     }
   } by {
     uses_stock(order, source.kind == :mold, source.size_mm, way)
+    has_a_start(order, charted, stock, source, way)
   }
 
   // Only a search with no deadline can tell that there's no plan.
   var weighed = 0
-  outcome = search(order, usable, stock, Deadline.unset(), limits, edit weighed)
-  if outcome is :gave_up { search_by_deadlines(order, usable, stock, limits) } else { outcome }
+  outcome = search(order, usable, charted, Deadline.unset(), limits, edit weighed)
+  if outcome is :gave_up { search_by_deadlines(order, usable, charted, limits) } else { outcome }
 }
 
 pub spec fn is_from(materials: [Material], way: [Material]) -> Bool {
@@ -87,41 +94,29 @@ pub spec fn is_as_near(found: Recipe, size: Millimeters) -> Bool {
     <= (other.units - found.order.size.units).abs()
 }
 
-// About ten weeks, in minutes. A deadline takes memory and work for each of its minutes.
-const last_deadline = 100_000
+// A deadline takes memory and work for each of its minutes in each group. So it goes no further
+// than about ten weeks, and less far if there are over forty groups.
+fn last_deadline(charted: Chart) -> Int { 4_000_000 / max(charted.groups.size, 40) }
 
-fn search_by_deadlines(
-  order: Order,
-  usable: [Piece],
-  stock: [Material],
-  limits: Limits,
-) -> Outcome {
+fn search_by_deadlines(order: Order, usable: [Piece], charted: Chart, limits: Limits) -> Outcome {
   claim if result is :found(found) {
-    found.order == order and usable.has(found.source) and is_from(stock, found.way())
+    starts_nearest(order, usable, found) and is_on(charted.moves, found.way())
   }
 
-  claim every source in usable {
+  claim every start in charted.starts {
     every way: List<Material> {
-      if is_way(order, stock, source.kind == :mold, source.size_mm, way) { is_fair_to(result, way) }
+      if is_way(order, charted, start.group, start.size, way) { is_fair_to(result, way) }
     }
   }
 
-  claim if result is :found(found) {
-    every source in usable {
-      if fills(order, source.kind == :mold, source.size_mm, found.way()) {
-        is_as_near(found, source.size_mm)
-      }
-    }
-  }
-
-  var deadline = Deadline.now(usable), weighed = 0
-  while deadline.minutes() < last_deadline {
-    invariant deadline.is_set() and deadline.suits(usable, stock)
+  var deadline = Deadline.now(charted), weighed = 0
+  while deadline.minutes() < last_deadline(charted) {
+    invariant deadline.is_set() and deadline.suits(charted)
 
     // The less time that the quickest plan has to spare, the more sizes are ruled out.
-    for _ in 0..=deadline.minutes() / 16 { deadline.put_off(stock) }
+    for _ in 0..=deadline.minutes() / 16 { deadline.put_off(charted) }
 
-    outcome = search(order, usable, stock, deadline, limits, edit weighed)
+    outcome = search(order, usable, charted, deadline, limits, edit weighed)
     if outcome is not :impossible { return outcome }
   }
 
@@ -132,100 +127,113 @@ fn search_by_deadlines(
 fn search(
   order: Order,
   usable: [Piece],
-  stock: [Material],
+  charted: Chart,
   deadline: Deadline,
   limits: Limits,
   edit weighed: Int,
 ) -> Outcome {
-  proved require deadline.suits(usable, stock)
+  proved require deadline.suits(charted)
   claim if result is :found(found) {
-    found.order == order and usable.has(found.source) and is_from(stock, found.way())
+    starts_nearest(order, usable, found) and is_on(charted.moves, found.way())
   }
 
-  claim every source in usable {
+  claim every start in charted.starts {
     every way: List<Material> {
-      if is_way(order, stock, source.kind == :mold, source.size_mm, way) {
+      if is_way(order, charted, start.group, start.size, way) {
         is_fair_to(result, way)
           or (result is :impossible and deadline.is_missed_by(minutes_of(way)))
       }
     }
   }
 
-  claim if result is :found(found) {
-    every source in usable {
-      if fills(order, source.kind == :mold, source.size_mm, found.way()) {
-        is_as_near(found, source.size_mm)
-      }
-    }
-  }
-
-  reachable = reach.of(usable, stock)
-  var positives = Side.new(usable, :mold, reachable.positives)
-  var molds = Side.new(usable, :cast, reachable.molds)
-  var waiting = last_leads(order, stock), followed = List<Lead>()
-  proof all_start_pursued(
-    order,
-    usable,
-    reachable,
-    progress(stock, deadline, waiting, positives, molds),
-  )
+  moves = charted.moves
+  reachable = reach.of(charted)
+  sources = List.filled_by(charted.groups.size, group => sizes_in(charted.starts, group))
+  var seen = reachable.groups.map(bounds => out_of_reach(bounds))
+  var waiting = last_leads(order, moves), followed = List<Lead>()
+  proof all_start_pursued(order, reachable, progress(charted, deadline, waiting.items(), seen))
 
   loop {
-    invariant positives.stands_for(usable, :mold) and molds.stands_for(usable, :cast)
-    invariant are_linked(waiting.items(), followed, stock) and are_linked(followed, followed, stock)
-    invariant pursues_all(order, usable, progress(stock, deadline, waiting, positives, molds))
+    invariant is_heap(waiting.items(), is_quicker)
+    invariant are_linked(waiting.items(), followed, moves) and are_linked(followed, followed, moves)
+    invariant pursues_all(order, progress(charted, deadline, waiting.items(), seen))
 
-    spec before = progress(stock, deadline, waiting, positives, molds)
-
+    spec at_first = progress(charted, deadline, waiting.items(), seen)
     lead = next_lead(edit waiting) else break
-    product = stock[lead.material].makes
-    edit side = if product == :mold { positives } else { molds }
-    timely = deadline.trim(product == :cast, lead.sizes, lead.minutes)
-    fresh = (if timely is some(span) { side.seen.trim(span) } else { none }) else {
-      spec after = progress(stock, deadline, waiting, positives, molds)
-      proof all_outlast_a_skip(order, usable, before, lead, after)
-      continue
+    proof all_outlast_a_drop(
+      order,
+      at_first,
+      progress(charted, deadline, waiting.items() + [lead], seen),
+    )
+
+    parents = moves[lead.move].parents
+    for at, group in parents {
+      invariant is_heap(waiting.items(), is_quicker) and is_first(lead, waiting.items())
+      invariant are_linked(waiting.items(), followed, moves)
+        and are_linked(followed, followed, moves)
+      invariant are_linked([lead], followed, moves)
+      invariant pursues_all(order, progress(charted, deadline, waiting.items() + [lead], seen))
+      invariant every done in parents[..at] { is_spent(lead, done, deadline, seen) }
+
+      spec before = progress(charted, deadline, waiting.items() + [lead], seen)
+      timely = deadline.trim(group, lead.sizes, lead.minutes) else continue
+      fresh = seen[group].trim(timely) else continue
+      seen[group].add(fresh)
+      followed.push(Lead { ..lead, sizes: fresh })
+
+      if has_any_in(sources[group], fresh) {
+        if lead.steps > limits.steps { return :gave_up }
+        proof none_is_better(order, before, lead)
+        return :found(closest(order, usable, materials_of_last(followed, moves)))
+      }
+
+      weighed += moves.count(move => move.group == group)
+      if weighed > limits.leads { return :gave_up }
+      add_earlier_leads(edit waiting, followed, moves, group)
+      spec after = progress(charted, deadline, waiting.items() + [lead], seen)
+      proof all_outlast_a_lead(order, before, lead, group, fresh, after)
     }
 
-    side.seen.add(fresh)
-    followed.push(Lead { ..lead, sizes: fresh })
-
-    if not side.sources_in(fresh).is_empty() {
-      if lead.steps > limits.steps { return :gave_up }
-      proof none_is_better(order, usable, before, lead)
-      way = materials_of_last(followed, stock)
-      return :found(closest(order, side.sources_in(sizes_that_suit(way, order)), way))
-    }
-
-    weighed += stock.count(material => material.makes != product)
-    if weighed > limits.leads { return :gave_up }
-    add_earlier_leads(edit waiting, followed, stock)
-    spec after = progress(stock, deadline, waiting, positives, molds)
-    proof all_outlast_a_lead(order, usable, before, lead, fresh, after)
+    proof all_outlast_a_drop(
+      order,
+      progress(charted, deadline, waiting.items() + [lead], seen),
+      progress(charted, deadline, waiting.items(), seen),
+    )
   }
 
-  proof none_is_left(order, usable, progress(stock, deadline, waiting, positives, molds))
+  proof none_is_left(order, progress(charted, deadline, waiting.items(), seen))
 
   :impossible
 }
 
-// ## Sources
+// ## A group's sizes
 
-// There's one side for molds, and one for positive forms.
-type Side { sources: List<Piece>, seen: Seen }
-
-fn Side.new(pieces: [Piece], product: Product, bounds: reach.Bounds) -> Side {
-  claim result.stands_for(pieces, product)
-  claim every size: Millimeters {
-    if bounds.has(size) { not result.seen.has(size.units) }
+// Returns the sizes of the group's pieces, in order.
+fn sizes_in(starts: [Start], group: Size) -> List<Millimeters> {
+  claim is_rising(result)
+  claim every start in starts {
+    if start.group == group { result.has(start.size) }
   }
 
-  var sources = pieces.filter(piece => gives(piece.kind) == product)
-  sources.sort_by(piece => piece.size_mm.units)
-  proof keeps_each_size(sources)
-  sources.dedup_by(piece => piece.size_mm.units)
+  var found = starts.filter(start => start.group == group).map(start => start.size)
+  found.sort_by(size => size.units)
+  found
+}
 
-  // A size that nothing leads to counts as seen, so that the search never goes there.
+fn has_any_in(rising: [Millimeters], span: Span) -> Bool {
+  proved require is_rising(rising)
+  claim result == any size in rising { span.has(size) }
+
+  at = rising.partition_point(size => size < span.low)
+  at < rising.size and rising[at] <= span.high
+}
+
+// A size that nothing leads to counts as seen, so that the search never goes there.
+fn out_of_reach(bounds: reach.Bounds) -> Seen {
+  claim every size: Millimeters {
+    if bounds.has(size) { not result.has(size.units) }
+  }
+
   var unreachable = Seen.new()
   for span in bounds.outside() {
     invariant every size: Millimeters {
@@ -235,26 +243,14 @@ fn Side.new(pieces: [Piece], product: Product, bounds: reach.Bounds) -> Side {
     unreachable.add(span)
   }
 
-  Side { sources, seen: unreachable }
-}
-
-fn Side.sources_in(self, span: Span) -> [Piece] {
-  proved require is_by_size(@sources)
-  claim every source in result { @sources.has(source) }
-  claim every source in @sources {
-    if span.has(source.size_mm) { result.has(source) }
-  }
-
-  start = @sources.partition_point(piece => piece.size_mm < span.low)
-  end = @sources.partition_point(piece => piece.size_mm <= span.high)
-  @sources[start..end]
+  unreachable
 }
 
 // ## Leads
 
-// A piece with one of these `sizes` can be turned into what's wanted, by taking a piece of this
-// material from it and then following the next lead.
-type Lead { sizes: Span, material: Size, next: Size?, minutes: Int, steps: Int }
+// A piece with one of these `sizes` can be turned into what's wanted, by making this move and
+// then following the next lead. It has to be in one of the move's parent groups.
+type Lead { sizes: Span, move: Size, next: Size?, minutes: Int, steps: Int }
 
 fn is_quicker(a: Lead, b: Lead) -> Bool { (a.minutes, a.steps) < (b.minutes, b.steps) }
 
@@ -282,23 +278,25 @@ fn next_lead(edit waiting: Heap<Lead>) -> Lead? {
 }
 
 // Returns the leads for a recipe's last step.
-fn last_leads(order: Order, stock: [Material]) -> Heap<Lead> {
-  claim is_heap(result.items(), is_quicker) and are_linked(result.items(), [], stock)
-  claim has_last_leads(result.items(), order, stock)
+fn last_leads(order: Order, moves: [Move]) -> Heap<Lead> {
+  claim is_heap(result.items(), is_quicker) and are_linked(result.items(), [], moves)
+  claim has_last_leads(result.items(), order, moves)
 
   goal = sizes.acceptable(order.size, order.tolerance)
   var waiting = Heap<Lead>()
-  for index, material in stock {
+  for index, move in moves {
     invariant every i in 0..index {
-      if stock[i].id == order.material_id { undoes(waiting.items(), stock, stock[i], goal, 0, 0) }
+      if moves[i].material.id == order.material_id {
+        undoes(waiting.items(), moves, moves[i], goal, 0, 0)
+      }
     }
 
-    if material.id != order.material_id { continue }
+    if move.material.id != order.material_id { continue }
     last = Lead {
-      sizes: goal.before(material.shrinkage_percent) else continue,
-      material: index,
+      sizes: goal.before(move.material.shrinkage_percent) else continue,
+      move: index,
       next: none,
-      minutes: material.minutes,
+      minutes: move.material.minutes,
       steps: 1,
     }
 
@@ -308,30 +306,33 @@ fn last_leads(order: Order, stock: [Material]) -> Heap<Lead> {
   waiting
 }
 
-// Adds a lead for each step that could come before the lead that was followed last.
-fn add_earlier_leads(edit waiting: Heap<Lead>, followed: [Lead], stock: [Material]) {
-  proved require followed.size > 0 and followed[followed.size - 1].material < stock.size
+// Adds a lead for each move that makes a piece of this group, for the lead that was followed last.
+fn add_earlier_leads(edit waiting: Heap<Lead>, followed: [Lead], moves: [Move], group: Size) {
+  proved require followed.size > 0
   proved require is_heap(waiting.items(), is_quicker)
-    and are_linked(waiting.items(), followed, stock)
-  claim is_heap(waiting.items(), is_quicker) and are_linked(waiting.items(), followed, stock)
+    and are_linked(waiting.items(), followed, moves)
+  claim is_heap(waiting.items(), is_quicker) and are_linked(waiting.items(), followed, moves)
   claim every other in (old waiting).items() { waiting.items().has(other) }
-  claim has_earlier_leads(waiting.items(), followed[followed.size - 1], stock)
+  claim every other in waiting.items() {
+    (old waiting).items().has(other) or other.minutes > followed[followed.size - 1].minutes
+  }
+
+  claim has_earlier_leads(waiting.items(), followed[followed.size - 1], moves, group)
 
   lead = followed[followed.size - 1]
-  product = stock[lead.material].makes
-  for index, material in stock {
+  for index, move in moves {
     invariant every i in 0..index {
-      if stock[i].makes != product {
-        undoes(waiting.items(), stock, stock[i], lead.sizes, lead.minutes, lead.steps)
+      if moves[i].group == group {
+        undoes(waiting.items(), moves, moves[i], lead.sizes, lead.minutes, lead.steps)
       }
     }
 
-    if material.makes == product { continue }
+    if move.group != group { continue }
     earlier = Lead {
-      sizes: lead.sizes.before(material.shrinkage_percent) else continue,
-      material: index,
+      sizes: lead.sizes.before(move.material.shrinkage_percent) else continue,
+      move: index,
       next: followed.size - 1,
-      minutes: lead.minutes + material.minutes,
+      minutes: lead.minutes + move.material.minutes,
       steps: lead.steps + 1,
     }
 
@@ -341,27 +342,20 @@ fn add_earlier_leads(edit waiting: Heap<Lead>, followed: [Lead], stock: [Materia
 
 // ## From a lead to a recipe
 
-fn materials_of_last(followed: [Lead], stock: [Material]) -> List<Material> {
-  proved require followed.size > 0 and are_linked(followed, followed, stock)
-  claim is_from(stock, result)
-  claim result.size > 0 and result[0] == stock[followed[followed.size - 1].material]
+fn materials_of_last(followed: [Lead], moves: [Move]) -> List<Material> {
+  proved require followed.size > 0 and are_linked(followed, followed, moves)
+  claim is_on(moves, result)
   claim minutes_of(result) == followed[followed.size - 1].minutes
   claim result.size == followed[followed.size - 1].steps
 
   var materials = List<Material>(), next: Size? = followed.size - 1
   while next is some(at) {
-    invariant if materials.size == 0 {
-      next == followed.size - 1
-    } else {
-      materials[0] == stock[followed[followed.size - 1].material]
-    }
-
     invariant minutes_of(materials) + (if next is some(n) { followed[n].minutes } else { 0 })
       == followed[followed.size - 1].minutes
     invariant materials.size + (if next is some(n) { followed[n].steps } else { 0 })
       == followed[followed.size - 1].steps
 
-    materials.push(stock[followed[at].material])
+    materials.push(moves[followed[at].move].material)
     next = followed[at].next
   }
 
@@ -392,16 +386,27 @@ fn sizes_that_suit(way: [Material], order: Order) -> Span {
   span
 }
 
-// Any of these sources would do, so this takes the one that ends nearest to the size that's wanted.
-fn closest(order: Order, sources: [Piece], materials: [Material]) -> Recipe {
-  claim result.order == order and sources.has(result.source) and result.way() == materials
-  claim every source in sources { is_as_near(result, source.size_mm) }
+// Of the pieces that suit these steps, this takes the one that ends nearest to the size that's
+// wanted. They may be in several groups.
+fn closest(order: Order, usable: [Piece], way: [Material]) -> Recipe {
+  claim starts_nearest(order, usable, result) and result.way() == way
 
-  nearest = sources.min_by(source => {
-    (vetted(order, source, materials).size().units - order.size.units).abs()
+  span = sizes_that_suit(way, order)
+  var sources = usable.filter(piece => {
+    gives(piece.kind) == way[0].makes
+      and span.has(piece.size_mm)
+      and clash.first_met(order.clashes, piece.material_id, way[..1]) is none
   })
 
-  vetted(order, nearest else panic("there's a source"), materials)
+  sources.sort_by(piece => piece.size_mm.units)
+  proof keeps_each_size(sources)
+  sources.dedup_by(piece => piece.size_mm.units)
+
+  nearest = sources.min_by(source => {
+    (vetted(order, source, way).size().units - order.size.units).abs()
+  })
+
+  vetted(order, nearest else panic("there's a source"), way)
 }
 
 fn vetted(order: Order, source: Piece, materials: [Material]) -> Recipe {

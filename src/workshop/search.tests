@@ -1,9 +1,9 @@
 import random
-import server/row_ids { Id }
+import ./material { Product }
 import /src/access { Pieces }
 import ./forward { best_forward, made_from }
 import ./piece { Kind }
-import ./samples { a_material, a_piece, an_order }
+import ./samples { a_clash, a_material, a_piece, an_order }
 import ./sizes { Length, Percent }
 
 const plenty = Limits { leads: 1_000_000, steps: 1_000_000 }
@@ -76,6 +76,49 @@ test "a search that's cut short doesn't say that there's no plan" {
   expect quickest(order, [spare_mask], shelf, Limits { ..plenty, leads: 2 }) is :gave_up
   expect quickest(order, [spare_mask], shelf, Limits { ..plenty, steps: 3 }) is :gave_up
   expect quickest(order, [spare_mask], shelf, Limits { ..plenty, steps: 4 }) is :found(_)
+}
+
+// ## Clashes
+
+fn made_in(material: Material, id: Int, size: Millimeters) -> Piece {
+  Piece {
+    ..a_piece(id, if material.makes == :mold { :mold } else { :cast }, size),
+    material_id: material.id,
+  }
+}
+
+// The quickest way on from this size is barred to the spare, but not the next quickest.
+test "a slower step is used where the quicker one clashes with the source" {
+  order = Order { ..an_order(foam, 243, 5), clashes: [a_clash(alginate, from: foam)] }
+  expect answer(order, [made_in(foam, 1, 270)]) == "1: [1, 3]"
+  expect answer(order, [a_piece(1, :sculpture, 270)]) == "1: [2, 3]"
+}
+
+test "a plan goes a longer way round a clash" {
+  clashes = [a_clash(foam, from: alginate), a_clash(silicone, from: foam)]
+  order = Order { ..an_order(foam, 260, 1), clashes }
+  expect answer(order, [made_in(foam, 1, 270)]) == "1: [2, 4, 1, 3]"
+}
+
+test "of the sources that don't clash, the nearest is used, whatever their materials" {
+  (putty, stone) = (a_material(5, :mold, 0, 10), a_material(6, :mold, 0, 10))
+  clashes = [a_clash(foam, from: alginate), a_clash(swelling_rubber, from: putty)]
+  order = Order { ..an_order(foam, 270, 2), clashes }
+  barred = made_in(alginate, 1, 300)
+  expect answer(order, [barred, made_in(stone, 2, 304), made_in(putty, 3, 301)]) == "3: [3]"
+  expect answer(order, [barred, made_in(stone, 2, 301), made_in(putty, 3, 304)]) == "2: [3]"
+
+  // One that clashes doesn't hide another of its size. Equally near ones go by size and then by id.
+  expect answer(order, [barred, made_in(putty, 2, 300), made_in(stone, 3, 300)]) == "2: [3]"
+  expect answer(order, [made_in(putty, 2, 301), made_in(stone, 3, 299)]) == "3: [3]"
+}
+
+test "it knows at once that there's no plan if clashes rule out all that expands" {
+  blocked = each(a_clash(none, from: swelling_rubber), a_clash(swelling_rubber, from: silicone))
+  clashes = [blocked, a_clash(swelling_rubber, from: alginate)]
+  order = Order { ..an_order(foam, 270, 0), clashes }
+  expect quickest(order, [made_in(foam, 1, 270)], shelf, Limits { ..plenty, leads: 10 })
+    is :impossible
 }
 
 // ## A plain model, which tries every sequence of up to `depth` steps
