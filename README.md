@@ -49,7 +49,7 @@ Each needs a bearer token, and those marked S need a supervisor's. A `?` marks a
 | `POST /pieces/:id/alterations` | `name`, `size_mm?` | Reworks a positive into a new design |
 | `PATCH /pieces/:id` | `name?`, `condition?` (`intact`, `damaged` or `lost`), `uses_left?` | Replies with any `broken_plan_ids` |
 | `GET /pieces`, `GET /pieces/:id` | Filters: `design_id`, `kind`, `condition` | One that has been remade has a `replaced_by_id` |
-| `POST /pieces/:id/plans` | `tolerance_percent`, `material_id?`, `size_mm?` | Proposes the quickest plan, or is 409 `no_plan`. A replacement is remade at the `target_mm` of the plan that made it, unless `size_mm` is given |
+| `POST /pieces/:id/plans` | `tolerance_percent`, `material_id?`, `size_mm?` | Proposes the quickest plan in which no step clashes, or is 409 `no_plan`. A replacement is remade at the `target_mm` of the plan that made it, unless `size_mm` is given |
 | `POST /plans/:id/approve` or `/cancel` S | | Makes or ends the reservation. Approving a plan with a step that now clashes is 409 `clash` |
 | `POST /plans/:id/steps/:number` | `name` | Records the next step's piece. The last step supersedes the other proposals for the remade piece |
 | `GET /plans`, `GET /plans/:id` | Filters: `piece_id`, `status` | A status is `proposed`, `approved`, `completed`, `canceled`, `broken` or `superseded` |

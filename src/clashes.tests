@@ -1,10 +1,13 @@
+import json
 import keys
 import tasks
-import server/scenarios { anonymous, set_peer, wait }
+import server/scenarios { Reply, anonymous, set_peer, wait }
 import ./studio {
-  admin, ask, do_step, cast, clash, decide, status_of, hire, is_conflict, lift, mark, mold, sculpt,
-  set_in_stock, set_uses, stock, try_to_clash, with_server,
+  admin, ask, carry_out, do_step, cast, clash, decide, status_of, hire, is_conflict, lift, mark,
+  mold, sculpt, set_in_stock, set_uses, stock, try_to_clash, try_to_take, rework, with_server,
 }
+
+import ./workshop/sizes { Length }
 
 with scenarios
 with Keys, keys.KeyChecks = studio.test_keys()
@@ -126,7 +129,145 @@ test "clashes are listed a hundred at a time" {
   })
 }
 
+// ## Searching
+
+data Offer { source: Int, way: List<Int>, minutes: Int, size: Length }
+
+fn offer(plan: Reply) -> Offer {
+  Offer {
+    source: plan.int_at("source_id"),
+    way: List.filled_by(plan.int_at("steps.size"), at => plan.int_at("steps.{at}.material.id")),
+    minutes: plan.int_at("minutes"),
+    size: json.decode<Length>(plan.json_at("size_mm")),
+  }
+}
+
+fn by_alginate(source: Int) -> Offer {
+  Offer { source, way: [alginate, foam], minutes: 390, size: 272.092 }
+}
+
+fn by_ultracal(source: Int) -> Offer {
+  Offer { source, way: [ultracal, foam], minutes: 1_080, size: 275.06 }
+}
+
+test "once foam can't be cast in alginate, a slower plan is offered and the first is refused" {
+  with_server(() => {
+    family = mask_and_master()
+    first = ask(family.mask, 2)
+    expect offer(first) == by_alginate(family.master)
+
+    recorded = try_to_clash(foam, from: alginate, reason: "can't be baked")
+    expect recorded.json_at("broken_plan_ids") == "[]"
+    expect offer(ask(family.mask, 2)) == by_ultracal(family.master)
+
+    id = first.int_at("id")
+    refused = decide(id, "approve")
+    expect is_conflict(refused, "clash") and refused.text_at("error").contains("can't be baked")
+    expect status_of(id) == "proposed"
+    expect admin().get("/pieces/{family.master}").int_at("reservations") == 0
+
+    _ = lift(recorded.int_at("id"))
+    expect decide(id, "approve").status() == 200
+  })
+}
+
+test "a clash goes one way, and one with every material covers those that are added later" {
+  with_server(() => {
+    family = mask_and_master()
+    _ = clash(alginate, from: foam)
+    expect offer(ask(family.mask, 2)) == by_alginate(family.master)
+
+    _ = mark(family.master, "lost")
+    expect offer(ask(family.mask, 10))
+      == Offer { source: family.spare, way: [ultracal, foam], minutes: 1_080, size: 254.327 }
+
+    _ = clash(ultracal, from: foam)
+    expect is_conflict(ask(family.mask, 10), "no_plan")
+    expect is_conflict(ask(family.mask, 0.5), "no_plan")
+
+    blanket = clash(none, from: foam)
+    silicone = stock("mold", 0.1, minutes: 960, uses: 40)
+    expect is_conflict(ask(family.mask, 10), "no_plan")
+
+    _ = lift(blanket)
+    expect offer(ask(family.mask, 10))
+      == Offer { source: family.spare, way: [silicone, foam], minutes: 1_320, size: 253.869 }
+  })
+}
+
+test "a material clashes when it's out of stock, but never stops a piece being recorded by hand" {
+  with_server(() => {
+    family = mask_and_master()
+    set_in_stock(resin, false)
+    _ = clash(alginate, from: resin)
+    expect offer(ask(family.mask, 2)) == by_ultracal(family.master)
+
+    by_hand = try_to_take(family.master, "molds", alginate)
+    expect by_hand.status() == 201 and by_hand.json_at("size_mm") == "295.752"
+    expect offer(ask(family.mask, 2))
+      == Offer { source: by_hand.int_at("id"), way: [foam], minutes: 360, size: 272.092 }
+
+    _ = clash(foam, from: alginate)
+    expect offer(ask(family.mask, 2)) == by_ultracal(family.master)
+    expect try_to_take(by_hand.int_at("id"), "casts", foam).status() == 201
+  })
+}
+
+test "if the nearest master clashes, the same steps start from another" {
+  with_server(() => {
+    family = mask_and_master()
+    _ = set_uses(family.mold, 1)
+    nearer = cast(family.mold, plaster)
+    expect offer(ask(family.mask, 2)) == Offer { ..by_alginate(nearer), size: 273.868 }
+
+    _ = clash(alginate, from: plaster)
+    expect offer(ask(family.mask, 2)) == by_alginate(family.master)
+  })
+}
+
+test "nothing clashes with a sculpture that was reworked from a cast" {
+  with_server(() => {
+    sculpture = rework(mask_and_master().master).int_at("id")
+    first_mold = mold(sculpture, alginate)
+    _ = cast(first_mold, foam)
+    id = ask(first_mold, 0).int_at("id")
+    _ = decide(id, "approve")
+    expect plans_broken_by(none, from: resin) == "[]"
+
+    _ = decide(id, "cancel")
+    again = ask(first_mold, 0)
+    expect again.int_at("source_id") == sculpture and carry_out(again).size == 1
+  })
+}
+
 // ## Plans that already exist
+
+test "a plan goes the long way round, and only a clash with a step that's left breaks it" {
+  with_server(() => {
+    family = mask_and_master()
+    _ = clash(foam, from: alginate)
+    _ = clash(ultracal, from: resin)
+    plan = ask(family.mask, 2)
+    way: List<Int> = [alginate, plaster, ultracal, foam]
+    expect offer(plan) == Offer { source: family.master, way, minutes: 1_200, size: 272.718 }
+
+    id = plan.int_at("id")
+    _ = decide(id, "approve")
+    new_mold = do_step(id, 1).int_at("steps.0.made_id")
+    expect plans_broken_by(alginate, from: resin) == "[]" and status_of(id) == "approved"
+
+    recorded = try_to_clash(foam, from: ultracal)
+    expect recorded.json_at("broken_plan_ids") == "[{id}]" and status_of(id) == "broken"
+    left = admin().get("/pieces/{new_mold}")
+    expect left.text_at("condition") == "intact"
+    expect left.int_at("uses_left") == 1 and left.int_at("reservations") == 0
+
+    _ = lift(recorded.int_at("id"))
+    expect status_of(id) == "broken" and is_conflict(do_step(id, 2), "wrong_status")
+    expect offer(ask(family.mask, 2))
+      == Offer { source: new_mold, way: [plaster, ultracal, foam], minutes: 1_170, size: 272.718 }
+  })
+}
 
 test "a proposal with a step that now clashes isn't approved until nothing clashes" {
   with_server(() => {

@@ -10,6 +10,7 @@ import server/row
 import server/row_ids { Id }
 import server/verbs { Verbs }
 import ./access { Bearer, Materials, Member, Pieces, Plans }
+import ./clashes
 import ./materials
 import ./pieces
 import ./workshop/material { Material }
@@ -152,7 +153,7 @@ fn read_order(edit tx: Tx, id: Id<Pieces>, wanted: Wanted) -> Order {
     material_id: material.id,
     size: wanted.size_mm else intended_size(edit tx, piece),
     tolerance: wanted.tolerance_percent,
-    clashes: [],
+    clashes: clashes.in_force(edit tx),
   }
 }
 
