@@ -1,7 +1,8 @@
 import random
+import ./clash { Clash }
 import ./material { Product }
 import /src/access { Pieces }
-import ./forward { best_forward, made_from }
+import ./forward { best_forward, is_clashing, made_from }
 import ./piece { Kind }
 import ./samples { a_clash, a_material, a_piece, an_order }
 import ./sizes { Length, Percent }
@@ -134,6 +135,7 @@ const model_tolerances = [0, 500, 1_000, 2_000, 5_000, 20_000]
 // Returns the minutes and the steps of the best way on from a piece.
 fn best_from(
   is_mold: Bool,
+  made_of: Id<Materials>?,
   size: Int,
   order: Order,
   materials: [Material],
@@ -143,10 +145,12 @@ fn best_from(
   var ways = List<(Int, Int)>()
   for material in materials {
     if not material.in_stock or (material.makes == :mold) == is_mold { continue }
+    if is_clashing(order.clashes, made_of, material) { continue }
     made = (2 * size * (100_000 - material.shrinkage_percent.units) + 100_000) / 200_000
     fits = (made - order.size.units).abs() * 100_000 <= order.size.units * order.tolerance.units
     if fits and material.id == order.material_id { ways.push((material.minutes, 1)) }
-    if best_from(not is_mold, made, order, materials, left - 1) is some((minutes, steps)) {
+    if best_from(not is_mold, material.id, made, order, materials, left - 1)
+        is some((minutes, steps)) {
       ways.push((minutes + material.minutes, steps + 1))
     }
   }
@@ -154,8 +158,26 @@ fn best_from(
   ways.min()
 }
 
+// Returns up to this many clashes, with no two the same. A few are with every material.
+fn some_clashes(edit rng: random.Rng, materials: [Material], count: Size) -> List<Clash> {
+  var clashes = List<Clash>()
+  for _ in 0..4 * count {
+    (parent, material) =
+      (materials[rng.below(materials.size)], materials[rng.below(materials.size)])
+    if clashes.size == count or material.makes == parent.makes { continue }
+    clashes.push_unique(a_clash(if rng.below(20) == 0 { none } else { material }, from: parent))
+  }
+
+  clashes
+}
+
+// Any material that a piece of this kind could be in.
+fn some_material(edit rng: random.Rng, materials: [Material], kind: Kind) -> Id<Materials>? {
+  rng.choice(materials.filter(material => material.makes.name == kind.name))?.id
+}
+
 // Returns how many steps the answer has, or 0 if there's none.
-fn compare_with_model(seed: Int) -> Int {
+fn compare_with_model(seed: Int, clashes: Size) -> Int {
   var rng = random.new(seed)
   scale = if rng.below(2) == 0 { 1 } else { 3_001 }  // Rounding matters most in tiny pieces.
   var materials = List<Material>(), pieces = List<Piece>(), ways = List<(Int, Int)>()
@@ -167,17 +189,23 @@ fn compare_with_model(seed: Int) -> Int {
   }
 
   size = Length.units(model_sizes[rng.below(6)] * scale)
-  order = an_order(materials[0], size, Percent.units(model_tolerances[rng.below(6)]))
+  var order = an_order(materials[0], size, Percent.units(model_tolerances[rng.below(6)]))
+  order.clashes = some_clashes(edit rng, materials, clashes)
   for id in 0..rng.below(5) {
     size_mm = Length.units(model_sizes[rng.below(6)] * scale)
     var made = a_piece(id, Kind.all[rng.below(3)], size_mm)
+    if clashes > 0 {
+      made.material_id = some_material(edit rng, materials, made.kind)
+    }
+
     is_mold = made.kind == :mold
     match rng.below(10) {
       0 => made.condition = :damaged
       1 => made.design_id = Id<Pieces>(7)
       2 if is_mold => made.uses_left = 0
       3 => made.reservations = if is_mold { 5 } else { 1 }
-      else => if best_from(is_mold, size_mm.units, order, materials, depth) is some(way) {
+      else => if best_from(is_mold, made.material_id, size_mm.units, order, materials, depth)
+          is some(way) {
         ways.push(way)
       }
     }
@@ -213,10 +241,11 @@ fn compare_with_model(seed: Int) -> Int {
   }
 }
 
-test "it agrees with trying every sequence, in 3,000 small workshops" {
+test "it agrees with trying every sequence, in 3,000 small workshops, with and without clashes" {
   set_time_limit(120s)
   var lengths = Map<Int, Int>()
-  for seed in 0..3_000 { lengths.increment(compare_with_model(seed)) }
+  clashes = each(0, 1, 3)
+  for seed in 0..3_000 { lengths.increment(compare_with_model(seed, clashes)) }
 
   // The workshops are varied enough to have answers of every length.
   for steps in 0..=depth { expect (lengths.get(steps) else 0) >= 20 }
@@ -253,9 +282,14 @@ test "with forty materials, it knows at once that nothing is large enough" {
 // Trying every sequence is too slow past a few steps, so these use the model in forward.tests.
 
 // Returns how many steps the answer has, 0 if there's no plan, or none if the search gave up.
-fn compare_going_forward(order: Order, pieces: [Piece], materials: [Material]) -> Int? {
+fn compare_going_forward(
+  order: Order,
+  pieces: [Piece],
+  materials: [Material],
+  largest: Int = sizes.largest,
+) -> Int? {
   outcome = quickest(order, pieces, materials, Limits { leads: 1_000_000, steps: 1_000 })
-  best = best_forward(order, pieces, materials)
+  best = best_forward(order, pieces, materials, largest)
   match outcome {
     :found(found) => {
       expect best == (found.minutes(), found.steps.size)
@@ -339,6 +373,31 @@ test "it agrees with the forward model in 300 workshops, whose plans are of any 
   }
 }
 
+// Returns how many steps the answer has, and whether the clashes changed it. Where there's no plan,
+// the model would go on expanding a piece up to 100 m, so it stops at about twice their size.
+fn compare_among_clashes(seed: Int) -> (Int?, Bool) {
+  var rng = random.new(seed)
+  var order = an_order(everyday_shelf[rng.below(8)], Length.units(700 + rng.below(400)), 1)
+  pieces = List.filled_by(1 + rng.below(3), id => {
+    made_in(everyday_shelf[rng.below(8)], id, Length.units(900 + rng.below(200)))
+  })
+
+  without = best_forward(order, pieces, everyday_shelf)
+  order.clashes = some_clashes(edit rng, everyday_shelf, 4 + rng.below(16))
+  steps = compare_going_forward(order, pieces, everyday_shelf, largest: 2_000)
+  (steps, best_forward(order, pieces, everyday_shelf, largest: 2_000) != without)
+}
+
+test "it agrees with the forward model in 300 workshops that have many clashes" {
+  set_time_limit(120s)
+  answers = List.filled_by(300, seed => compare_among_clashes(seed))
+  expect answers.all(answer => answer.0 is not none)
+  for (fewest, most) in [(0, 0), (1, 6), (7, 1_000)] {
+    expect answers.count(((steps, changed)) => changed and steps is some(n) and fewest <= n <= most)
+      >= 20
+  }
+}
+
 // ## Remaking a piece the way that it was made
 
 const full_shelf: List<Material> = everyday_shelf[..] + [
@@ -389,4 +448,55 @@ test "in 200 workshops, what was made from a sculpture can be made again, howeve
   }
 
   expect missed == []
+}
+
+// As above, on the full shelf with thirty clashes, from a mold or a cast of up to 3 m. In every
+// other workshop, only the slowest material can be taken from that piece. So the quick ones have
+// days in which to offer sizes that lead nowhere.
+fn is_remade_among_clashes(seed: Int) -> Bool {
+  var rng = random.new(seed), clashes = List<Clash>()
+  first = full_shelf[rng.below(20)]
+  if seed % 2 == 0 {
+    by_time = full_shelf
+      .filter(material => material.makes != first.makes)
+      .sorted_by(material => material.minutes)
+    clashes = by_time[..by_time.size - 1].map(material => a_clash(material, from: first))
+  }
+
+  while clashes.size < 30 {
+    for drawn in some_clashes(edit rng, full_shelf, 1) { clashes.push_unique(drawn) }
+  }
+
+  source = made_in(first, 1, Length.units(20_000 + rng.below(2_980_000)))
+  var size = source.size_mm.units, last = first, minutes = 0
+  for _ in 0..1 + rng.below(6) {
+    suitable = full_shelf.filter(
+      material => material.makes != last.makes and not is_clashing(clashes, last.id, material)
+    )
+    last = rng.choice(suitable) else break
+    size = made_from(size, last)
+    minutes += last.minutes
+  }
+
+  order = Order { ..an_order(last, Length.units(size), 0.1), clashes }
+  outcome = quickest(order, [source], full_shelf, Limits { leads: 1_000_000, steps: 1_000 })
+  if minutes == 0 { return outcome is :impossible }
+  outcome is :found(found) and found.minutes() <= minutes
+}
+
+test "in 300 workshops with twenty materials and thirty clashes, a remake of a few steps is found" {
+  set_time_limit(5m)
+  expect List.filled_by(300, seed => seed).filter(seed => not is_remade_among_clashes(seed)) == []
+}
+
+test "a search under a deadline keeps clear of clashes too" {
+  (resin, epoxy) = (full_shelf[8], full_shelf[19])
+  others = full_shelf.filter(material => material.makes == :mold and material != epoxy)
+  clashes = others.map(material => a_clash(material, from: full_shelf[0]))
+  order = Order { ..an_order(resin, 298.051, 0), clashes }
+
+  // With no deadline, it would weigh far more leads than this.
+  outcome =
+    quickest(order, [made_in(full_shelf[0], 1, 300)], full_shelf, Limits { ..plenty, leads: 1_000 })
+  expect outcome is :found(found) and found.steps.map(step => step.material) == [epoxy, resin]
 }
