@@ -32,7 +32,12 @@ pub fn is_clashing(clashes: [Clash], parent: Id<Materials>?, material: Material)
 
 // Returns the minutes and the steps of the best way. All the pieces and materials have to be
 // usable. It makes nothing over `largest` micrometers.
-pub fn best_forward(order: Order, pieces: [Piece], materials: [Material], largest: Int = 100_000_000) -> (Int, Int)? {
+pub fn best_forward(
+  order: Order,
+  pieces: [Piece],
+  materials: [Material],
+  largest: Int = 100_000_000,
+) -> (Int, Int)? {
   var waiting = Heap<Made>(), done = Set<(Bool, Int, Id<Materials>?)>()
   for source in pieces {
     (is_mold, size, material) = (source.kind == :mold, source.size_mm.units, source.material_id)

@@ -71,7 +71,14 @@ pub fn Reach.add_step(edit self, start: Reach, move: Move) {
   claim @covers(old self) and start.leads_into(self, move)
 
   var before = empty
-  for parent in move.parents { before = before.join(start.groups[parent]) }
+  for at, parent in move.parents {
+    invariant every done in move.parents[..at] {
+      done < start.groups.size and before.covers(start.groups[done])
+    }
+
+    before = before.join(start.groups[parent])
+  }
+
   made = taken_from(sizes.span(before.low, before.high) else return, move.material)
   @groups[move.group] = @groups[move.group].join(made)
 }

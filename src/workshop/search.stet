@@ -184,7 +184,8 @@ fn search(
       if has_any_in(sources[group], fresh) {
         if lead.steps > limits.steps { return :gave_up }
         proof none_is_better(order, before, lead)
-        return :found(closest(order, usable, materials_of_last(followed, moves)))
+        way = materials_of_last(followed, moves)
+        return :found(closest(order, sources_for(way, order, usable), way))
       }
 
       weighed += moves.count(move => move.group == group)
@@ -386,10 +387,14 @@ fn sizes_that_suit(way: [Material], order: Order) -> Span {
   span
 }
 
-// Of the pieces that suit these steps, this takes the one that ends nearest to the size that's
-// wanted. They may be in several groups.
-fn closest(order: Order, usable: [Piece], way: [Material]) -> Recipe {
-  claim starts_nearest(order, usable, result) and result.way() == way
+// Returns a piece of each size that these steps could start from. They may be in several groups.
+fn sources_for(way: [Material], order: Order, usable: [Piece]) -> List<Piece> {
+  claim every source in result { usable.has(source) }
+  claim every piece in usable {
+    if works(order, piece, way) {
+      any source in result { source.size_mm == piece.size_mm }
+    }
+  }
 
   span = sizes_that_suit(way, order)
   var sources = usable.filter(piece => {
@@ -401,12 +406,19 @@ fn closest(order: Order, usable: [Piece], way: [Material]) -> Recipe {
   sources.sort_by(piece => piece.size_mm.units)
   proof keeps_each_size(sources)
   sources.dedup_by(piece => piece.size_mm.units)
+  sources
+}
+
+// Any of these sources would do, so this takes the one that ends nearest to the size that's wanted.
+fn closest(order: Order, sources: [Piece], materials: [Material]) -> Recipe {
+  claim result.order == order and sources.has(result.source) and result.way() == materials
+  claim every source in sources { is_as_near(result, source.size_mm) }
 
   nearest = sources.min_by(source => {
-    (vetted(order, source, way).size().units - order.size.units).abs()
+    (vetted(order, source, materials).size().units - order.size.units).abs()
   })
 
-  vetted(order, nearest else panic("there's a source"), way)
+  vetted(order, nearest else panic("there's a source"), materials)
 }
 
 fn vetted(order: Order, source: Piece, materials: [Material]) -> Recipe {
