@@ -6,7 +6,7 @@ import sql
 import tasks
 import server/scenarios { Reply, wait }
 import server/test_db
-import ./model { Action, Model, Person, outcome, saved_lines }
+import ./model { Action, Job, Model, Person, outcome, saved_lines }
 import ./workshop/material { Material }
 import ./workshop/samples { a_material }
 import ./studio {
@@ -61,6 +61,16 @@ const harms: [Sql] = [
     where (plan.held_id is not null or step.made_id is not null)
       and account.role is distinct from 'supervisor'
     """,
+  // Going by what it has reserved, an approved plan still has someone do what's known not to work.
+  """
+    with left_to_do as (
+      select plan.id, step.material_id,
+        lag(step.material_id, 1, held.material_id) over (partition by plan.id order by number) as parent
+      from plan join piece held on held.id = plan.held_id
+      join plan_step step on step.plan_id = plan.id and step.made_id is null)
+    select step.id from left_to_do step join clash on clash.parent_material_id = step.parent
+    where clash.in_force and (clash.material_id <> step.material_id) is not true
+    """,
 ]
 
 // Plaster, foam latex, alginate and a rubber that swells.
@@ -101,6 +111,13 @@ fn pick<T>(edit rng: random.Rng, all: Map<Int, T>, is_likely: fn(Int, T) -> Bool
   }
 }
 
+// A clash with one of the plan's steps, which may have been done already.
+fn clash_with(edit rng: random.Rng, model: Model, job: Job) -> Action {
+  at = rng.below(job.way.size)
+  parent = if at == 0 { model.things[job.source].material } else { job.way[at - 1] }
+  :clash(job.way[at], parent else rng.below(4))
+}
+
 fn some_action(edit rng: random.Rng, model: Model) -> Action {
   if model.things.is_empty() { return :sculpt }
   any_piece = pick(edit rng, model.things, (_, _) => true)
@@ -114,12 +131,20 @@ fn some_action(edit rng: random.Rng, model: Model) -> Action {
     model.jobs,
     (_, job) => job.status == "proposed" and not model.things[job.source].is_sound(),
   )
+  contested = pick(edit rng, model.jobs, (_, job) => {
+    job.status == "proposed"
+      and model.jobs.any((_, other) => other.held() == job.source and other.piece != job.piece)
+  })
+
   ended = pick(edit rng, model.jobs, (_, job) => job.status is not ("proposed" | "approved"))
   held = model.jobs.get(approved)?.held() else 0
   source = model.jobs.get(proposal)?.source else 0
   piece = [any_piece, any_piece, held, source][rng.below(4)]
 
-  match rng.below(42) {
+  ban = pick(edit rng, model.bans, (_, each) => each.in_force)
+  next_job = model.jobs.get([approved, proposal][rng.below(2)])
+
+  match rng.below(48) {
     0 => :sculpt
     1..=3 => :take_from(positive, "mold", 2 * rng.below(2))
     4..=7 => :take_from(mold, "cast", 1 + 2 * rng.below(2))
@@ -131,15 +156,18 @@ fn some_action(edit rng: random.Rng, model: Model) -> Action {
     20 => :set_stock(rng.below(4), false)
     21..=22 => :set_stock(model.shelf.find_where(material => not material.in_stock) else 0, true)
     23..=28 => :ask(ruined, [1, 15][rng.below(2)])
-    29..=32 => :approve(proposal)
+    29..=32 => :approve(if contested > 0 { contested } else { proposal })
     33..=34 => :approve(stale)
     35..=36 => :cancel([proposal, approved, ended][rng.below(3)])
+    37 => :clash(if rng.below(3) == 0 { none } else { rng.below(4) }, rng.below(4))
+    38..=39 => clash_with(edit rng, model, next_job else return :lift(ban))
+    40..=42 => :lift(ban)
     else => :do_step(approved, (model.jobs.get(approved)?.made.size else 0) + 1 + rng.below(5) / 4)
   }
 }
 
 // How many pairs of an action and an outcome the model has. The test goes on until it has met all.
-const possible_outcomes = 44
+const possible_outcomes = 53
 
 test "one person at a time gets just the replies that the model gives" {
   set_time_limit(5m)

@@ -5,7 +5,9 @@ import server/scenarios { Reply, TestClient }
 import server/test_db
 import ./workshop/forward { best_forward, made_from }
 import ./workshop/material { Material }
-import ./workshop/samples { a_piece, an_order }
+import ./workshop/piece { Piece }
+import ./workshop/recipe { Order }
+import ./workshop/samples { a_clash, a_piece, an_order }
 import ./workshop/sizes { Length, Percent }
 
 pub data Person { id: Int, is_supervisor: Bool, client: TestClient }
@@ -17,6 +19,8 @@ pub type Action =
   | set_uses(piece: Int, uses: Int)
   | rework(piece: Int)
   | set_stock(material: Size, in_stock: Bool)
+  | clash(material: Size?, parent: Size)
+  | lift(clash: Int)
   | ask(piece: Int, tolerance: Int)
   | approve(plan: Int)
   | cancel(plan: Int)
@@ -45,10 +49,13 @@ pub data Job {
   approved_at: Text = "",
 }
 
+pub data Ban { material: Size?, parent: Size, in_force: Bool = true }
+
 pub data Model {
   shelf: List<Material>,
   things: Map<Int, Thing> = Map(),
   jobs: Map<Int, Job> = Map(),
+  bans: Map<Int, Ban> = Map(),
 }
 
 pub fn Model.send(self, client: TestClient, action: Action) -> Reply {
@@ -68,6 +75,12 @@ pub fn Model.send(self, client: TestClient, action: Action) -> Reply {
       "/materials/{@shelf[material].id}",
       json.object().put("in_stock", in_stock).finish(),
     )
+    :clash(material, parent) => {
+      var body = json.object().put("parent_material_id", @shelf[parent].id).text("reason", "Sticks")
+      if material is some(at) { body = body.put("material_id", @shelf[at].id) }
+      client.post("/clashes", body.finish())
+    }
+    :lift(clash) => client.post("/clashes/{clash}/lift", "")
     :ask(piece, tolerance) => client.post(
       "/pieces/{piece}/plans",
       json.object().int("tolerance_percent", tolerance).finish(),
@@ -110,6 +123,16 @@ pub fn Model.outcome(self, who: Person, action: Action) -> Text {
       if @holders(piece).is_empty() { "201" } else { "reserved" }
     }
     :set_stock(_, _) => "200"
+    :clash(material, parent) => {
+      if not who.is_supervisor { return "403" }
+      if material is some(at) and @shelf[at].makes == @shelf[parent].makes { return "400" }
+      if @bans.values().has(Ban { material, parent }) { "already_recorded" } else { "201" }
+    }
+    :lift(clash) => {
+      if not who.is_supervisor { return "403" }
+      ban = @bans.get(clash) else return "404"
+      if ban.in_force { "200" } else { "wrong_status" }
+    }
     :ask(piece, tolerance) => {
       thing = @things.get(piece) else return "404"
       if thing.is_sound() { return "not_damaged" }
@@ -126,6 +149,7 @@ pub fn Model.outcome(self, who: Person, action: Action) -> Text {
       }
 
       if @things[job.piece].is_sound() { return "not_damaged" }
+      if @has_a_clash_left(job) { return "clash" }
       @why_not_free(job.source)
         else (if job.way.all(at => @shelf[at].in_stock) { "200" } else { "out_of_stock" })
     }
@@ -168,6 +192,39 @@ fn Model.why_not_free(self, piece: Int) -> Text? {
   none
 }
 
+fn Model.is_banned(self, material: Size, parent: Size?) -> Bool {
+  @bans.any(
+    (_, ban) => ban.in_force and parent == ban.parent and (ban.material else material) == material
+  )
+}
+
+fn Model.has_a_clash_left(self, job: Job) -> Bool {
+  var parent = @things[job.made.last() else job.source].material
+  for material in job.way[job.made.size..] {
+    if @is_banned(material, parent) { return true }
+    parent = material
+  }
+
+  false
+}
+
+// Whether any steps lead from these pieces to one in this material, at any size.
+fn Model.leads_to(self, wanted: Size, sources: [Int]) -> Bool {
+  var parents = sources.map(id => (@things[id].kind == "mold", @things[id].material))
+  for _ in @shelf {
+    for at, material in @shelf {
+      is_mold = material.makes == :mold
+      if material.in_stock
+          and parents.any(parent => parent.0 != is_mold and not @is_banned(at, parent.1)) {
+        if at == wanted { return true }
+        parents.push_unique((is_mold, at))
+      }
+    }
+  }
+
+  false
+}
+
 fn Model.free_relatives(self, piece: Int) -> List<Int> {
   @things.keys()
     .filter(id => @things[id].design == @things[piece].design and @why_not_free(id) is none)
@@ -176,17 +233,23 @@ fn Model.free_relatives(self, piece: Int) -> List<Int> {
 // The minutes and the steps of the best way to remake the piece from one of these.
 fn Model.best(self, piece: Int, tolerance: Int, sources: [Int]) -> (Int, Int)? {
   thing = @things[piece]
-  order = an_order(
-    @shelf[try thing.material],
-    Length.units(thing.wanted_size()),
-    Percent.units(tolerance * 1_000),
-  )
+  wanted = try thing.material
+
+  // Otherwise the forward search would try every size that there is.
+  if not @leads_to(wanted, sources) { return none }
+
+  clashes = @bans.values().filter(ban => ban.in_force).map(ban => {
+    a_clash(ban.material.map(at => @shelf[at]), from: @shelf[ban.parent])
+  })
+
+  size = Length.units(thing.wanted_size())
+  order = Order { ..an_order(@shelf[wanted], size, Percent.units(tolerance * 1_000)), clashes }
   pieces = sources.map(id => {
-    a_piece(
-      id,
-      if @things[id].kind == "mold" { :mold } else { :cast },
-      Length.units(@things[id].size),
-    )
+    source = @things[id]
+    Piece {
+      ..a_piece(id, if source.kind == "mold" { :mold } else { :cast }, Length.units(source.size)),
+      material_id: source.material.map(at => @shelf[at].id),
+    }
   })
 
   best_forward(order, pieces, @shelf.filter(material => material.in_stock))
@@ -224,6 +287,15 @@ pub fn Model.follow(edit self, who: Person, action: Action, reply: Reply) -> Boo
       }
     }
     :set_stock(material, in_stock) => @shelf[material].in_stock = in_stock
+    :clash(material, parent) => {
+      @bans[reply.int_at("id")] = Ban { material, parent }
+      broken = @jobs.keys()
+        .sorted()
+        .filter(id => @jobs[id].status == "approved" and @has_a_clash_left(@jobs[id]))
+      if reply.json_at("broken_plan_ids") != json.encode(broken) { return false }
+      for id in broken { @jobs[id].status = "broken" }
+    }
+    :lift(clash) => @bans[clash].in_force = false
     :ask(piece, tolerance) => {
       way: List<Size> = List.filled_by(reply.int_at("steps.size"), step => {
         id = reply.text_at("steps.{step}.material.id")
@@ -291,7 +363,7 @@ fn Model.break_plans(edit self, piece: Int, keep: Int) {
 
 fn Model.is_best(self, job: Job, tolerance: Int, minutes: Int) -> Bool {
   sources = @free_relatives(job.piece)
-  if not sources.has(job.source) { return false }
+  if not sources.has(job.source) or @has_a_clash_left(job) { return false }
 
   var size = @things[job.source].size, is_mold = @things[job.source].kind == "mold"
   for at in job.way {
@@ -308,7 +380,7 @@ fn Model.is_best(self, job: Job, tolerance: Int, minutes: Int) -> Bool {
 
 // ## Comparing it with the database
 
-// A line for each piece and each plan.
+// A line for each piece, each clash and each plan.
 pub fn Model.lines(self) -> List<Text> {
   things = @things.keys().sorted().map(id => {
     thing = @things[id]
@@ -316,7 +388,13 @@ pub fn Model.lines(self) -> List<Text> {
     "{id} {thing.kind} {thing.design} {thing.parent} {material} {thing.size} {thing.condition} {thing.uses}"
   })
 
-  things + @jobs.keys().sorted().map(id => {
+  bans = @bans.keys().sorted().map(id => {
+    ban = @bans[id]
+    material = if ban.material is some(at) { "{@shelf[at].id}" } else { "0" }
+    "{id} {@shelf[ban.parent].id} {material} {ban.in_force}"
+  })
+
+  things + bans + @jobs.keys().sorted().map(id => {
     job = @jobs[id]
     "{id} {job.status} {job.piece} {job.target} {job.source} {job.held()} {job.approved_by} {job.made}"
   })
@@ -336,6 +414,10 @@ pub fn saved_lines() -> List<Text> {
       (size_mm * 1000)::bigint, condition, coalesce(uses_left, 0))
     from piece order by id
     """)
+  bans = test_db.rows("""
+    select concat_ws(' ', id, parent_material_id, coalesce(material_id, 0), in_force::text)
+    from clash order by id
+    """)
   jobs = test_db.rows("""
     select concat_ws(' ', id, status, piece_id, (target_mm * 1000)::bigint, source_id,
       coalesce(held_id, 0), coalesce(approved_by, 0),
@@ -343,5 +425,5 @@ pub fn saved_lines() -> List<Text> {
         from plan_step where plan_id = plan.id))
     from plan order by id
     """)
-  (things + jobs).filter_map(row => row[0])
+  (things + bans + jobs).filter_map(row => row[0])
 }
