@@ -3,6 +3,7 @@
 import http.client
 import json
 import os
+import random
 import secrets
 import subprocess
 import time
@@ -11,6 +12,7 @@ from concurrent.futures import ThreadPoolExecutor
 PORTS = [int(os.environ["PORT"]), int(os.environ["PORT"]) + 1]
 TOKEN = secrets.token_hex(16)
 RELATIVES = int(os.environ.get("RELATIVES", 2000))
+MATERIALS = int(os.environ.get("MATERIALS", 60))
 
 
 def call(method, path, body=None, copy=0):
@@ -58,6 +60,13 @@ def new_mold(size, material_id):
     return take(ok("POST", "/sculptures", {"name": "Goblin", "size_mm": size})["id"], "molds", material_id)
 
 
+def clash(parent, material_id, copy=0):
+    body = {"parent_material_id": parent, "material_id": material_id, "reason": "\N{JAPANESE GOBLIN}" * 200}
+    status, answer = call("POST", "/clashes", body, copy)
+    assert status == 201, (status, answer)
+    return answer
+
+
 def ask(piece, **wanted):
     began = time.monotonic()
     status, answer = call("POST", f"/pieces/{piece}/plans", wanted)
@@ -93,6 +102,26 @@ def two_copies_leave_no_leftover(plaster, resin):
     assert ok("GET", f"/pieces/{mask}")["replaced_by_id"] == step.result()["steps"][0]["made_id"]
 
 
+def two_copies_approve_nothing_that_clashes(plaster, resin):
+    mold = new_mold(300, plaster)
+    for _ in range(10):
+        plans = [ok("POST", f"/pieces/{torn_cast(mold, resin)}/plans", {"tolerance_percent": 0})["id"]
+                 for _ in range(12)]
+        with ThreadPoolExecutor(4) as pool:
+            def approve(ids):
+                return [pool.submit(call, "POST", f"/plans/{id}/approve", copy=id % 2) for id in ids]
+
+            approvals = approve(plans[:6])
+            recording = pool.submit(clash, plaster, resin, copy=1)
+            approvals += approve(plans[6:])
+        replies = [approval.result() for approval in approvals]
+        approved = [answer["id"] for status, answer in replies if status == 200]
+        assert all(status == 200 or answer.get("code") == "clash" for status, answer in replies), replies
+        assert recording.result()["broken_plan_ids"] == approved
+        assert ok("GET", f"/pieces/{mold}")["reservations"] == 0
+        ok("POST", f"/clashes/{recording.result()['id']}/lift")
+
+
 def the_longest_plan(plaster, resin):
     # Each cast loses a micrometer, so 500 of them lose half a millimeter.
     mask = torn_cast(new_mold(100, plaster), resin)
@@ -101,6 +130,9 @@ def the_longest_plan(plaster, resin):
     ok("POST", f"/plans/{plan['id']}/approve")
     ok("POST", f"/plans/{plan['id']}/steps/1", {"name": "First of many"})
     assert ask(mask, tolerance_percent=0, size_mm=99.499)[0] == 422
+    recorded = clash(resin, plaster)
+    assert recorded["broken_plan_ids"] == [plan["id"]]
+    ok("POST", f"/clashes/{recorded['id']}/lift")
 
     # Here every lead is followed and kept, which takes the most memory.
     giant = torn_cast(new_mold(100_000, plaster), resin)
@@ -124,6 +156,26 @@ def a_large_family_and_shelf(plaster, resin):
     assert len(ok("GET", "/pieces?kind=cast")["items"]) == 100
 
 
+def a_shelf_full_of_clashes():
+    """No two of these materials clash alike, so each is a group of its own to the search."""
+    for old in ok("GET", "/materials")["items"]:
+        ok("PATCH", f"/materials/{old['id']}", {"in_stock": False})
+    rng = random.Random(1)
+    molds, casts = [[material(makes, (37 * n - 100) / 1000, rng.randrange(20, 2000)) for n in range(MATERIALS // 2)]
+                    for makes in ["mold", "cast"]]
+    for parents, products in [(molds, casts), (casts, molds)]:
+        for parent in parents:
+            for product in rng.sample(products[1:], len(products) // 3):
+                clash(parent, product)
+
+    mask = torn_cast(new_mold(3000, molds[0]), casts[0])
+    status, plan = ask(mask, tolerance_percent=0.1, size_mm=2900)
+    assert status == 201, status
+    ok("POST", f"/plans/{plan['id']}/approve")
+    assert ask(mask, tolerance_percent=0, size_mm=1500)[0] == 422
+    assert ask(mask, tolerance_percent=0, size_mm=90_000)[0] == 422
+
+
 log = open("servers.log", "w")
 servers = [
     subprocess.Popen([os.environ["PROGRAM"]], stderr=log, stdout=log,
@@ -134,10 +186,12 @@ try:
     for copy in range(2):
         wait_until_up(copy)
     basics = material("mold", 0, 600), material("cast", 0.001, 240)
+    two_copies_approve_nothing_that_clashes(*basics)  # First, while there are no other plans to break.
     two_copies_never_overbook(*basics)
     two_copies_leave_no_leftover(*basics)
     the_longest_plan(*basics)
     a_large_family_and_shelf(*basics)
+    a_shelf_full_of_clashes()
 except BaseException:
     print("".join(open("servers.log").readlines()[-20:]))
     raise
