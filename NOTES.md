@@ -60,7 +60,8 @@ Plans
   it starts from the one that ends nearest the wanted size.
 - A search weighs up to a million candidate steps, and then a million more among plans of up to
   about ten weeks. After that, or if the quickest plan has over 1,000 steps, it gives up with 422
-  `search_too_large`. That's likeliest for a large piece with a tolerance under 0.01%.
+  `search_too_large`. That's likeliest for a large piece with a tolerance under 0.01%. If clashes
+  leave over forty materials that each give something different, the ten weeks shrink in proportion.
 - A proposal reserves nothing. It's refused at approval if it no longer works, or if its piece has
   been repaired. A piece has one approved plan at a time.
 - An approved plan reserves the piece that its next step is taken from: one use of a mold, or the

@@ -2,8 +2,8 @@
 
 An HTTP service on Postgres for a creature workshop. Technicians record each sculpture, the molds
 taken from it and the casts taken from those. When a piece is damaged, the service searches its
-surviving relatives for the quickest molding and casting that gives the right size. A supervisor
-approves the plan, which reserves what it needs.
+surviving relatives for the quickest molding and casting that gives the right size, keeping clear
+of materials that are known to clash. A supervisor approves the plan, which reserves what it needs.
 
 ## Running it
 It needs Postgres 14 or later. `stet build` writes the program to tmp/main.
@@ -12,7 +12,8 @@ It needs Postgres 14 or later. `stet build` writes the program to tmp/main.
     DATABASE_URL=postgres://… tmp/main            # serves http://127.0.0.1:8080; see HOST and PORT
 
 It migrates the database as it starts. Stop any copies from before plans could be `superseded` first,
-since they can't read that status.
+since they can't read that status. Stop any from before clashes before you record one, since they'd
+go on offering plans that meet it.
 
 To try it on a development database, run `kit/bin/with-database tmp/main`. Then, with the same
 ADMIN_TOKEN, a mask tears and is remade:
@@ -68,9 +69,10 @@ token ignores the key, so use the token from the last try.
 - Each step's size is the one before less its shrinkage, to the nearest micrometer, and the sizes
   that count as within a tolerance are exactly those that are.
 - The check on a plan passes every good plan, and no other. A good plan alternates molds and
-  positives, ends within the tolerance in the material asked for, uses materials in stock, and starts
-  from an intact piece of the same design that has room for one more reservation. Its minutes are
-  the sum of its steps', and its size is what they make from its source.
+  positives, ends within the tolerance in the material asked for, uses materials in stock, has no
+  step that clashes with the piece that it's taken from, and starts from an intact piece of the same
+  design that has room for one more reservation. Its minutes are the sum of its steps', and its size
+  is what they make from its source.
 - If the search finds a plan, no good plan of any length is quicker, or as quick with fewer steps,
   and no other piece that suits its steps would end nearer the wanted size. If it says that there's
   no plan, there's no good one.
@@ -78,8 +80,8 @@ token ignores the key, so use the token from the last try.
   or wear, the number of reservations to drop is the fewest that leaves none it can't serve.
 
 **Where the proofs stop**
-- They're about the pieces and materials that the code is handed. Loading those, choosing the wanted
-  size, saving a plan and replying aren't proved.
+- They're about the pieces, materials and clashes that the code is handed. Loading those, choosing
+  the wanted size, saving a plan, breaking plans when a clash is recorded and replying aren't proved.
 - They let the search give up, and don't say that it ends or never panics. That it does answer is
   only tested.
 
@@ -99,6 +101,9 @@ token ignores the key, so use the token from the last try.
     plan's status, and superseding a proposal whose piece hasn't been remade.
   - A step's piece that isn't in its material or taken from the piece before, a reservation on
     anything but what the plan needs next, and a plan that's completed with a step left.
+  - Approving a plan with a step that clashes, and a new clash that leaves an approved plan with such
+    a step to do. If the two arrive together, that relies on both being serializable, as the service is.
+  - Any change to a clash but lifting it.
 - Most of those rules look at a row as it's written, so they don't go back over older ones.
 - Only the service counts a mold's casts. The database would let another program add a cast from a
   worn-out mold, or without taking one of its uses.
@@ -107,11 +112,14 @@ token ignores the key, so use the token from the last try.
 - That the search answers within its quota. It's compared with trying every sequence of up to six
   steps, and with a forward search for longer plans, such as ones of 22 to 70 steps in eight
   everyday materials. It also has to remake 200 pieces from their sculptures, at tolerances from 0
-  to 0.1%, with up to twenty materials.
+  to 0.1%, with up to twenty materials. Both comparisons are also made among clashes, and it has to
+  find a remake of up to six steps at 0.1% in 300 workshops with twenty materials and thirty clashes.
 - That a valid request is accepted, and any other gets the right refusal. Random requests about
-  pieces, stock and plans, one at a time and three at once, have to get the status and leave the
-  rows that a plain model says. That covers counting reservations, a cast using up a mold's use,
+  pieces, stock, clashes and plans, one at a time and three at once, have to get the status and leave
+  the rows that a plain model says. That covers counting reservations, a cast using up a mold's use,
   giving an altered piece a new design, and recording the real caller as the approver.
+- That a clash breaks no plan that it needn't, that a refusal gives its reason, and that a clash and
+  an approval which race, on one copy of the server or two, never leave the plan approved.
 - That a remake of a remake is measured against the first size, or the last that was named. Drawn
   chains of molds and of casts, eight remakes long, have to stay within their tolerances.
 - That a piece shows its latest replacement, and that a plan is superseded if its piece was remade

@@ -94,7 +94,7 @@ fn list_plans(_: Member, filter: Filter, paging: owned.Wanted<100>) -> Page<Plan
 
 // ## Proposing
 
-// A search that reaches these takes about a second.
+// A search that reaches these takes about a second, or several with hundreds of clashes.
 const search_limits = search.Limits { leads: 1_000_000, steps: 1_000 }
 
 // Unless they're given, the material is the damaged piece's, and the size is its `intended_size`.
