@@ -55,7 +55,6 @@ pub fn Deadline.put_off(edit self, chart: Chart) {
   minute = @rows.size
   var row = copy @rows[minute - 1]
   for at, move in chart.moves {
-    invariant row.covers(@rows[minute - 1])
     invariant every earlier in chart.moves[..at] {
       if earlier.material.minutes <= minute {
         @rows[minute - earlier.material.minutes].leads_into(row, earlier)

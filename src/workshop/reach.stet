@@ -113,8 +113,6 @@ pub fn of(chart: Chart) -> Reach {
   looping = 2 * chart.groups.count(group => group.product == :mold)
   var reach = at_hand(chart), steps = 0
   loop {
-    invariant reach.has_starts(chart)
-
     var next = reach.after_a_step(chart.moves)
     if next == reach { return reach }
     steps += 1

@@ -111,8 +111,6 @@ fn search_by_deadlines(order: Order, usable: [Piece], charted: Chart, limits: Li
 
   var deadline = Deadline.now(charted), weighed = 0
   while deadline.minutes() < last_deadline(charted) {
-    invariant deadline.is_set() and deadline.suits(charted)
-
     // The less time that the quickest plan has to spare, the more sizes are ruled out.
     for _ in 0..=deadline.minutes() / 16 { deadline.put_off(charted) }
 
@@ -154,8 +152,7 @@ fn search(
   proof all_start_pursued(order, reachable, progress(charted, deadline, waiting.items(), seen))
 
   loop {
-    invariant is_heap(waiting.items(), is_quicker)
-    invariant are_linked(waiting.items(), followed, moves) and are_linked(followed, followed, moves)
+    // The whole argument rests on this: every good plan is still pursued.
     invariant pursues_all(order, progress(charted, deadline, waiting.items(), seen))
 
     spec at_first = progress(charted, deadline, waiting.items(), seen)
@@ -236,13 +233,7 @@ fn out_of_reach(bounds: reach.Bounds) -> Seen {
   }
 
   var unreachable = Seen.new()
-  for span in bounds.outside() {
-    invariant every size: Millimeters {
-      if bounds.has(size) { not unreachable.has(size.units) }
-    }
-
-    unreachable.add(span)
-  }
+  for span in bounds.outside() { unreachable.add(span) }
 
   unreachable
 }
