@@ -1,7 +1,13 @@
 # Notes
 
 ## Open questions
-None.
+1. The ticket on substitutes lets a plan carry on in any material of the right kind. That would break
+   rules 2 and 8 if the plan then ended outside its tolerance, and rule 10 if its next step couldn't
+   be taken from the substitute. Those two are refused, so if the piece is already made, a supervisor
+   still has to cancel the plan before it's recorded by hand. Would you rather the step were
+   recorded, and the plan broken?
+2. A substitute that clashes with the piece that it was taken from is accepted, since it has already
+   been made, like a piece that's recorded by hand. Should it be refused?
 
 ## Rules that must always hold
 1. Every plan alternates molds and positive forms.
@@ -17,6 +23,8 @@ None.
 9. A proposal that was waiting when its piece's remake was completed is never approved.
 10. An approved plan never has a clashing step left to do, even when the clash and the approval arrive
     together.
+11. A recorded step shows the material and size of the piece that it made.
+12. A plan's size is its last step's, and its minutes are the sum of its steps'.
 
 ## Other rules
 Decided by the owner
@@ -77,6 +85,21 @@ Plans
 - In data from before that status, every proposal for a piece with a completed plan is superseded. A
   plan that was already approved stays so.
 - A supervisor may do all that a technician does, and may approve their own proposal.
+
+Substitutes
+- Whoever records a step may name another material of the same kind, in stock or not, with no second
+  approval. That can be done at any step but the last, and at several steps of a plan.
+- The step then shows that material and its piece's size, and the material that was replaced as
+  `planned_material_id`. Later steps keep their materials, and their sizes follow from the new piece.
+  The plan's `size_mm` and `minutes` follow from its steps, and its `target_mm` stays.
+- A refused step changes nothing. After `wrong_status` and `out_of_order`, the refusals are, in order:
+  - 400 with `field` `material_id`, for an unknown material or one of the wrong kind.
+  - 409 `wrong_material`, at the last step.
+  - 409 `clash` and a clash's reason, if the next step would clash with the substitute.
+  - 409 `wrong_size`, if the plan would end outside its tolerance, or any of its pieces would be
+    under 0.001 mm or over 100 m. That goes by the later steps as they stand, even if a second
+    substitute could make up for the first.
+- A clash between a substitute and the piece that it's taken from doesn't refuse it.
 
 Clashes
 - A clash says that a piece in one material can't be taken from a piece in another. It goes one way,
