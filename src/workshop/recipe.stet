@@ -53,7 +53,7 @@ pub type Recipe {
     not is_barred(@order.clashes, @steps[i - 1].material.id, @steps[i].material.id)
   }
 
-spec fn follows(size_before: Millimeters, step: Step) -> Bool {
+pub spec fn follows(size_before: Millimeters, step: Step) -> Bool {
   sizes.shrinks_to(size_before.units, step.material.shrinkage_percent.units, step.size.units)
 }
 
