@@ -268,7 +268,7 @@ pub Migrations is db.Schema {
     ),
     db_rules.on_delete("steps_are_kept", "plan_step", "false"),
 
-    // A plan is proposed, then approved by a supervisor, and then carried out as it was written.
+    // A plan is proposed, then approved by a supervisor, and then carried out step by step.
     db_rules.on_insert(
       "plan_starts_as_a_proposal",
       "plan",
@@ -399,7 +399,8 @@ pub Migrations is db.Schema {
         """,
     ),
 
-    // An approved plan could only come by a clashing step in one of these two ways.
+    // An approved plan could only come by a clashing step in one of these two ways, or by a
+    // substitute, below.
     db_rules.on_update(
       "approval_meets_no_clash",
       "plan",
@@ -427,5 +428,103 @@ pub Migrations is db.Schema {
             and (new.material_id is null or new.material_id = step.material_id))
         """,
     ),
+
+    // A step may be recorded in a substitute material. That changes the step, the sizes after it
+    // and its plan's totals, so these take the place of the rules that kept all of those final.
+    db.step(
+      "add_planned_material",
+      """
+        alter table plan_step
+          add column planned_material_id bigint references material,
+          add constraint substitute_was_made check (planned_material_id is null or made_id is not null)
+        """,
+    ),
+    db_rules.on_update(
+      "step_changes_only_by_a_substitute",
+      "plan_step",
+      """
+        (new.plan_id, new.number) = (old.plan_id, old.number) and case
+          when new.material_id = old.material_id
+          then new.planned_material_id is not distinct from old.planned_material_id
+            and (new.size_mm = old.size_mm or new.made_id is null)
+          else old.made_id is null and new.planned_material_id = old.material_id
+            and (select makes from material where id = new.material_id)
+              = (select makes from material where id = old.material_id)
+            and exists (select 1 from plan_step where plan_id = new.plan_id and number = new.number + 1)
+          end
+        """,
+    ),
+    db_rules.on_update(
+      "changed_step_follows_in_size",
+      "plan_step",
+      """
+        (new.material_id, new.size_mm) = (old.material_id, old.size_mm) or not exists (
+          select 1 from plan_step step
+          join material on material.id = step.material_id
+          where step.plan_id = new.plan_id and step.number in (new.number, new.number + 1)
+            and step.size_mm <> round(
+              (100 - material.shrinkage_percent) * 0.01 * case step.number
+                when 1 then (
+                  select piece.size_mm from plan join piece on piece.id = plan.source_id
+                  where plan.id = new.plan_id)
+                else (
+                  select size_mm from plan_step where plan_id = new.plan_id and number = step.number - 1)
+                end,
+              3))
+        """,
+    ),
+
+    // Sizes only change after a substitute, so the whole plan is read just once for each of those.
+    db_rules.on_update(
+      "substitute_changes_the_totals",
+      "plan_step",
+      """
+        new.material_id = old.material_id or exists (
+          select 1 from plan
+          where plan.id = new.plan_id
+            and plan.size_mm = (
+              select size_mm from plan_step where plan_id = new.plan_id order by number desc limit 1)
+            and plan.minutes = (
+              select sum(material.minutes)
+              from plan_step step join material on material.id = step.material_id
+              where step.plan_id = new.plan_id))
+        """,
+    ),
+    db_rules.on_update(
+      "substitute_leaves_no_clashing_step",
+      "plan_step",
+      """
+        new.material_id = old.material_id or not exists (
+          select 1 from plan_step later, clash
+          where later.plan_id = new.plan_id and later.number = new.number + 1
+            and clash.in_force and clash.parent_material_id = new.material_id
+            and (clash.material_id is null or clash.material_id = later.material_id))
+        """,
+    ),
+    db_rules.on_update(
+      "plan_changes_only_with_its_steps",
+      "plan",
+      """
+        (new.piece_id, new.material_id, new.target_mm, new.tolerance_percent, new.source_id, new.proposed_by)
+          = (old.piece_id, old.material_id, old.target_mm, old.tolerance_percent, old.source_id, old.proposed_by)
+        and ((new.size_mm, new.minutes) = (old.size_mm, old.minutes) or (
+          old.status = 'approved'
+            and new.size_mm = (
+              select size_mm from plan_step where plan_id = new.id order by number desc limit 1)
+            and new.minutes = (
+              select sum(material.minutes)
+              from plan_step step join material on material.id = step.material_id
+              where step.plan_id = new.id)))
+        """,
+    ),
+
+    // Until now, final totals were what stopped steps being added to an approved plan.
+    db_rules.on_insert(
+      "steps_come_before_approval",
+      "plan_step",
+      "(select approved_at is null from plan where id = new.plan_id)",
+    ),
+    db_rules.drop("plan_terms_are_final"),
+    db_rules.drop("step_terms_are_final"),
   ]
 }

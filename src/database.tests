@@ -5,8 +5,8 @@ import server/scenarios
 import server/test_db
 import ./workshop/sizes { Length }
 import ./studio {
-  Shop, ask, carry_out, cast, clash, lift, set_uses, decide, do_step, hire, mark, mold, rework,
-  sculpt, stock, torn_mask, with_server,
+  Shop, admin, ask, carry_out, cast, clash, lift, set_uses, decide, do_step, hire, mark, mold,
+  rework, sculpt, stock, torn_mask, with_server,
 }
 
 with scenarios
@@ -233,12 +233,22 @@ test "the database keeps a plan as it was proposed" {
       "minutes = 1",
     ]
     for change in changes {
-      expect breaks("plan_terms_are_final", "update plan set {change}")
+      expect breaks("plan_changes_only_with_its_steps", "update plan set {change}")
     }
 
-    expect breaks("step_terms_are_final", "update plan_step set size_mm = 271")
-    expect breaks("step_terms_are_final", "update plan_step set material_id = {shop.foam}")
-    expect breaks("step_terms_are_final", "update plan_step set number = 3 where number = 2")
+    expect breaks("changed_step_follows_in_size", "update plan_step set size_mm = 271")
+    expect breaks(
+      "step_changes_only_by_a_substitute",
+      "update plan_step set material_id = {shop.foam}",
+    )
+    expect breaks(
+      "step_changes_only_by_a_substitute",
+      "update plan_step set material_id = {stock("mold", 0, minutes: 600)} where number = 1",
+    )
+    expect breaks(
+      "step_changes_only_by_a_substitute",
+      "update plan_step set number = 3 where number = 2",
+    )
     expect breaks("steps_are_kept", "delete from plan_step where number = 1")
     expect breaks(
       "steps_make_up_the_plan",
@@ -421,5 +431,137 @@ test "the database leaves no approved plan with a clashing step to do" {
     _ = do_step(id, 1)
     expect objection(a_clash(none, from: resin)) is none
     expect breaks("clash_leaves_no_approved_step", a_clash(none, from: shop.plaster))
+  })
+}
+
+// ## Substitutes
+
+// Records `made` as a step of the only plan, and gives every step's size and the plan's totals.
+data Swap {
+  number: Int = 1,
+  made: Int,
+  material: Int,
+  planned: Int?,
+  sizes: List<Length>,
+  size: Length,
+  minutes: Int,
+}
+
+fn Swap.update(self) -> Sql {
+  """
+    with recorded as (
+      update plan_step
+      set made_id = {@made}, material_id = {@material}, planned_material_id = {@planned},
+        size_mm = ({@sizes}::numeric[])[number]
+      where number = {@number}),
+    later as (update plan_step set size_mm = ({@sizes}::numeric[])[number] where number > {@number})
+    update plan set held_id = {@made}, size_mm = {@size}, minutes = {@minutes}
+    """
+}
+
+// Approves the plan for the torn mask, and returns a good substitute for its plaster mold.
+fn in_silicone(shop: Shop) -> Swap {
+  id = ask(shop.mask, 1).int_at("id")
+  silicone = stock("mold", 1, minutes: 900)
+  made = mold(shop.sculpture, silicone)
+  _ = decide(id, "approve")
+  Swap {
+    made,
+    material: silicone,
+    planned: shop.plaster,
+    sizes: [297, 267.3],
+    size: 267.3,
+    minutes: 1_140,
+  }
+}
+
+test "the database takes a substitute only with the sizes and totals that follow from it" {
+  with_server(() => {
+    shop = torn_mask()
+    too_small = mold(shop.sculpture, stock("mold", 2, minutes: 900))
+    good = in_silicone(shop)
+    for (rule, bad) in [
+      ("changed_step_follows_in_size", Swap { ..copy good, sizes: [300, 270], size: 270 }),
+      ("changed_step_follows_in_size", Swap { ..copy good, sizes: [297, 270], size: 270 }),
+      ("substitute_changes_the_totals", Swap { ..copy good, size: 270, minutes: 840 }),
+      ("substitute_changes_the_totals", Swap { ..copy good, size: 270 }),
+      ("substitute_changes_the_totals", Swap { ..copy good, minutes: 840 }),
+      ("step_changes_only_by_a_substitute", Swap { ..copy good, planned: none }),
+      ("step_changes_only_by_a_substitute", Swap { ..copy good, planned: shop.foam }),
+      ("step_makes_what_it_says", Swap { ..copy good, made: too_small }),
+      ("within_tolerance", Swap { ..copy good, sizes: [294, 264.6], size: 264.6 }),
+    ] {
+      expect breaks(rule, bad.update())
+    }
+
+    expect objection(good.update()) is none
+  })
+}
+
+test "the database keeps a substitute as it was recorded, and takes none for the last step" {
+  with_server(() => {
+    shop = torn_mask()
+    expect objection(in_silicone(shop).update()) is none
+    changes: List<Sql> = [
+      "planned_material_id = null",
+      "material_id = {stock("mold", 1, minutes: 900, uses: 1)}, planned_material_id = material_id",
+    ]
+    for change in changes {
+      expect breaks(
+        "step_changes_only_by_a_substitute",
+        "update plan_step set {change} where number = 1",
+      )
+    }
+
+    expect breaks("plan_changes_only_with_its_steps", "update plan set minutes = 840")
+    expect breaks("plan_changes_only_with_its_steps", "update plan set size_mm = 270")
+    expect breaks("plan_changes_only_with_its_steps", "update plan set tolerance_percent = 2")
+    expect breaks(
+      "substitute_was_made",
+      "update plan_step set planned_material_id = {shop.plaster}",
+    )
+
+    other_foam = stock("cast", 10, minutes: 240, uses: 1)
+    made = cast(admin().get("/plans/1").int_at("held_id"), other_foam)
+    expect breaks(
+      "step_changes_only_by_a_substitute",
+      """
+        with step as (
+          update plan_step set made_id = {made}, material_id = {other_foam}, planned_material_id = material_id
+          where number = 2)
+        update plan set status = 'completed', held_id = null
+        """,
+    )
+  })
+}
+
+test "the database takes no substitute that the next step clashes with" {
+  with_server(() => {
+    shop = torn_mask()
+    good = in_silicone(shop)
+    for material in [some(shop.foam), none] {
+      met = clash(material, from: good.material)
+      expect breaks("substitute_leaves_no_clashing_step", good.update())
+      _ = lift(met)
+    }
+
+    _ = clash(stock("cast", 0), from: good.material)
+    expect objection(good.update()) is none
+    expect breaks("clash_leaves_no_approved_step", a_clash(shop.foam, from: good.material))
+  })
+}
+
+test "the database lets no steps be added to a plan, even with totals to match" {
+  with_server(() => {
+    shop = torn_mask()
+    id = ask(shop.mask, 10).int_at("id")
+    longer: Sql = """
+      with added as (
+        insert into plan_step values ({id}, 3, {shop.plaster}, 270), ({id}, 4, {shop.foam}, 243))
+      update plan set size_mm = 243, minutes = 1680
+      """
+    expect breaks("plan_changes_only_with_its_steps", longer)
+    _ = decide(id, "approve")
+    expect breaks("steps_come_before_approval", longer)
   })
 }
