@@ -55,7 +55,8 @@ pub data Step {
   number: Int,
   material: Material,
   size_mm: Millimeters,
-  made_id: Id<Pieces>?,  // The piece that it made, once it's done.
+  made_id: Id<Pieces>?,                 // The piece that it made, once it's done.
+  planned_material_id: Id<Materials>?,  // What `material` replaced, if it's a substitute.
 }
 
 pub Step is Json
@@ -71,7 +72,8 @@ pub fn find(edit tx: Tx, id: Id<Plans>) -> Plan {
 
 pub fn steps_of(edit tx: Tx, id: Id<Plans>) -> List<Step> {
   tx.all<Step>("""
-    select plan_step.number, plan_step.size_mm, plan_step.made_id, material.*
+    select plan_step.number, plan_step.size_mm, plan_step.made_id, plan_step.planned_material_id,
+      material.*
     from {access.steps()} join {access.materials()} on material.id = plan_step.material_id
     where plan_step.plan_id = {id} order by plan_step.number
     """)

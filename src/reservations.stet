@@ -6,13 +6,14 @@ import server/db { Tx }
 import server/http
 import server/row_ids { Id }
 import server/verbs { Verbs }
-import ./access { Bearer, Member, Plans, Supervisor }
+import ./access { Bearer, Materials, Member, Plans, Supervisor }
 import ./clashes
 import ./materials { Name }
 import ./pieces
-import ./plans { FullPlan, Plan }
+import ./plans { FullPlan, Plan, Step }
 import ./workshop/piece { Piece }
 import ./workshop/recipe { Flaw, Order, Recipe }
+import ./workshop/substitute { Objection, Remainder }
 
 pub fn add_routes(edit router: http.Router<Bearer>) {
   router.change("POST /plans/:id/approve", approve)
@@ -71,7 +72,7 @@ fn refusal(flaw: Flaw) -> error.Error {
   }
 }
 
-data Made is Json { name: Name }
+data Made is Json { name: Name, material_id: Id<Materials>? }
 
 // Records the step's piece, and moves the plan's reservation on to it.
 fn finish_step(_: Member, edit tx: Tx, id: Id<Plans>, number: Int, new: Made) -> FullPlan {
@@ -87,8 +88,12 @@ fn finish_step(_: Member, edit tx: Tx, id: Id<Plans>, number: Int, new: Made) ->
   // The plan's own reservation isn't in its way.
   held = pieces.find(edit tx, held_id)
   released = Piece { ..copy held, reservations: held.reservations - 1 }
-  made = pieces.take_from(edit tx, released, step.material, new.name)
+  if new.material_id is some(used_id) and used_id != step.material.id {
+    record_substitute(edit tx, plan, released, steps[number - 1..], used_id, new.name)
+    return plans.in_full(edit tx, id)
+  }
 
+  made = pieces.take_from(edit tx, released, step.material, new.name)
   tx.must_change(
     "update {access.steps()} set made_id = {made.id} where plan_id = {id} and number = {number}"
   )
@@ -99,6 +104,65 @@ fn finish_step(_: Member, edit tx: Tx, id: Id<Plans>, number: Int, new: Made) ->
   }
 
   plans.in_full(edit tx, id)
+}
+
+// Records the first of the steps that are `left` in another material, and resizes the rest.
+fn record_substitute(
+  edit tx: Tx,
+  plan: Plan,
+  held: Piece,
+  left: [Step],
+  used_id: Id<Materials>,
+  name: Str,
+) {
+  (step, used) = (left[0], materials.named(edit tx, used_id))
+  remainder = Remainder {
+    held_size: held.size_mm,
+    next: step.material,
+    later: left[1..].map(each => each.material),
+    target: plan.target_mm,
+    tolerance: plan.tolerance_percent,
+  }
+
+  in_force = clashes.in_force(edit tx)
+  revised = substitute.vet(remainder, used, in_force) catch why { fail objection(why) }
+  made = pieces.take_from(edit tx, held, used, name)
+  tx.must_change("""
+    update {access.steps()}
+    set made_id = {made.id}, material_id = {used.id}, size_mm = {made.size_mm},
+      planned_material_id = {step.material.id}
+    where plan_id = {plan.id} and number = {step.number}
+    """)
+
+  later_sizes = revised[1..].map(each => each.size)
+  tx.must_change("""
+    update {access.steps()} set size_mm = ({later_sizes}::numeric[])[number - {step.number}]
+    where plan_id = {plan.id} and number > {step.number}
+    """)
+  tx.must_change("""
+    update {access.plans()}
+    set held_id = {made.id}, size_mm = {revised[revised.size - 1].size},
+      minutes = {plan.minutes - step.material.minutes + used.minutes}
+    where id = {plan.id}
+    """)
+}
+
+fn objection(why: Objection) -> error.Error {
+  match why {
+    :wrong_kind => error.with_field(
+      error.bad_request("that's the wrong kind of material for this step"),
+      "material_id",
+    )
+    :last_step => error.conflict(
+      "the last step has to be in the material that was asked for",
+      code: "wrong_material",
+    )
+    :clash(met) => clashes.refusal(met)
+    :wrong_size => error.conflict(
+      "with that material, the plan wouldn't give the right size",
+      code: "wrong_size",
+    )
+  }
 }
 
 fn complete(edit tx: Tx, plan: Plan) {

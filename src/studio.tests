@@ -106,6 +106,12 @@ pub fn do_step(plan_id: Int, number: Int) -> Reply {
   admin().post("/plans/{plan_id}/steps/{number}", `{"name":"Goblin, remade"}`)
 }
 
+// With no material, this sends a null.
+pub fn do_step_in(client: TestClient, plan_id: Int, number: Int, material_id: Int?) -> Reply {
+  body = json.object().text("name", "Goblin, remade").put("material_id", material_id).finish()
+  client.post("/plans/{plan_id}/steps/{number}", body)
+}
+
 // Approves the proposal and does its steps. Returns the pieces that they made.
 pub fn carry_out(proposal: Reply) -> List<Int> {
   id = proposal.int_at("id")

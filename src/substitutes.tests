@@ -1,0 +1,188 @@
+// Steps that are recorded in another material than the plan's.
+import json
+import keys
+import server/scenarios { Reply, TestClient }
+import ./model { saved_lines }
+import ./workshop/sizes { Length, Percent }
+import ./studio {
+  admin, ask, cast, decide, do_step_in, hire, is_conflict, mark, mold, sculpt, set_in_stock,
+  set_uses, stock, with_server,
+}
+
+with scenarios
+with Keys, keys.KeyChecks = studio.test_keys()
+
+// Each material's id, in the order that `mask_and_master` adds them.
+const ultracal = 1
+const epoxy = 2
+const foam = 3
+const resin = 4
+const plaster = 5
+const stone = 6
+
+data Family { master: Int, mask: Int, ann: TestClient }
+
+// A 276.221 mm foam mask has torn, and only a resin master survives. Ann is a technician.
+fn mask_and_master() -> Family {
+  expect stock("mold", -0.08, minutes: 720, uses: 12) == ultracal
+  expect stock("mold", 0.02, minutes: 1_500, uses: 100) == epoxy
+  expect stock("cast", 8, minutes: 360) == foam
+  expect stock("cast", 0.5, minutes: 45) == resin
+  expect stock("cast", -0.15, minutes: 90) == plaster
+  expect stock("cast", -0.2, minutes: 120) == stone
+
+  sculpture = sculpt(300)
+  old_mold = mold(sculpture, ultracal)
+  (master, mask) = (cast(old_mold, resin), cast(old_mold, foam))
+  _ = mark(sculpture, "lost")
+  _ = set_uses(old_mold, 0)
+  _ = mark(mask, "damaged")
+  Family { master, mask, ann: hire("ann") }
+}
+
+fn approved_plan(family: Family, tolerance: Percent) -> Int {
+  id = ask(family.mask, tolerance).int_at("id")
+  expect decide(id, "approve").status() == 200
+  id
+}
+
+fn length_at(reply: Reply, path: Str) -> Length { json.decode<Length>(reply.json_at(path)) }
+
+data Row { material: Int, size: Length, planned: Int? = none }
+data Shown { status: Text = "approved", minutes: Int, size: Length, steps: List<Row> }
+
+fn shown(plan: Reply) -> Shown {
+  expect length_at(plan, "target_mm") == 276.221 and not plan.contains("null")
+  body = json.parse(plan.body)
+  Shown {
+    status: plan.text_at("status"),
+    minutes: plan.int_at("minutes"),
+    size: length_at(plan, "size_mm"),
+    steps: List.filled_by(plan.int_at("steps.size"), at => Row {
+      material: plan.int_at("steps.{at}.material.id"),
+      size: length_at(plan, "steps.{at}.size_mm"),
+      planned: body.at("steps").item(at).at("planned_material_id").opt_int(),
+    }),
+  }
+}
+
+fn made_by(plan: Reply, number: Int) -> Reply {
+  admin().get("/pieces/{plan.int_at("steps.{number - 1}.made_id")}")
+}
+
+fn as_planned() -> Shown {
+  steps: List<Row> = [
+    Row { material: ultracal, size: 298.978 },
+    Row { material: foam, size: 275.06 },
+  ]
+  Shown { minutes: 1_080, size: 275.06, steps }
+}
+
+fn with_epoxy() -> Shown {
+  steps: List<Row> = [
+    Row { material: epoxy, size: 298.679, planned: ultracal },
+    Row { material: foam, size: 274.785 },
+  ]
+
+  Shown { minutes: 1_860, size: 274.785, steps }
+}
+
+test "a step is recorded in a substitute, and the plan carries on to its own material" {
+  with_server(() => {
+    family = mask_and_master()
+    id = approved_plan(family, 1)
+    set_in_stock(ultracal, false)
+    first = do_step_in(family.ann, id, 1, epoxy)
+    expect first.status() == 200 and shown(first) == with_epoxy()
+    expect admin().get("/plans/{id}").body == first.body
+
+    new_mold = made_by(first, 1)
+    expect new_mold.int_at("material_id") == epoxy and length_at(new_mold, "size_mm") == 298.679
+    expect new_mold.int_at("uses_left") == 100 and new_mold.int_at("reservations") == 1
+    expect admin().get("/pieces/{family.master}").int_at("reservations") == 0
+
+    before = saved_lines()
+    expect is_conflict(do_step_in(family.ann, id, 2, resin), "wrong_material")
+    expect saved_lines() == before
+
+    last = do_step_in(family.ann, id, 2, foam)
+    expect last.status() == 200 and shown(last) == Shown { ..with_epoxy(), status: "completed" }
+    expect made_by(last, 1).int_at("uses_left") == 99
+
+    new_mask = made_by(last, 2).int_at("id")
+    expect admin().get("/pieces/{family.mask}").int_at("replaced_by_id") == new_mask
+    expect length_at(mark(new_mask, "damaged"), "size_mm") == 274.785
+    expect length_at(ask(new_mask, 1), "target_mm") == 276.221
+  })
+}
+
+test "a plan takes substitutes at more than one step" {
+  with_server(() => {
+    family = mask_and_master()
+    id = approved_plan(family, 0.25)
+    var expected = shown(family.ann.post("/plans/{id}/steps/1", `{"name":"Mold"}`))
+    expect expected.steps.map(step => step.material) == [ultracal, plaster, ultracal, foam]
+    expect expected.minutes == 1_890 and expected.size == 275.693
+
+    second = do_step_in(family.ann, id, 2, stone)
+    expected = Shown {
+      minutes: 1_920,
+      size: 275.831,
+      steps: [
+        Row { material: ultracal, size: 298.978 },
+        Row { material: stone, size: 299.576, planned: plaster },
+        Row { material: ultracal, size: 299.816 },
+        Row { material: foam, size: 275.831 },
+      ],
+    }
+
+    expect shown(second) == expected and made_by(second, 1).int_at("uses_left") == 11
+
+    expect length_at(made_by(do_step_in(family.ann, id, 3, epoxy), 3), "size_mm") == 299.516
+    expected.steps[2] = Row { material: epoxy, size: 299.516, planned: ultracal }
+    expected.steps[3].size = 275.555
+    expect shown(family.ann.post("/plans/{id}/steps/4", `{"name":"Mask"}`))
+      == Shown { ..expected, status: "completed", minutes: 2_700, size: 275.555 }
+  })
+}
+
+test "an unknown material or one of the wrong kind is refused, and a null is the step's own" {
+  with_server(() => {
+    family = mask_and_master()
+    id = approved_plan(family, 1)
+    before = saved_lines()
+    for material in [foam, 99, 0, -1] {
+      refused = do_step_in(family.ann, id, 1, material)
+      expect (refused.status(), refused.text_at("field")) == (400, "material_id")
+    }
+
+    expect is_conflict(do_step_in(family.ann, id, 2, resin), "out_of_order")
+    expect saved_lines() == before
+    expect admin().get("/pieces/{family.master}").int_at("reservations") == 1
+
+    first = do_step_in(family.ann, id, 1, none)
+    expect shown(first) == as_planned()
+    expect made_by(first, 1).int_at("material_id") == ultracal
+    expect length_at(made_by(first, 1), "size_mm") == 298.978
+
+    for material in [epoxy, 99] {
+      refused = do_step_in(family.ann, id, 2, material)
+      expect (refused.status(), refused.text_at("field")) == (400, "material_id")
+    }
+  })
+}
+
+test "a substitute needs an approved plan, but no stock" {
+  with_server(() => {
+    family = mask_and_master()
+    set_in_stock(epoxy, false)
+    id = ask(family.mask, 1).int_at("id")
+    expect is_conflict(do_step_in(family.ann, id, 1, epoxy), "wrong_status")
+    _ = decide(id, "approve")
+
+    // Nor does the later step's stock matter, or that the mask has been patched.
+    set_in_stock(foam, false)
+    _ = mark(family.mask, "intact")
+    expect shown(do_step_in(family.ann, id, 1, epoxy)) == with_epoxy()
+  })
+}
