@@ -1,12 +1,13 @@
 // Steps that are recorded in another material than the plan's.
 import json
 import keys
-import server/scenarios { Reply, TestClient }
+import tasks
+import server/scenarios { Reply, TestClient, set_peer, wait }
 import ./model { saved_lines }
 import ./workshop/sizes { Length, Percent }
 import ./studio {
-  admin, ask, cast, decide, do_step_in, hire, is_conflict, mark, mold, sculpt, set_in_stock,
-  set_uses, stock, with_server,
+  admin, ask, cast, clash, decide, do_step_in, hire, is_conflict, lift, mark, mold, sculpt,
+  set_in_stock, set_uses, stock, try_to_clash, with_server,
 }
 
 with scenarios
@@ -184,5 +185,151 @@ test "a substitute needs an approved plan, but no stock" {
     set_in_stock(foam, false)
     _ = mark(family.mask, "intact")
     expect shown(do_step_in(family.ann, id, 1, epoxy)) == with_epoxy()
+  })
+}
+
+// ## The right size
+
+test "a substitute that would take the plan outside its tolerance is refused" {
+  with_server(() => {
+    family = mask_and_master()
+    id = approved_plan(family, 1)
+    before = (saved_lines(), admin().get("/plans/{id}").body)
+
+    // The mask may be from 273.459 to 278.983 mm.
+    misses: List<Percent> = [0.503, 99.999, -1.508, -100]
+    for shrinkage in misses {
+      expect is_conflict(do_step_in(family.ann, id, 1, stock("mold", shrinkage)), "wrong_size")
+    }
+
+    expect (saved_lines(), admin().get("/plans/{id}").body) == before
+    fits: List<(Percent, Length)> = [(0.502, 273.46), (-1.507, 278.982)]
+    (shrinkage, size) = each(fits)
+    expect shown(do_step_in(family.ann, id, 1, stock("mold", shrinkage))).size == size
+  })
+}
+
+test "substitutes that would each fit can't add up to a miss" {
+  with_server(() => {
+    family = mask_and_master()
+    id = approved_plan(family, 0.25)
+    silicone = stock("mold", -0.04)
+    expect shown(do_step_in(family.ann, id, 1, silicone)).size == 275.581
+    _ = do_step_in(family.ann, id, 2, plaster)
+    expect is_conflict(do_step_in(family.ann, id, 3, silicone), "wrong_size")
+  })
+}
+
+test "a remake's substitute is measured against the first size" {
+  with_server(() => {
+    family = mask_and_master()
+    id = approved_plan(family, 1)
+    new_mold = made_by(do_step_in(family.ann, id, 1, epoxy), 1).int_at("id")
+    new_mask = made_by(do_step_in(family.ann, id, 2, foam), 2).int_at("id")
+    for piece in [new_mold, new_mask] { _ = mark(piece, "damaged") }
+
+    // This gives 273.191 mm, which is within 1% of the new mask but not of the first.
+    again = approved_plan(Family { ..copy family, mask: new_mask }, 1)
+    expect is_conflict(do_step_in(family.ann, again, 1, stock("mold", 0.6)), "wrong_size")
+  })
+}
+
+// ## Clashes
+
+test "a substitute that the next step clashes with is refused until the clash is lifted" {
+  with_server(() => {
+    family = mask_and_master()
+    id = approved_plan(family, 1)
+    met = try_to_clash(each(some(foam), none), from: epoxy, reason: "it sticks").int_at("id")
+    before = saved_lines()
+    refused = do_step_in(family.ann, id, 1, epoxy)
+    expect is_conflict(refused, "clash") and refused.text_at("error").contains("it sticks")
+    expect saved_lines() == before and shown(admin().get("/plans/{id}")) == as_planned()
+
+    _ = lift(met)
+    expect shown(do_step_in(family.ann, id, 1, epoxy)) == with_epoxy()
+  })
+}
+
+test "a clash with the piece that a substitute was taken from doesn't refuse it" {
+  with_server(() => {
+    family = mask_and_master()
+    id = approved_plan(family, 1)
+    _ = clash(epoxy, from: resin)
+    expect shown(do_step_in(family.ann, id, 1, epoxy)) == with_epoxy()
+  })
+}
+
+test "a later clash goes by the material that was used, and not the one that was planned" {
+  with_server(() => {
+    family = mask_and_master()
+    id = approved_plan(family, 1)
+    _ = do_step_in(family.ann, id, 1, epoxy)
+    expect try_to_clash(foam, from: ultracal).json_at("broken_plan_ids") == "[]"
+    expect try_to_clash(foam, from: epoxy).json_at("broken_plan_ids") == "[{id}]"
+    expect shown(admin().get("/plans/{id}")) == Shown { ..with_epoxy(), status: "broken" }
+  })
+}
+
+// ## At the same time
+
+test "a clash and a substitute that arrive together never leave a clashing step to do" {
+  with_server(() => {
+    family = mask_and_master()
+    set_peer("sql", :slow(10ms))
+
+    var endings = Set<Text>()
+    for lead in -14..=14 {
+      id = approved_plan(family, 1)
+      replies = tasks.map_index(2, at => {
+        wait(if at == 0 { 300ms } else { 300ms + 20ms * lead })
+        if at == 0 { do_step_in(family.ann, id, 1, epoxy) } else { try_to_clash(foam, from: epoxy) }
+      })
+
+      plan = shown(admin().get("/plans/{id}"))
+      if replies[0].status() == 200 {
+        expect plan == Shown { ..with_epoxy(), status: "broken" }
+        expect replies[1].json_at("broken_plan_ids") == "[{id}]"
+        _ = mark(made_by(replies[0], 1).int_at("id"), "lost")
+      } else {
+        expect is_conflict(replies[0], "clash") and plan == as_planned()
+        _ = decide(id, "cancel")
+      }
+
+      endings.add(plan.status)
+      _ = lift(replies[1].int_at("id"))
+    }
+
+    expect endings.size == 2
+  })
+}
+
+test "a step that two technicians record at once in different materials shows the winner's" {
+  with_server(() => {
+    family = mask_and_master()
+    id = approved_plan(family, 1)
+    materials = each([epoxy, ultracal], [ultracal, epoxy])
+    replies = tasks.map_index(2, at => do_step_in(family.ann, id, 1, materials[at]))
+    won = replies.find_where(reply => reply.status() == 200) else panic("one is recorded")
+    expect is_conflict(replies[1 - won], "out_of_order")
+    expect shown(admin().get("/plans/{id}"))
+      == if materials[won] == epoxy { with_epoxy() } else { as_planned() }
+    expect admin().get("/pieces?kind=mold").int_at("items.size") == 2
+  })
+}
+
+test "whatever fails, a substitute is recorded whole or not at all" {
+  set_time_limit(5m)
+  with_server(() => {
+    family = mask_and_master()
+    id = approved_plan(family, 1)
+    _ = simulate(() => do_step_in(family.ann, id, 1, epoxy))
+
+    expect scenarios.becomes_true(
+      1m,
+      () => do_step_in(family.ann, id, 1, epoxy).end is :status(200 | 409),
+    )
+    expect shown(admin().get("/plans/{id}")) == with_epoxy()
+    expect admin().get("/pieces?kind=mold").int_at("items.size") == 2
   })
 }

@@ -6,7 +6,10 @@ import server/scenarios
 import server/test_db
 import ./database
 import ./main
-import ./studio { admin, ask, decide, is_conflict, mark, new_token_for, status_of, try_to_clash }
+import ./studio {
+  admin, ask, decide, do_step, do_step_in, is_conflict, mark, new_token_for, status_of, stock,
+  try_to_clash,
+}
 
 with scenarios
 with Keys, keys.KeyChecks = studio.test_keys()
@@ -109,5 +112,30 @@ test "saved data starts with no clashes, and a new one breaks a plan that was ap
     expect admin().get("/clashes").int_at("items.size") == 0
     expect try_to_clash(2, from: 1).json_at("broken_plan_ids") == "[4]"
     expect is_conflict(decide(6, "approve"), "clash")
+  })
+}
+
+// Plan 7 is approved, to remake cast 4 by a plaster mold of the sculpture.
+fn an_approved_plan_of_two_steps() -> List<Sql> {
+  [
+    """
+      with added as (
+        insert into plan (
+          piece_id, material_id, target_mm, tolerance_percent, source_id, size_mm, minutes, proposed_by)
+        values (4, 2, 294, 3, 1, 294, 660, 1) returning id)
+      insert into plan_step select id, step.* from added, (values (1, 1, 300), (2, 2, 294)) step
+      """,
+    "update plan set status = 'approved', held_id = 1, approved_by = 1, approved_at = now() where id = 7",
+  ]
+}
+
+test "a plan that was approved before the upgrade takes a substitute" {
+  rows = earlier_rows() + an_approved_plan_of_two_steps()
+  test_db.run(main.main, database.Migrations.steps[..earlier_steps], inserts: rows, () => {
+    expect not admin().get("/plans/1").contains("planned_material_id")
+    plan = do_step_in(admin(), 7, 1, stock("mold", 1, minutes: 30))
+    expect plan.int_at("steps.0.planned_material_id") == 1
+    expect plan.int_at("minutes") == 90 and plan.json_at("size_mm") == "291.060"
+    expect do_step(7, 2).text_at("status") == "completed"
   })
 }
