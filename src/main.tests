@@ -71,6 +71,18 @@ const harms: [Sql] = [
     select step.id from left_to_do step join clash on clash.parent_material_id = step.parent
     where clash.in_force and (clash.material_id <> step.material_id) is not true
     """,
+  // Someone who reads a recorded step is misled about the piece on the shelf.
+  """
+    select step.plan_id from plan_step step join piece made on made.id = step.made_id
+    where (made.material_id, made.size_mm) <> (step.material_id, step.size_mm)
+    """,
+  // A plan promises another size or time than its steps come to.
+  """
+    select plan.id from plan join plan_step step on step.plan_id = plan.id
+    join material on material.id = step.material_id group by plan.id
+    having (plan.minutes <> sum(material.minutes)
+      or plan.size_mm <> (array_agg(step.size_mm order by number desc))[1])
+    """,
 ]
 
 // Plaster, foam latex, alginate and a rubber that swells.
@@ -81,8 +93,8 @@ const shelf = [
   a_material(4, :cast, -11, 60),
 ]
 
-fn open_the_studio() -> (Model, List<Person>) {
-  for material in shelf {
+fn open_the_studio(materials: [Material]) -> (Model, List<Person>) {
+  for material in materials {
     _ = stock(
       material.makes.name,
       material.shrinkage_percent,
@@ -97,7 +109,7 @@ fn open_the_studio() -> (Model, List<Person>) {
     Person { id: 3, is_supervisor: true, client: hire("sue", "supervisor") },
   ]
 
-  (Model { shelf: copy shelf[..] }, people)
+  (Model { shelf: copy materials }, people)
 }
 
 // Mostly one of the three latest that are likely to work, so that people get in each other's way.
@@ -166,7 +178,8 @@ fn some_action(edit rng: random.Rng, model: Model) -> Action {
   }
 }
 
-// How many pairs of an action and an outcome the model has. The test goes on until it has met all.
+// How many pairs of an action and an outcome the model has, apart from a substitute's. The test
+// goes on until it has met all.
 const possible_outcomes = 53
 
 test "one person at a time gets just the replies that the model gives" {
@@ -175,7 +188,7 @@ test "one person at a time gets just the replies that the model gives" {
   for seed in 0..20 {
     if seed >= 3 and outcomes.size == possible_outcomes { break }
     with_server(() => {
-      var (model, people) = open_the_studio()
+      var (model, people) = open_the_studio(shelf)
       var rng = random.new(seed)
       for _ in 0..300 {
         (who, action) = (people[rng.below(3)], some_action(edit rng, model))
@@ -214,7 +227,7 @@ fn explain(before: Model, people: [Person], actions: [Action], replies: [Reply])
 test "three people working at once are answered as if they took turns, and do none of the harms" {
   set_time_limit(5m)
   with_server(() => {
-    var (model, people) = open_the_studio()
+    var (model, people) = open_the_studio(shelf)
     var rng = random.new(each(100, 101))
     for _ in 0..200 {
       actions = List.filled_by(3, _ => some_action(edit rng, model))
@@ -226,6 +239,76 @@ test "three people working at once are answered as if they took turns, and do no
     }
 
     expect test_db.rows("select id from plan where status = 'completed'").size >= 3
+    expect model.shows_replacements(admin())
+  })
+}
+
+// ## Substitutes
+// The week above has few plans that are long enough to take one.
+
+// A slower plaster and a slower rubber, which are near enough to the others that they often fit.
+const near_misses = [a_material(5, :mold, 0.3, 700), a_material(6, :cast, -10.9, 900)]
+
+fn Model.act(edit self, who: Person, action: Action) -> Reply {
+  reply = @send(who.client, action)
+  expect @follow(who, action, reply)
+  reply
+}
+
+// Tears a mask of a new design that has only a spare left, and approves a plan of four steps or
+// more.
+fn Model.start_a_long_plan(edit self, who: Person) -> Int {
+  for id in @bans.keys().filter(id => @bans[id].in_force) { _ = @act(who, :lift(id)) }
+  sculpture = @act(who, :sculpt).int_at("id")
+  mold = @act(who, :take_from(sculpture, "mold", 0)).int_at("id")
+  mask = @act(who, :take_from(mold, "cast", 1)).int_at("id")
+  _ = @act(who, :take_from(mold, "cast", 1))
+  for piece in [sculpture, mold, mask] { _ = @act(who, :mark(piece, "lost")) }
+  plan = @act(who, :ask(mask, 1)).int_at("id")
+  expect @act(who, :approve(plan)).int_at("steps.size") >= 4
+  plan
+}
+
+// Mostly the plan's next step in a material of the right kind, or a clash with what follows that.
+fn some_substitute(edit rng: random.Rng, model: Model, plan: Int) -> Action {
+  job = model.jobs[plan]
+  at = job.made.size
+  material = job.way[at] % 2 + 2 * rng.below(3)
+  match rng.below(16) {
+    0 => :do_step_in(plan, at + 1, rng.below(6))
+    1 => :set_stock(material, rng.below(2) == 0)
+    2 if at + 1 < job.way.size => :clash(job.way[at + 1], material)
+    else => :do_step_in(plan, at + 1, material)
+  }
+}
+
+test "three people who record substitutes and clashes at once take turns, and do no harm" {
+  set_time_limit(5m)
+  with_server(() => {
+    var (model, people) = open_the_studio(shelf[..] + near_misses)
+    var rng = random.new(1), outcomes = Set<Text>()
+    for _ in 0..15 {
+      for at in 0..6 {
+        if not model.shelf[at].in_stock { _ = model.act(people[0], :set_stock(at, true)) }
+      }
+
+      plan = model.start_a_long_plan(people[0])
+      while model.jobs[plan].status == "approved" {
+        actions = List.filled_by(3, _ => some_substitute(edit rng, model, plan))
+        replies = tasks.map_index(3, at => model.send(people[at].client, actions[at]))
+        model = explain(model, people, actions, replies)
+          else panic("no order of {actions} gives {replies.map(reply => outcome(reply))}")
+        for harm in harms { expect test_db.rows(harm).is_empty() }
+        for at, action in actions {
+          if action is :do_step_in(_, _, _) { outcomes.add(outcome(replies[at])) }
+        }
+      }
+    }
+
+    expect outcomes == Set.of([
+      "200", "400", "wrong_status", "out_of_order", "wrong_material", "clash", "wrong_size",
+    ])
+    expect model.jobs.count((_, job) => job.status == "completed" and job.replaced.size >= 2) >= 3
     expect model.shows_replacements(admin())
   })
 }

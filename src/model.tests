@@ -25,6 +25,7 @@ pub type Action =
   | approve(plan: Int)
   | cancel(plan: Int)
   | do_step(plan: Int, number: Int)
+  | do_step_in(plan: Int, number: Int, material: Size)
 
 pub data Thing {
   kind: Text,
@@ -42,8 +43,11 @@ pub data Job {
   status: Text = "proposed",
   piece: Int,
   target: Int,
+  tolerance: Int,
   source: Int,
   way: List<Size>,
+  // The planned material, by the number of each step that used another.
+  replaced: Map<Int, Size> = Map(),
   made: List<Int> = [],
   approved_by: Int = 0,
   approved_at: Text = "",
@@ -88,6 +92,10 @@ pub fn Model.send(self, client: TestClient, action: Action) -> Reply {
     :approve(plan) => client.post("/plans/{plan}/approve", "")
     :cancel(plan) => client.post("/plans/{plan}/cancel", "")
     :do_step(plan, number) => client.post("/plans/{plan}/steps/{number}", named.finish())
+    :do_step_in(plan, number, material) => client.post(
+      "/plans/{plan}/steps/{number}",
+      named.put("material_id", @shelf[material].id).finish(),
+    )
   }
 }
 
@@ -163,7 +171,34 @@ pub fn Model.outcome(self, who: Person, action: Action) -> Text {
       if job.status != "approved" { return "wrong_status" }
       if number == job.made.size + 1 { "200" } else { "out_of_order" }
     }
+    :do_step_in(plan, number, material) => {
+      as_planned = @outcome(who, :do_step(plan, number))
+      if as_planned != "200" { return as_planned }
+      var job = copy @jobs[plan]
+      planned = job.way[number - 1]
+      if material == planned { return "200" }
+      if @shelf[material].makes != @shelf[planned].makes { return "400" }
+      if number == job.way.size { return "wrong_material" }
+      if @is_banned(job.way[number], material) { return "clash" }
+      job.way[number - 1] = material
+      if @fits(job) { "200" } else { "wrong_size" }
+    }
   }
+}
+
+// The size that each step makes.
+fn Model.sizes(self, job: Job) -> List<Int> {
+  var size = @things[job.source].size, made = List<Int>()
+  for at in job.way {
+    size = made_from(size, @shelf[at])
+    made.push(size)
+  }
+
+  made
+}
+
+fn Model.fits(self, job: Job) -> Bool {
+  (@sizes(job)[job.way.size - 1] - job.target).abs() * 100 <= job.target * job.tolerance
 }
 
 pub fn Thing.is_sound(self) -> Bool { @condition == "intact" and (@kind != "mold" or @uses > 0) }
@@ -305,11 +340,12 @@ pub fn Model.follow(edit self, who: Person, action: Action, reply: Reply) -> Boo
       job = Job {
         piece,
         target: @things[piece].wanted_size(),
+        tolerance,
         source: reply.int_at("source_id"),
         way,
       }
 
-      if not @is_best(job, tolerance, reply.int_at("minutes")) { return false }
+      if not @is_best(job, reply.int_at("minutes")) { return false }
       @jobs[reply.int_at("id")] = job
     }
     :approve(plan) => {
@@ -319,16 +355,24 @@ pub fn Model.follow(edit self, who: Person, action: Action, reply: Reply) -> Boo
       job.approved_at = reply.text_at("approved_at")
     }
     :cancel(plan) => @jobs[plan].status = "canceled"
-    :do_step(plan, number) => {
-      id = reply.int_at("steps.{number - 1}.made_id")
-      @make(id, @jobs[plan].held(), @jobs[plan].way[number - 1])
+    :do_step(plan, number) => @finish_step(plan, number, reply)
+    :do_step_in(plan, number, material) => {
       edit job = @jobs[plan]
-      job.made.push(id)
-      if job.made.size == job.way.size { @complete(plan, replacement: id) }
+      planned = replace(edit job.way[number - 1], material)
+      if planned != material { job.replaced[number] = planned }
+      @finish_step(plan, number, reply)
     }
   }
 
   true
+}
+
+fn Model.finish_step(edit self, plan: Int, number: Int, reply: Reply) {
+  id = reply.int_at("steps.{number - 1}.made_id")
+  @make(id, @jobs[plan].held(), @jobs[plan].way[number - 1])
+  edit job = @jobs[plan]
+  job.made.push(id)
+  if job.made.size == job.way.size { @complete(plan, replacement: id) }
 }
 
 fn Model.make(edit self, id: Int, parent: Int, material: Size) {
@@ -361,21 +405,20 @@ fn Model.break_plans(edit self, piece: Int, keep: Int) {
   }
 }
 
-fn Model.is_best(self, job: Job, tolerance: Int, minutes: Int) -> Bool {
+fn Model.is_best(self, job: Job, minutes: Int) -> Bool {
   sources = @free_relatives(job.piece)
   if not sources.has(job.source) or @has_a_clash_left(job) { return false }
 
-  var size = @things[job.source].size, is_mold = @things[job.source].kind == "mold"
+  var is_mold = @things[job.source].kind == "mold"
   for at in job.way {
     if not @shelf[at].in_stock or (@shelf[at].makes == :mold) == is_mold { return false }
-    size = made_from(size, @shelf[at])
     is_mold = not is_mold
   }
 
   job.way.last() == @things[job.piece].material
-    and (size - job.target).abs() * 100 <= job.target * tolerance
+    and @fits(job)
     and minutes == job.way.sum(at => @shelf[at].minutes)
-    and @best(job.piece, tolerance, sources) == (minutes, job.way.size)
+    and @best(job.piece, job.tolerance, sources) == (minutes, job.way.size)
 }
 
 // ## Comparing it with the database
@@ -396,7 +439,14 @@ pub fn Model.lines(self) -> List<Text> {
 
   things + bans + @jobs.keys().sorted().map(id => {
     job = @jobs[id]
-    "{id} {job.status} {job.piece} {job.target} {job.source} {job.held()} {job.approved_by} {job.made}"
+    (sizes, minutes) = (@sizes(job), job.way.sum(at => @shelf[at].minutes))
+    steps = List.filled_by(job.way.size, at => {
+      planned = if job.replaced.get(at + 1) is some(place) { "{@shelf[place].id}" } else { "0" }
+      "{@shelf[job.way[at]].id}/{planned}/{sizes[at]}"
+    })
+
+    "{id} {job.status} {job.piece} {job.target} {job.source} {job.held()} {job.approved_by} {job.made} "
+      + "{steps.join(" ")} {sizes[sizes.size - 1]} {minutes}"
   })
 }
 
@@ -422,7 +472,12 @@ pub fn saved_lines() -> List<Text> {
     select concat_ws(' ', id, status, piece_id, (target_mm * 1000)::bigint, source_id,
       coalesce(held_id, 0), coalesce(approved_by, 0),
       (select concat('[', string_agg(made_id::text, ', ' order by number), ']')
-        from plan_step where plan_id = plan.id))
+        from plan_step where plan_id = plan.id),
+      (select string_agg(
+          concat_ws('/', material_id, coalesce(planned_material_id, 0), (size_mm * 1000)::bigint),
+          ' ' order by number)
+        from plan_step where plan_id = plan.id),
+      (size_mm * 1000)::bigint, minutes)
     from plan order by id
     """)
   (things + bans + jobs).filter_map(row => row[0])
