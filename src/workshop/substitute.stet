@@ -52,8 +52,20 @@ pub fn vet(left: Remainder, used: Material, clashes: [Clash]) -> List<Step> {
   if left.later.is_empty() { fail Objection.last_step }
   if clash.first_met(clashes, used.id, left.later) is some(met) { fail Objection.clash(met) }
 
+  way: List<Material> = [used] + left.later
   var steps = List<Step>(), size = left.held_size
-  for material in [used] + left.later {
+  for at, material in way {
+    invariant size_after(left.held_size, way) == size_after(size, way[at..])
+    invariant steps.size == at and every i in 0..at { steps[i].material == way[i] }
+
+    // Each size follows from the one before, and the first from the held piece's.
+    invariant if at == 0 { size == left.held_size }
+    invariant if at > 0 {
+      size == steps[at - 1].size and follows(left.held_size, steps[0])
+    }
+
+    invariant every i in 1..at { follows(steps[i - 1].size, steps[i]) }
+
     size = sizes.shrink(size, material.shrinkage_percent) else fail Objection.wrong_size
     steps.push(Step { material, size })
   }
