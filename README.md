@@ -52,7 +52,7 @@ Each needs a bearer token, and those marked S need a supervisor's. A `?` marks a
 | `GET /pieces`, `GET /pieces/:id` | Filters: `design_id`, `kind`, `condition` | One that has been remade has a `replaced_by_id` |
 | `POST /pieces/:id/plans` | `tolerance_percent`, `material_id?`, `size_mm?` | Proposes the quickest plan in which no step clashes, or is 409 `no_plan`. A replacement is remade at the `target_mm` of the plan that made it, unless `size_mm` is given |
 | `POST /plans/:id/approve` or `/cancel` S | | Makes or ends the reservation. Approving a plan with a step that now clashes is 409 `clash` |
-| `POST /plans/:id/steps/:number` | `name` | Records the next step's piece. The last step supersedes the other proposals for the remade piece |
+| `POST /plans/:id/steps/:number` | `name`, `material_id?` | Records the next step's piece, in a substitute material if one is named. That step then shows its `planned_material_id`, and the later sizes and the plan's totals follow. A substitute is 409 `wrong_material` at the last step, `clash` if the next step would clash with it, and `wrong_size` if the plan would miss its tolerance. The last step supersedes the other proposals for the remade piece |
 | `GET /plans`, `GET /plans/:id` | Filters: `piece_id`, `status` | A status is `proposed`, `approved`, `completed`, `canceled`, `broken` or `superseded` |
 
 A list has up to 100 `items`; pass its `next` as `?after=` for more. A refusal has an `error`, and a
@@ -76,33 +76,43 @@ token ignores the key, so use the token from the last try.
 - If the search finds a plan, no good plan of any length is quicker, or as quick with fewer steps,
   and no other piece that suits its steps would end nearer the wanted size. If it says that there's
   no plan, there's no good one.
+- The check on a substitute passes exactly when it's of the step's kind, the step isn't the last, no
+  later step would clash, every piece would be in range, and the plan would end within its tolerance.
+  In the steps that it gives, later materials are kept, and each size follows from the one before.
 - Given a piece's record, it counts as free exactly when it could serve one more plan. After damage
   or wear, the number of reservations to drop is the fewest that leaves none it can't serve.
 
 **Where the proofs stop**
 - They're about the pieces, materials and clashes that the code is handed. Loading those, choosing
-  the wanted size, saving a plan, breaking plans when a clash is recorded and replying aren't proved.
+  the wanted size, saving a plan or a substitute, a plan's minutes after a substitute, breaking plans
+  when a clash is recorded and replying aren't proved.
 - They let the search give up, and don't say that it ends or never panics. That it does answer is
   only tested.
 
 **Checked as it runs**
-- Every plan goes through that check when it's found, and again when it's approved.
+- Every plan goes through the check on a plan when it's found, and again when it's approved. Every
+  substitute goes through its own.
 - At each commit, the database refuses these, whichever route or program sent them:
   - A piece that's booked for more plans than it can serve.
   - A mold or a cast that doesn't alternate with its parent, share its design or follow from its
     size, or whose parent is damaged, lost or altered.
-  - A change to a piece's lineage or size, to a material apart from its stock, or to what a plan
-    and its steps were proposed as. An alteration can't be undone, nor a piece or a plan deleted.
+  - A change to a piece's lineage or size, or to a material apart from its stock. An alteration
+    can't be undone, nor a piece or a plan deleted.
+  - A change to what a plan and its steps were proposed as, apart from a substitute and the sizes
+    and minutes that follow from it. A substitute has to be saved as its step is recorded, name the
+    material that it replaced, and not be at the last step.
   - A plan that's outside its tolerance or from another design, or whose steps don't alternate,
     follow in size, end in its size and material, or add up to its minutes.
   - A stored token for the admin.
   - An approval that doesn't name a supervisor, or a plan that goes back to an earlier status.
   - A completion that leaves a proposal for the same piece waiting, any change to a superseded
     plan's status, and superseding a proposal whose piece hasn't been remade.
-  - A step's piece that isn't in its material or taken from the piece before, a reservation on
-    anything but what the plan needs next, and a plan that's completed with a step left.
-  - Approving a plan with a step that clashes, and a new clash that leaves an approved plan with such
-    a step to do. If the two arrive together, that relies on both being serializable, as the service is.
+  - A step's piece that isn't in its material or taken from the piece before, and so one of another
+    size than the step shows.
+  - A reservation on anything but what the plan needs next, and a plan that's completed with a step left.
+  - Approving a plan with a step that clashes, and a new clash or a substitute that leaves an
+    approved plan with such a step to do. If two of those arrive together, that relies on both being
+    serializable, as the service is.
   - Any change to a clash but lifting it.
 - Most of those rules look at a row as it's written, so they don't go back over older ones.
 - Only the service counts a mold's casts. The database would let another program add a cast from a
@@ -120,11 +130,15 @@ token ignores the key, so use the token from the last try.
   giving an altered piece a new design, and recording the real caller as the approver.
 - That a clash breaks no plan that it needn't, that a refusal gives its reason, and that a clash and
   an approval which race, on one copy of the server or two, never leave the plan approved.
+- That a substitute gets the right refusal, which changes nothing, and that one which races a clash,
+  on one copy of the server or two, never leaves a clashing step to do. Random substitutes, three at
+  once, are compared with the model too.
 - That a remake of a remake is measured against the first size, or the last that was named. Drawn
   chains of molds and of casts, eight remakes long, have to stay within their tolerances.
 - That a piece shows its latest replacement, and that a plan is superseded if its piece was remade
   while it was being searched for.
-- That older data gets its replacements, targets and superseded proposals, and that no new name is blank.
+- That older data gets its replacements, targets and superseded proposals, that its approved plans
+  take substitutes, and that no new name is blank.
 - Signing in, who may manage accounts, that a replaced token can't finish a request that was still
   arriving, and requests that repeat or meet a crash.
 - That the built server can be stopped or killed between a plan's steps or during one, and carry on
