@@ -25,6 +25,7 @@ fn taken_from(span: Span, material: Material) -> Bounds {
       result.has(made)
     }
   } by {
+    // Shrinking keeps sizes in order, so the span's ends bound all that it gives.
     sizes.keeps_order(span.low, size, material.shrinkage_percent)
     sizes.keeps_order(size, span.high, material.shrinkage_percent)
   }

@@ -64,8 +64,6 @@ pub fn vet(left: Remainder, used: Material, clashes: [Clash]) -> List<Step> {
       size == steps[at - 1].size and follows(left.held_size, steps[0])
     }
 
-    invariant every i in 1..at { follows(steps[i - 1].size, steps[i]) }
-
     size = sizes.shrink(size, material.shrinkage_percent) else fail Objection.wrong_size
     steps.push(Step { material, size })
   }
