@@ -68,26 +68,31 @@ token ignores the key, so use the token from the last try.
 **Proved,** of the code in src/workshop/
 - Each step's size is the one before less its shrinkage, to the nearest micrometer, and the sizes
   that count as within a tolerance are exactly those that are.
-- The check on a plan passes every good plan, and no other. A good plan alternates molds and
-  positives, ends within the tolerance in the material asked for, uses materials in stock, has no
-  step that clashes with the piece that it's taken from, and starts from an intact piece of the same
-  design that has room for one more reservation. Its minutes are the sum of its steps', and its size
-  is what they make from its source.
+- The check on a plan passes every good plan, and no other. A good plan:
+  - Starts from a free piece of the same design.
+  - Alternates molds and positives, in materials that are in stock.
+  - Has no step that clashes with the piece that it's taken from.
+  - Keeps every piece from 0.001 mm to 100 m, and ends within the tolerance, in the material asked for.
+- When a plan is proposed, its minutes are the sum of its steps', and its size is what they make.
 - If the search finds a plan, no good plan of any length is quicker, or as quick with fewer steps,
   and no other piece that suits its steps would end nearer the wanted size. If it says that there's
   no plan, there's no good one.
 - The check on a substitute passes exactly when it's of the step's kind, the step isn't the last, no
   later step would clash, every piece would be in range, and the plan would end within its tolerance.
-  In the steps that it gives, later materials are kept, and each size follows from the one before.
-- Given a piece's record, it counts as free exactly when it could serve one more plan. After damage
-  or wear, the number of reservations to drop is the fewest that leaves none it can't serve.
+  Later steps keep their materials, and each size follows from the one before. The substitute itself
+  may clash with the piece that it was taken from.
+- A piece counts as free exactly when it's intact, and is either a positive that no plan has reserved
+  or a mold with more uses left than reservations. After damage or wear, the number of reservations
+  to drop is just the number that it can no longer serve.
 
 **Where the proofs stop**
-- They're about the pieces, materials and clashes that the code is handed. Loading those, choosing
-  the wanted size, saving a plan or a substitute, a plan's minutes after a substitute, breaking plans
-  when a clash is recorded and replying aren't proved.
-- They let the search give up, and don't say that it ends or never panics. That it does answer is
-  only tested.
+- They take the records of pieces, materials and clashes as given. Loading and saving those isn't
+  proved, nor is counting a mold's uses and reservations, or giving an altered piece a new design. So
+  the rules on overbooking and on altered sculptures also rest on the checks and tests below.
+- Nor do they cover choosing the wanted size, a plan's minutes after a substitute, choosing which
+  plans to break after damage or a new clash, or the replies.
+- They let the search give up, and don't say that it ends or never panics. It can give up even where
+  a plan of four steps would do, as REVIEWS.md shows.
 
 **Checked as it runs**
 - Every plan goes through the check on a plan when it's found, and again when it's approved. Every
@@ -113,17 +118,17 @@ token ignores the key, so use the token from the last try.
   - Approving a plan with a step that clashes, and a new clash or a substitute that leaves an
     approved plan with such a step to do. If two of those arrive together, that relies on both being
     serializable, as the service is.
-  - Any change to a clash but lifting it.
+  - Any edit to a clash but lifting it.
 - Most of those rules look at a row as it's written, so they don't go back over older ones.
 - Only the service counts a mold's casts. The database would let another program add a cast from a
-  worn-out mold, or without taking one of its uses.
+  worn-out mold, or without taking one of its uses. It would also let one delete a clash.
 
 **Only tested**
-- That the search answers within its quota. It's compared with trying every sequence of up to six
-  steps, and with a forward search for longer plans, such as ones of 22 to 70 steps in eight
-  everyday materials. It also has to remake 200 pieces from their sculptures, at tolerances from 0
-  to 0.1%, with up to twenty materials. Both comparisons are also made among clashes, and it has to
-  find a remake of up to six steps at 0.1% in 300 workshops with twenty materials and thirty clashes.
+- That the search usually answers without giving up. It's compared with trying every sequence of up
+  to six steps, and with a forward search for longer plans, such as ones of 22 to 70 steps in eight
+  everyday materials. Both comparisons are also made among clashes. On one shelf of up to twenty
+  materials, it has to remake 200 pieces from their sculptures, at tolerances from 0 to 0.1%. On the
+  same shelf, it has to find a remake of up to six steps at 0.1% with each of 300 sets of thirty clashes.
 - That a valid request is accepted, and any other gets the right refusal. Random requests about
   pieces, stock, clashes and plans, one at a time and three at once, have to get the status and leave
   the rows that a plain model says. That covers counting reservations, a cast using up a mold's use,
