@@ -1,8 +1,9 @@
 import json
 import keys
-import server/scenarios
+import server/scenarios { Reply }
+import ./workshop/sizes { Length, Percent }
 import ./studio {
-  admin, ask, cast, is_conflict, mark, mold, rework, sculpt, set_uses, stock, torn_mask,
+  admin, ask, cast, clash, is_conflict, mark, mold, rework, sculpt, set_uses, stock, torn_mask,
   with_server,
 }
 
@@ -88,5 +89,130 @@ test "a request that's repeated with its key proposes one plan" {
     first = ann.post(path, `{"tolerance_percent":1}`)
     expect first.status() == 201 and ann.post(path, `{"tolerance_percent":1}`).body == first.body
     expect admin().get("/plans").int_at("items.size") == 1
+  })
+}
+
+// ## A slow material that changes the size a lot, among quick ones that hardly do
+
+// It has the ids of the materials M1, M2 and so on for molds, and C1, C2 and so on for casts.
+data Shelf { ids: Map<Text, Int> }
+
+// Each material is given by its shrinkage and its minutes.
+fn stock_shelf(molds: [(Percent, Int)], casts: [(Percent, Int)]) -> Shelf {
+  var ids = Map<Text, Int>()
+  for at, (shrinkage, minutes) in molds {
+    ids["M{at + 1}"] = stock("mold", shrinkage, minutes, 1_000)
+  }
+
+  for at, (shrinkage, minutes) in casts { ids["C{at + 1}"] = stock("cast", shrinkage, minutes) }
+  Shelf { ids }
+}
+
+fn shelf_with_a_slow_cast() -> Shelf {
+  stock_shelf(
+    molds: [(0.03, 41), (0, 138), (0.01, 10), (0, 103), (-0.01, 92), (-0.02, 53)],
+    casts: [
+      (15, 10_080),
+      (0, 53),
+      (25, 1_440),
+      (-0.03, 38),
+      (-0.02, 143),
+      (0.02, 46),
+      (-0.03, 124),
+      (0.01, 22),
+    ],
+  )
+}
+
+fn shelf_with_a_slow_mold() -> Shelf {
+  stock_shelf(molds: [(-57, 10_080), (0.09, 51), (-0.08, 95)], casts: [
+    (0, 139),
+    (-0.01, 86),
+    (0.02, 64),
+    (0.04, 124),
+    (0.04, 73),
+    (-0.01, 104),
+    (-0.08, 124),
+    (-0.02, 77),
+    (24, 240),
+  ])
+}
+
+// Records a sculpture, and takes these materials from it in turn. Returns all of those pieces.
+fn Shelf.family(self, size: Length, names: [Str]) -> List<Int> {
+  var family: List<Int> = [sculpt(size)]
+  for at, name in names {
+    family.push(
+      if at % 2 == 0 { mold(family[at], @ids[name]) } else { cast(family[at], @ids[name]) }
+    )
+  }
+
+  family
+}
+
+fn Shelf.describe(self, plan: Reply) -> Text {
+  if plan.status() != 201 { return plan.text_at("code") }
+  names = List.filled_by(plan.int_at("steps.size"), at => {
+    id = plan.int_at("steps.{at}.material.id")
+    @ids.keys().first_where(name => @ids[name] == id) else panic("it's on the shelf")
+  })
+
+  "{names.join(" ")}: {plan.int_at("minutes")} minutes, {plan.json_at("size_mm")} mm"
+}
+
+// Returns a damaged cast, whose only surviving relative is its sculpture.
+fn Shelf.shrunken_cast(self, sculpture_size: Length) -> Int {
+  family = @family(sculpture_size, ["M1", "C1", "M2", "C2"])
+  for id in family[1..4] { _ = mark(id, "lost") }
+  mark(family[4], "damaged").int_at("id")
+}
+
+// Returns a damaged cast. Its sculpture survives, and so does a cast that was enlarged from it.
+fn Shelf.enlarged_cast(self, sculpture_size: Length) -> Int {
+  family = @family(sculpture_size, ["M1", "C1", "M1", "C1"])
+  for id in [family[1], family[3]] { _ = mark(id, "lost") }
+  mark(family[2], "damaged").int_at("id")
+}
+
+const tolerances: [Percent] = [0.1, 0.25, 0.5, 1, 2]
+
+test "a cast is remade in four steps, by way of a slow material that shrinks" {
+  set_time_limit(120s)
+  with_server(() => {
+    shelf = shelf_with_a_slow_cast()
+    torn = shelf.shrunken_cast(300)
+    for tolerance in tolerances[..4] {
+      expect shelf.describe(ask(torn, tolerance)) == "M3 C1 M3 C2: 10153 minutes, 254.950 mm"
+    }
+  })
+}
+
+test "a larger cast is remade in four steps, round a clash with the slow material" {
+  set_time_limit(120s)
+  with_server(() => {
+    shelf = shelf_with_a_slow_cast()
+    torn = shelf.shrunken_cast(900)
+    _ = clash(shelf.ids["C1"], from: shelf.ids["M3"])
+    expect shelf.describe(ask(torn, 0.1)) == "M1 C1 M3 C2: 10184 minutes, 764.695 mm"
+  })
+}
+
+test "a cast is remade in its own two steps though a larger relative survives" {
+  set_time_limit(120s)
+  with_server(() => {
+    shelf = shelf_with_a_slow_mold()
+    (small, large) = (shelf.enlarged_cast(300), shelf.enlarged_cast(900))
+    for tolerance in tolerances {
+      expect shelf.describe(ask(small, tolerance)) == "M1 C1: 10219 minutes, 471.000 mm"
+      expect shelf.describe(ask(large, tolerance)) == "M1 C1: 10219 minutes, 1413.000 mm"
+    }
+  })
+}
+
+test "a long plan in quick materials is offered where it beats the slow one" {
+  set_time_limit(120s)
+  with_server(() => {
+    plan = ask(shelf_with_a_slow_mold().enlarged_cast(300), 5)
+    expect plan.int_at("steps.size") == 62 and plan.int_at("minutes") == 6_989
   })
 }
