@@ -96,9 +96,6 @@ fn list_plans(_: Member, filter: Filter, paging: owned.Wanted<100>) -> Page<Plan
 
 // ## Proposing
 
-// A search that reaches these takes about a second, or several with hundreds of clashes.
-const search_limits = search.Limits { leads: 1_000_000, steps: 1_000 }
-
 // Unless they're given, the material is the damaged piece's, and the size is its `intended_size`.
 data Wanted is Json {
   tolerance_percent: Tolerance,
@@ -125,7 +122,7 @@ fn find_recipe(
     )
   })
 
-  match request.compute(() => search.quickest(order, relatives, stock, search_limits)) {
+  match request.compute(() => search.quickest(order, relatives, stock, search.service_limits)) {
     :found(found) => found
     :impossible =>
       fail error.conflict("no free piece of this design leads to that size", code: "no_plan")

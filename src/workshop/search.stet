@@ -28,6 +28,9 @@ pub type Outcome = found(Recipe) | impossible | gave_up
 // may weigh that many leads with no deadline, and as many again under all of its deadlines.
 pub data Limits { leads: Int, steps: Int }
 
+// A search that reaches these takes about a second, or several with hundreds of clashes.
+pub const service_limits = Limits { leads: 1_000_000, steps: 1_000 }
+
 // Of equally quick recipes, this returns one with the fewest steps.
 pub fn quickest(order: Order, pieces: [Piece], materials: [Material], limits: Limits) -> Outcome {
   claim if result is :found(found) { found.order == order }
