@@ -20,7 +20,12 @@ import ./workshop/search
 import ./workshop/sizes { Millimeters, Tolerance }
 
 pub fn add_routes(edit router: http.Router<Bearer>) {
-  router.change_after("POST /pieces/:id/plans", find_recipe, propose)
+  // A search has a thread of its own, but its CPU time still counts as the request's. With the
+  // usual limit, a request could be stopped as it saved a plan that was hard to find.
+  router.with(http.Options { cpu: 30s }, group => {
+    group.change_after("POST /pieces/:id/plans", find_recipe, propose)
+  })
+
   router.read("GET /plans", list_plans)
   router.query("GET /plans/:id", show_plan)
 }

@@ -75,6 +75,7 @@ pub fn Deadline.trim(self, group: Size, span: Span, spare: Int) -> Span? {
     }
   }
 
+  claim if result is some(timely) { span.has(timely.low) and span.has(timely.high) }
   claim if @is_missed_by(spare) { result is none }
 
   if @rows.is_empty() { return span }

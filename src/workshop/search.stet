@@ -179,7 +179,10 @@ fn search(
       timely = deadline.trim(group, lead.sizes, lead.minutes) else continue
       fresh = seen[group].trim(timely) else continue
       seen[group].add(fresh)
-      followed.push(Lead { ..lead, sizes: fresh })
+
+      // The whole lead is followed, and not just its fresh sizes. Earlier leads would inherit each
+      // cut and add their own, until they were a few micrometers wide.
+      if followed.last() != lead { followed.push(lead) }
 
       if has_any_in(sources[group], fresh) {
         if lead.steps > limits.steps { return :gave_up }
@@ -357,7 +360,7 @@ fn materials_of_last(followed: [Lead], moves: [Move]) -> List<Material> {
   materials
 }
 
-// A lead lacks the sizes that an equally quick one saw first, but its steps may suit those too.
+// Returns the sizes that these steps turn into what's wanted.
 fn sizes_that_suit(way: [Material], order: Order) -> Span {
   claim every size: Millimeters {
     every is_mold: Bool {

@@ -334,7 +334,9 @@ spec fn is_follow(before: Progress, lead: Lead, into: Size, fresh: Span, after: 
     and identical(after.deadline, before.deadline)
     and is_first(lead, before.waiting)
     and (every other in before.waiting { after.waiting.has(other) })
-    and has_earlier_leads(after.waiting, Lead { ..lead, sizes: fresh }, before.charted.moves, into)
+    and has_earlier_leads(after.waiting, lead, before.charted.moves, into)
+    and lead.sizes.has(fresh.low)
+    and lead.sizes.has(fresh.high)
     and every group: Size {
       every size: Millimeters {
         is_seen(after.seen, group, size)
@@ -366,8 +368,8 @@ proof fn outlasts_a_lead(
 
     // If the next piece's size has just been seen, one of the new leads has this piece's.
     if move.group == into and fresh.has(made) {
-      prove undoes(after.waiting, after.charted.moves, move, fresh, lead.minutes, lead.steps)
-      prove fresh.before(way[0].shrinkage_percent) is some(earlier) and earlier.has(size)
+      prove undoes(after.waiting, after.charted.moves, move, lead.sizes, lead.minutes, lead.steps)
+      prove lead.sizes.before(way[0].shrinkage_percent) is some(earlier) and earlier.has(size)
       prove is_no_worse(lead.minutes + way[0].minutes, lead.steps + 1, way)
     }
   }
