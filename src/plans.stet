@@ -21,8 +21,9 @@ import ./workshop/sizes { Millimeters, Tolerance }
 
 pub fn add_routes(edit router: http.Router<Bearer>) {
   // A search has a thread of its own, but its CPU time still counts as the request's. With the
-  // usual limit, a request could be stopped as it saved a plan that was hard to find.
-  router.with(http.Options { cpu: 30s }, group => {
+  // usual limit, a request could be stopped as it saved a plan that was hard to find. The
+  // largest searches also come too near the usual limit on memory.
+  router.with(http.Options { cpu: 30s, memory: 512 << 20 }, group => {
     group.change_after("POST /pieces/:id/plans", find_recipe, propose)
   })
 

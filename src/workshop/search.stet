@@ -7,7 +7,7 @@
 // proofs/search.stet has the argument.
 //
 // Where many quick materials offer too many sizes, it searches again under a deadline, which rules
-// most of them out. It puts the deadline off a little at a time, until some plan meets it.
+// most of them out. It puts the deadline off again and again, until some plan meets it.
 part proofs/search
 
 import server/row_ids { Id }
@@ -25,11 +25,15 @@ import ./sizes { Millimeters, Span }
 pub type Outcome = found(Recipe) | impossible | gave_up
 
 // The most leads to weigh, and the longest recipe to return. Past either, the search gives up. It
-// may weigh that many leads with no deadline, and as many again under all of its deadlines.
-pub data Limits { leads: Int, steps: Int }
+// may weigh that many leads with no deadline, and as many again in all of its later tries. Those
+// have `extra_leads` as well, if the order `deserves_extra`.
+pub data Limits { leads: Int, extra_leads: Int = 0, steps: Int }
 
-// A search that reaches these takes about a second, or several with hundreds of clashes.
-pub const service_limits = Limits { leads: 1_000_000, steps: 1_000 }
+// A million leads take about a quarter of a second, or several seconds with hundreds of clashes.
+pub const service_limits = Limits { leads: 1_000_000, extra_leads: 20_000_000, steps: 1_000 }
+
+// A search also gives up if it has to keep more leads than this at once, which bounds its memory.
+const most_kept = 2_000_000
 
 // Of equally quick recipes, this returns one with the fewest steps.
 pub fn quickest(order: Order, pieces: [Piece], materials: [Material], limits: Limits) -> Outcome {
@@ -101,6 +105,11 @@ pub spec fn is_as_near(found: Recipe, size: Millimeters) -> Bool {
 // than about ten weeks, and less far if there are over forty groups.
 fn last_deadline(charted: Chart) -> Int { 4_000_000 / max(charted.groups.size, 40) }
 
+// At a finer tolerance, more leads seldom help. With more groups, each one takes too long.
+fn deserves_extra(order: Order, charted: Chart) -> Bool {
+  order.tolerance >= 0.1 and charted.groups.size <= 40
+}
+
 fn search_by_deadlines(order: Order, usable: [Piece], charted: Chart, limits: Limits) -> Outcome {
   claim if result is :found(found) {
     starts_nearest(order, usable, found) and is_on(charted.moves, found.way())
@@ -112,16 +121,27 @@ fn search_by_deadlines(order: Order, usable: [Piece], charted: Chart, limits: Li
     }
   }
 
+  extra = if deserves_extra(order, charted) { limits.extra_leads } else { 0 }
+  in_all = Limits { leads: limits.leads + extra, steps: limits.steps }
   var deadline = Deadline.now(charted), weighed = 0
   while deadline.minutes() < last_deadline(charted) {
-    // The less time that the quickest plan has to spare, the more sizes are ruled out.
-    for _ in 0..=deadline.minutes() / 16 { deadline.put_off(charted) }
+    // The less time that the quickest plan has to spare, the more sizes are ruled out. But each try
+    // repeats the work of the last, so costly ones are further apart.
+    delay = if weighed <= limits.leads {
+      deadline.minutes() / 16
+    } else {
+      min(deadline.minutes() / 2, last_deadline(charted) - deadline.minutes())
+    }
 
-    outcome = search(order, usable, charted, deadline, limits, edit weighed)
+    for _ in 0..=delay { deadline.put_off(charted) }
+
+    outcome = search(order, usable, charted, deadline, in_all, edit weighed)
     if outcome is not :impossible { return outcome }
   }
 
-  :gave_up
+  // Any plan is too slow for a deadline, so the leads that are left go to a search with none.
+  if extra == 0 { return :gave_up }
+  search(order, usable, charted, Deadline.unset(), in_all, edit weighed)
 }
 
 // Here `:impossible` only means that no plan meets the deadline.
@@ -192,7 +212,7 @@ fn search(
       }
 
       weighed += moves.count(move => move.group == group)
-      if weighed > limits.leads { return :gave_up }
+      if weighed > limits.leads or waiting.size + followed.size > most_kept { return :gave_up }
       add_earlier_leads(edit waiting, followed, moves, group)
       spec after = progress(charted, deadline, waiting.items() + [lead], seen)
       proof all_outlast_a_lead(order, before, lead, group, fresh, after)

@@ -79,6 +79,15 @@ test "a search that's cut short doesn't say that there's no plan" {
   expect quickest(order, [spare_mask], shelf, Limits { ..plenty, steps: 4 }) is :found(_)
 }
 
+// At 200,000 minutes, the plan is too slow for any deadline.
+test "extra leads find a plan however slow it is, but aren't spent on a tolerance under 0.1%" {
+  materials = [Material { ..silicone, minutes: each(1_440, 200_000) }, foam, swelling_rubber]
+  (order, spare_mask) = (an_order(foam, 269.73, 0.1), a_piece(1, :cast, 270))
+  limits = Limits { ..plenty, leads: 2, extra_leads: 1_000 }
+  expect quickest(order, [spare_mask], materials, limits) is :found(found) and found.steps.size == 4
+  expect quickest(Order { ..order, tolerance: 0.099 }, [spare_mask], materials, limits) is :gave_up
+}
+
 // ## Clashes
 
 fn made_in(material: Material, id: Int, size: Millimeters) -> Piece {
