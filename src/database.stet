@@ -526,5 +526,31 @@ pub Migrations is db.Schema {
     ),
     db_rules.drop("plan_terms_are_final"),
     db_rules.drop("step_terms_are_final"),
+
+    // A plan that was already broken has none of these.
+    db.step(
+      "add_breakage",
+      """
+        alter table plan
+          add column broken_by bigint references account,
+          add column broken_at timestamptz,
+          add column broken_reason text
+            constraint known_reason check (broken_reason in ('damaged', 'lost', 'worn', 'clash')),
+          add constraint broken_after_approval check (broken_at >= approved_at),
+          add constraint only_a_broken_plan_says_why
+            check (status = 'broken' or num_nonnulls(broken_by, broken_at, broken_reason) = 0)
+        """,
+    ),
+    db_rules.on_update(
+      "breakage_is_recorded_once",
+      "plan",
+      """
+        case when old.status <> 'broken' and new.status = 'broken'
+        then num_nulls(new.broken_by, new.broken_at, new.broken_reason) = 0
+        else (new.broken_by, new.broken_at, new.broken_reason)
+          is not distinct from (old.broken_by, old.broken_at, old.broken_reason)
+        end
+        """,
+    ),
   ]
 }

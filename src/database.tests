@@ -380,6 +380,35 @@ test "the database supersedes only a proposal whose piece has been remade, and t
   })
 }
 
+// ## Broken plans
+
+fn breakage(by: Int? = 1, at: Sql = "now()", reason: Str? = "lost", status: Str = "broken") -> Sql {
+  """
+    update plan
+    set status = {status}, held_id = null, broken_by = {by}, broken_at = {at}, broken_reason = {reason}
+    """
+}
+
+test "the database lets a plan break only with who, when and why, and keeps those as they are" {
+  with_server(() => {
+    _ = decide(ask(torn_mask().mask, 0).int_at("id"), "approve")
+    _ = hire("ann")
+    for partial in [breakage(by: none), breakage(at: "null"), breakage(reason: none)] {
+      expect breaks("breakage_is_recorded_once", partial)
+    }
+
+    expect breaks("known_reason", breakage(reason: "altered"))
+    expect breaks("broken_after_approval", breakage(at: "approved_at - interval '1 second'"))
+    expect breaks("only_a_broken_plan_says_why", breakage(status: "canceled"))
+
+    expect objection(breakage()) is none
+    changes: List<Sql> = ["broken_by = 2", "broken_at = null", "broken_reason = 'worn'"]
+    for change in changes {
+      expect breaks("breakage_is_recorded_once", "update plan set {change}")
+    }
+  })
+}
+
 // ## Clashes
 
 test "the database lets nothing happen to a clash but being lifted" {

@@ -51,6 +51,8 @@ pub data Job {
   made: List<Int> = [],
   approved_by: Int = 0,
   approved_at: Text = "",
+  broken_by: Int = 0,
+  broken_reason: Text = "-",
 }
 
 pub data Ban { material: Size?, parent: Size, in_force: Bool = true }
@@ -305,11 +307,11 @@ pub fn Model.follow(edit self, who: Person, action: Action, reply: Reply) -> Boo
     :take_from(piece, _, material) => @make(reply.int_at("id"), piece, material)
     :mark(piece, condition) => {
       @things[piece].condition = condition
-      if condition != "intact" { @break_plans(piece, keep: 0) }
+      if condition != "intact" { @break_plans(piece, who, condition, keep: 0) }
     }
     :set_uses(piece, uses) => {
       @things[piece].uses = uses
-      @break_plans(piece, keep: uses)
+      @break_plans(piece, who, "worn", keep: uses)
     }
     :rework(piece) => {
       id = reply.int_at("id")
@@ -328,7 +330,7 @@ pub fn Model.follow(edit self, who: Person, action: Action, reply: Reply) -> Boo
         .sorted()
         .filter(id => @jobs[id].status == "approved" and @has_a_clash_left(@jobs[id]))
       if reply.json_at("broken_plan_ids") != json.encode(broken) { return false }
-      for id in broken { @jobs[id].status = "broken" }
+      for id in broken { @jobs[id].break_off(who, "clash") }
     }
     :lift(clash) => @bans[clash].in_force = false
     :ask(piece, tolerance) => {
@@ -399,10 +401,16 @@ fn Model.complete(edit self, plan: Int, replacement: Int) {
   }
 }
 
-fn Model.break_plans(edit self, piece: Int, keep: Int) {
+fn Model.break_plans(edit self, piece: Int, who: Person, reason: Str, keep: Int) {
   for place, id in @holders(piece) {
-    if place >= keep { @jobs[id].status = "broken" }
+    if place >= keep { @jobs[id].break_off(who, reason) }
   }
+}
+
+fn Job.break_off(edit self, who: Person, reason: Str) {
+  @status = "broken"
+  @broken_by = who.id
+  @broken_reason = reason
 }
 
 fn Model.is_best(self, job: Job, minutes: Int) -> Bool {
@@ -446,7 +454,7 @@ pub fn Model.lines(self) -> List<Text> {
     })
 
     "{id} {job.status} {job.piece} {job.target} {job.source} {job.held()} {job.approved_by} {job.made} "
-      + "{steps.join(" ")} {sizes[sizes.size - 1]} {minutes}"
+      + "{steps.join(" ")} {sizes[sizes.size - 1]} {minutes} {job.broken_by} {job.broken_reason}"
   })
 }
 
@@ -477,7 +485,7 @@ pub fn saved_lines() -> List<Text> {
           concat_ws('/', material_id, coalesce(planned_material_id, 0), (size_mm * 1000)::bigint),
           ' ' order by number)
         from plan_step where plan_id = plan.id),
-      (size_mm * 1000)::bigint, minutes)
+      (size_mm * 1000)::bigint, minutes, coalesce(broken_by, 0), coalesce(broken_reason, '-'))
     from plan order by id
     """)
   (things + bans + jobs).filter_map(row => row[0])
