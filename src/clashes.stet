@@ -9,6 +9,7 @@ import server/row_ids { Id }
 import server/verbs { Verbs }
 import ./access { Bearer, Clashes, Materials, Member, Supervisor }
 import ./materials { Name }
+import ./plans
 import ./workshop/clash { Clash }
 
 pub fn add_routes(edit router: http.Router<Bearer>) {
@@ -43,7 +44,7 @@ data NewClash is Json {
 
 data Recorded is Json { clash: format.Flat<Clash>, broken_plan_ids: List<Int> }
 
-fn record_clash(_: Supervisor, edit tx: Tx, new: NewClash) -> Created<Recorded> {
+fn record_clash(supervisor: Supervisor, edit tx: Tx, new: NewClash) -> Created<Recorded> {
   parent = materials.named(edit tx, new.parent_material_id, field: "parent_material_id")
   if new.material_id is some(id) and materials.named(edit tx, id).makes == parent.makes {
     fail error.with_field(
@@ -59,13 +60,14 @@ fn record_clash(_: Supervisor, edit tx: Tx, new: NewClash) -> Created<Recorded> 
     """)
     else fail error.conflict("that clash is already in force", code: "already_recorded")
 
-  broken_plan_ids = break_plans(edit tx, added)
+  broken_plan_ids = plans_that_meet(edit tx, added)
+  plans.break_all(edit tx, broken_plan_ids, supervisor.account_id, :clash)
   Created(Recorded { clash: format.Flat(added), broken_plan_ids })
 }
 
-// Breaks the approved plans that still have a step to do which meets this clash.
-fn break_plans(edit tx: Tx, met: Clash) -> List<Int> {
-  ids = tx.all<Int>("""
+// Returns the approved plans that still have a step to do which meets this clash.
+fn plans_that_meet(edit tx: Tx, met: Clash) -> List<Int> {
+  tx.all<Int>("""
     select distinct plan.id from {access.plans()}
     join {access.pieces()} source on source.id = plan.source_id
     join {access.steps()} step on step.plan_id = plan.id
@@ -75,8 +77,6 @@ fn break_plans(edit tx: Tx, met: Clash) -> List<Int> {
       and step.material_id = coalesce({met.material_id}, step.material_id)
     order by plan.id
     """)
-  tx.execute("update {access.plans()} set status = 'broken', held_id = null where id = any({ids})")
-  ids
 }
 
 fn list_clashes(_: Member, paging: owned.Wanted<100>) -> Page<Clash> {

@@ -11,6 +11,7 @@ import server/row_ids { Id }
 import server/verbs { Verbs }
 import ./access { Bearer, Materials, Member, Pieces }
 import ./materials { Name }
+import ./plans { BrokenReason }
 import ./workshop/material { Material, Product, Uses }
 import ./workshop/piece { Condition, Kind, Obstacle, Piece, gives }
 import ./workshop/sizes { Millimeters }
@@ -149,7 +150,7 @@ Report is Json { null_is_none = false }
 data Reported is Json { piece: format.Flat<Piece>, broken_plan_ids: List<Int> }
 
 // Damage has already happened, so a reservation never stops it from being recorded.
-fn report(_: Member, edit tx: Tx, id: Id<Pieces>, seen: Report) -> Reported {
+fn report(caller: Member, edit tx: Tx, id: Id<Pieces>, seen: Report) -> Reported {
   before = find(edit tx, id)
   error.check(seen.uses_left is none or before.kind == :mold, "only a mold has uses")
   error.check(seen.condition != :altered, "record an alteration at /pieces/:id/alterations")
@@ -169,15 +170,27 @@ fn report(_: Member, edit tx: Tx, id: Id<Pieces>, seen: Report) -> Reported {
     set name = {after.name}, condition = {after.condition}, uses_left = {after.uses_left}
     where id = {id}
     """)
-  broken_plan_ids = break_latest_plans(edit tx, id, after.overbooking())
+  broken_plan_ids = latest_holders(edit tx, id, after.overbooking())
+  if not broken_plan_ids.is_empty() {
+    plans.break_all(edit tx, broken_plan_ids, caller.account_id, why_overbooked(after))
+  }
+
   Reported { piece: format.Flat(find(edit tx, id)), broken_plan_ids }
 }
 
-fn break_latest_plans(edit tx: Tx, held_id: Id<Pieces>, count: Int) -> List<Int> {
-  ids = tx.all<Int>("""
+fn why_overbooked(held: Piece) -> BrokenReason {
+  match held.condition {
+    :damaged => :damaged
+    :lost => :lost
+    :intact => :worn
+    :altered => panic("an altered piece is never reserved")
+  }
+}
+
+// Of the plans that hold the piece, returns this many that were approved last.
+fn latest_holders(edit tx: Tx, held_id: Id<Pieces>, count: Int) -> List<Int> {
+  tx.all<Int>("""
     select id from {access.plans()} where held_id = {held_id}
     order by approved_at desc, id desc limit {count}
     """)
-  tx.execute("update {access.plans()} set status = 'broken', held_id = null where id = any({ids})")
-  ids
 }

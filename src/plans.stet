@@ -1,4 +1,5 @@
-// The routes that propose and show plans. A proposal reserves nothing.
+// The routes that propose and show plans, and the one way to break them. A proposal reserves
+// nothing.
 import error
 import format
 import json { Json }
@@ -38,6 +39,11 @@ pub type Status = proposed | approved | completed | canceled | broken | supersed
 pub Status is Json
 pub Status is Row
 
+// A mold is worn if it's intact, but has too few uses left.
+pub type BrokenReason = damaged | lost | worn | clash
+pub BrokenReason is Json
+pub BrokenReason is Row
+
 pub data Plan {
   id: Id<Plans>,
   status: Status,
@@ -52,6 +58,11 @@ pub data Plan {
   approved_by: Int?,
   approved_at: Moment?,
   held_id: Id<Pieces>?,  // The piece that's reserved for the next step.
+
+  // Only a broken plan has these, and not one that broke before they were kept.
+  broken_by: Int?,
+  broken_at: Moment?,
+  broken_reason: BrokenReason?,
 }
 
 pub Plan is Json
@@ -223,4 +234,17 @@ fn propose(caller: Member, edit tx: Tx, found: Recipe) -> Created<FullPlan> {
   }
 
   Created(in_full(edit tx, plan_id))
+}
+
+// ## Breaking
+
+// Breaks these approved plans at this account's request, which frees what they had reserved.
+pub fn break_all(edit tx: Tx, ids: [Int], account_id: Int, reason: BrokenReason) {
+  // `now()` is when this transaction began, which may be just before an approval that it can see.
+  tx.execute("""
+    update {access.plans()}
+    set status = 'broken', held_id = null,
+      broken_by = {account_id}, broken_at = greatest(now(), approved_at), broken_reason = {reason}
+    where id = any({ids})
+    """)
 }

@@ -39,9 +39,8 @@ fn completion(plan: Int, made: Int) -> Sql {
     """
 }
 
-// Casts 3 and 4 are damaged. Cast 3 was remade by plan 2 and then by plan 1, which made 5 and 6.
-// Plan 3 was left waiting for it, and plan 4 was approved. Cast 4 has plans 5, canceled, and 6.
-fn earlier_rows() -> List<Sql> {
+// Sculpture 1, its mold 2, and casts 3 to 6.
+fn earlier_pieces() -> List<Sql> {
   [
     "insert into account (name, role) values ('  ', 'supervisor')",
     """
@@ -57,6 +56,13 @@ fn earlier_rows() -> List<Sql> {
       select 'Mask', 'cast', 1, 2, 2, 294 from generate_series(3, 6)
       """,
     "update piece set condition = 'damaged' where id in (3, 4)",
+  ]
+}
+
+// Casts 3 and 4 are damaged. Cast 3 was remade by plan 2 and then by plan 1, which made 5 and 6.
+// Plan 3 was left waiting for it, and plan 4 was approved. Cast 4 has plans 5, canceled, and 6.
+fn earlier_rows() -> List<Sql> {
+  earlier_pieces() + [
     proposal(3, target: 290),
     proposal(3, target: 294),
     proposal(3, target: 294),
@@ -137,5 +143,34 @@ test "a plan that was approved before the upgrade takes a substitute" {
     expect plan.int_at("steps.0.planned_material_id") == 1
     expect plan.int_at("minutes") == 90 and plan.json_at("size_mm") == "291.060"
     expect do_step(7, 2).text_at("status") == "completed"
+  })
+}
+
+// How many migrations there were before a broken plan showed why.
+const steps_before_breakages = 54
+
+// Plan 1 is broken, and plans 2 and 3 are approved.
+fn after_adding_breakages(scene: fn()) {
+  plans: List<Sql> = [
+    "update piece set condition = 'damaged' where id = 5",
+    proposal(3, target: 294),
+    proposal(4, target: 294),
+    proposal(5, target: 294),
+    approval(1),
+    approval(2),
+    approval(3),
+    "update plan set status = 'broken', held_id = null where id = 1",
+  ]
+
+  migrations = database.Migrations.steps[..steps_before_breakages]
+  test_db.run(main.main, migrations, inserts: earlier_pieces() + plans, scene)
+}
+
+test "a plan that broke before the upgrade doesn't say why, but one that breaks after it does" {
+  after_adding_breakages(() => {
+    expect do_step(2, 1).text_at("status") == "completed"
+    _ = mark(2, "lost")
+    expect status_of(1) == "broken" and not admin().get("/plans/1").contains("broken_")
+    expect admin().get("/plans/3").text_at("broken_reason") == "lost"
   })
 }
