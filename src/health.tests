@@ -1,6 +1,6 @@
 import keys
-import server/scenarios { anonymous, becomes_true, set_peer, wait }
-import ./studio { with_server }
+import server/scenarios { anonymous, becomes_true, set_peer, silence_connections, wait }
+import ./studio { admin, with_server }
 
 with scenarios
 with Keys, keys.KeyChecks = studio.test_keys()
@@ -17,5 +17,25 @@ test "the health check is 503 while the database is down, and 200 once it's back
 
     set_peer("sql", :ok)
     expect becomes_true(5s, () => health() == 200)
+  })
+}
+
+test "however the database is lost, the health check promptly says what a request for data would" {
+  with_server(() => {
+    for _ in 0..2 {
+      expect health() == 200
+      if each(false, true) { silence_connections("sql") }
+      set_peer("sql", each(:down, :stall, :drop))
+      wait(2s)
+      expect health() == 503 and admin().get("/pieces").status() >= 500
+      wait(1h)
+      expect health() == 503
+
+      // Each core reuses its last answer for 250 ms.
+      set_peer("sql", :ok)
+      wait(300ms)
+      for _ in 0..8 { expect health() == 200 }
+      expect admin().get("/pieces").status() == 200
+    }
   })
 }
