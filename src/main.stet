@@ -8,6 +8,7 @@ import cores
 import keys
 import settings
 import system
+import tasks
 import server/config
 import server/db { Db }
 import server/http
@@ -27,7 +28,13 @@ fn add_routes(edit router: http.Router<Bearer>) {
   pieces.add_routes(edit router)
   plans.add_routes(edit router)
   reservations.add_routes(edit router)
-  router.health("/healthz", () => true)
+  router.health("/healthz", () => is_database_up())
+}
+
+// One that doesn't answer promptly counts as down, so that a monitor isn't left waiting.
+fn is_database_up() -> Bool {
+  answer = tasks.limit_waits(1.5s, () => db.one<Int>("select 1")) catch _ { return false }
+  answer == 1
 }
 
 // HOSTS lists the names that the server answers to, and DATABASE_URL names the database.
