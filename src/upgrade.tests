@@ -174,3 +174,29 @@ test "a plan that broke before the upgrade doesn't say why, but one that breaks 
     expect admin().get("/plans/3").text_at("broken_reason") == "lost"
   })
 }
+
+// ## Going back to an earlier build
+
+// Whether a build with these migrations would refuse to start on the scene's database.
+fn is_shut_out<Build: Schema>() -> Bool {
+  with db.Pool = db.new_pool() {
+    var opened = test_db.of_scene()
+    opened.migrate<Build>() catch e { return e.operator_message().contains("block_rollback") }
+    false
+  }
+}
+
+type BeforeClashes {}
+BeforeClashes is Schema { steps = database.Migrations.steps[..41] }
+
+type BeforeBreakages {}
+BeforeBreakages is Schema { steps = database.Migrations.steps[..steps_before_breakages] }
+
+test "once this build has started, an earlier one won't, and this one still does" {
+  after_adding_breakages(() => {
+    before = admin().get("/plans").body
+    expect is_shut_out<BeforeClashes>() and is_shut_out<BeforeBreakages>()
+    scenarios.start([])
+    expect admin().get("/plans").body == before
+  })
+}
