@@ -200,3 +200,14 @@ test "once this build has started, an earlier one won't, and this one still does
     expect admin().get("/plans").body == before
   })
 }
+
+// Every earlier build lacks the latest migration, whichever that is.
+type BeforeTheLatest {}
+
+BeforeTheLatest is Schema {
+  steps = database.Migrations.steps[..database.Migrations.steps.size - 1]
+}
+
+test "a build that lacks even the latest migration won't start" {
+  studio.with_server(() => { expect is_shut_out<BeforeTheLatest>() })
+}
