@@ -6,7 +6,8 @@ import server/idempotency_sql
 pub type Migrations {}
 
 // At startup the server runs any of these that it hasn't run before. To change a table, add a step
-// at the end, and never edit one that has run.
+// at the end, and never edit one that has run. Give it `block_rollback`, or else an earlier build
+// would still start, and ignore what's new.
 pub Migrations is db.Schema {
   steps = [
     // Another app has another id, so neither starts on the other's database. Only change it if you
@@ -540,7 +541,7 @@ pub Migrations is db.Schema {
           add constraint only_a_broken_plan_says_why
             check (status = 'broken' or num_nonnulls(broken_by, broken_at, broken_reason) = 0)
         """,
-    ),
+    ).block_rollback(),
     db_rules.on_update(
       "breakage_is_recorded_once",
       "plan",
@@ -551,6 +552,6 @@ pub Migrations is db.Schema {
           is not distinct from (old.broken_by, old.broken_at, old.broken_reason)
         end
         """,
-    ),
+    ).block_rollback(),
   ]
 }
