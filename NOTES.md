@@ -1,13 +1,7 @@
 # Notes
 
 ## Open questions
-1. The ticket on substitutes lets a plan carry on in any material of the right kind. That would break
-   rules 2 and 8 if the plan then ended outside its tolerance, and rule 10 if its next step couldn't
-   be taken from the substitute. Those two are refused, so if the piece is already made, a supervisor
-   still has to cancel the plan before it's recorded by hand. Would you rather the step were
-   recorded, and the plan broken?
-2. A substitute that clashes with the piece that it was taken from is accepted, since it has already
-   been made, like a piece that's recorded by hand. Should it be refused?
+None.
 
 ## Rules that must always hold
 1. Every plan alternates molds and positive forms.
@@ -25,6 +19,7 @@
     together.
 11. A recorded step shows the material and size of the piece that it made.
 12. A plan's size is its last step's, and its minutes are the sum of its steps'.
+13. Every plan that breaks shows who broke it, when and why.
 
 ## Other rules
 Decided by the owner
@@ -36,10 +31,17 @@ Decided by the owner
   "PL" and "pl " differ.
 - The search may give up if it says so. It never offers a plan that it can't show is the quickest.
   It shouldn't give up on a remake of a few steps at a tolerance of 0.1% or more, with twenty materials
-  and thirty clashes.
+  and thirty clashes. That goes for large pieces, whichever relatives survive, and where a slow material
+  that shrinks or expands a lot stands among quick ones that hardly do. It may take a few seconds.
 - A chain of remakes that had already drifted keeps its saved targets, even in a proposal that's still
   waiting. To bring it back to its first size, give `size_mm` once.
 - A write may get 503 when many callers collide. README.md says what to do then.
+- A substitute that would miss the tolerance, or clash with the next step, is refused. Ending a plan
+  over that is a supervisor's call.
+- A substitute that clashes with the piece that it was taken from is accepted, like a piece that's
+  recorded by hand.
+- Only the service writes to its database, so the database needn't count a mold's casts or stop a
+  clash being deleted.
 
 Sizes and materials
 - A size is one reference length, from 0.001 mm to 100 m. Only a sculpture's is entered. Every other
@@ -66,16 +68,13 @@ Plans
   taken from a replacement follows from its own size. Pieces made along the way may be any size.
 - Of equally quick plans, one with the fewest steps is chosen. If several pieces suit those steps,
   it starts from the one that ends nearest the wanted size.
-- A search weighs up to a million candidate steps, and then a million more among plans of up to
-  about ten weeks. After that, or if the quickest plan has over 1,000 steps, it gives up with 422
-  `search_too_large`. That's likeliest for a large piece with a tolerance under 0.01%. If clashes
-  leave over forty materials that each give something different, the ten weeks shrink in proportion.
 - A proposal reserves nothing. It's refused at approval if it no longer works, or if its piece has
   been repaired. A piece has one approved plan at a time.
 - An approved plan reserves the piece that its next step is taken from: one use of a mold, or the
   whole of a positive. Reserved pieces and uses are left out of searches, and refused to other work.
 - Damage, loss and wear can always be recorded. Plans that the piece can no longer serve become
   `broken`, the latest approved first, and stay so even if it's repaired.
+- If one request reports both wear and damage or loss, the `broken_reason` is the condition.
 - Pieces that a plan has made stay in the workshop if it's canceled or broken. The damaged piece
   keeps its condition when its remake is completed, and shows `replaced_by_id`, the replacement from
   its most recently completed plan.
@@ -99,7 +98,6 @@ Substitutes
   - 409 `wrong_size`, if the plan would end outside its tolerance, or any of its pieces would be
     under 0.001 mm or over 100 m. That goes by the later steps as they stand, even if a second
     substitute could make up for the first.
-- A clash between a substitute and the piece that it's taken from doesn't refuse it.
 
 Clashes
 - A clash says that a piece in one material can't be taken from a piece in another. It goes one way,

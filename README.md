@@ -11,9 +11,9 @@ It needs Postgres 14 or later. `stet build` writes the program to tmp/main.
     export ADMIN_TOKEN=$(openssl rand -hex 16)    # signs in as the first supervisor
     DATABASE_URL=postgres://… tmp/main            # serves http://127.0.0.1:8080; see HOST and PORT
 
-It migrates the database as it starts. Stop any copies from before plans could be `superseded` first,
-since they can't read that status. Stop any from before clashes before you record one, since they'd
-go on offering plans that meet it.
+It migrates the database as it starts, and from then on every earlier build refuses to start on that
+database. **Stop any running copies of an earlier build by hand first,** since nothing else stops them.
+They'd fail any request that breaks a plan, and the older ones would offer plans that meet a clash.
 
 To try it on a development database, run `kit/bin/with-database tmp/main`. Then, with the same
 ADMIN_TOKEN, a mask tears and is remade:
@@ -56,13 +56,33 @@ Each needs a bearer token, and those marked S need a supervisor's. A `?` marks a
 | `GET /plans`, `GET /plans/:id` | Filters: `piece_id`, `status` | A status is `proposed`, `approved`, `completed`, `canceled`, `broken` or `superseded` |
 
 A list has up to 100 `items`; pass its `next` as `?after=` for more. A refusal has an `error`, and a
-409 has a `code` too. `GET /healthz` needs no token. NOTES.md has the finer rules.
+409 has a `code` too. NOTES.md has the finer rules.
+
+A broken plan shows `broken_by`, the account whose request broke it, `broken_at`, and a `broken_reason`
+of `damaged`, `lost`, `worn` (too few uses left) or `clash`. These never change. A plan with another
+status doesn't have them, and nor does one that broke before they were kept.
+
+`GET /healthz` needs no token. It's 503 while the database can't be reached or takes over 1.5 seconds
+to answer, and 200 once it's back.
 
 **A write may get 503 when many callers collide.** Nothing was saved, so wait for the seconds in its
 `Retry-After` header, plus a little at random, and send it again. After a 503 without that header,
 another 5xx or no reply, the write may have been saved. So give each write its own `Idempotency-Key`
 header, and retry with the same key and body. Within a day, it's then done only once. A request for a
 token ignores the key, so use the token from the last try.
+
+## Where the search gives up
+It never offers a plan that it can't show is the quickest, and replies 422 `search_too_large` instead.
+Most searches take a fraction of a second, a hard one a few seconds, and one that gives up can take ten.
+
+- **If the quickest plan has over 1,000 steps.** That's so even when there's a slower one of a few steps,
+  as when 1,500 copies in quick materials would beat one in a material that takes weeks.
+- **At a tolerance under 0.1%,** after weighing two million candidate steps. That's likeliest for a large
+  piece with a tolerance under 0.01%. The limit is the same at any tolerance if clashes leave over forty
+  materials that each give something different.
+- **At 0.1% or more,** after weighing 22 million, or if it would have to keep over two million at once.
+  With twenty materials and thirty clashes, that has only been seen on a remake of a few steps where the
+  quickest plan takes over ten weeks, and the quick materials change a size by 0.01% or less.
 
 ## What's proved, and what isn't
 **Proved,** of the code in src/workshop/
@@ -90,9 +110,8 @@ token ignores the key, so use the token from the last try.
   proved, nor is counting a mold's uses and reservations, or giving an altered piece a new design. So
   the rules on overbooking and on altered sculptures also rest on the checks and tests below.
 - Nor do they cover choosing the wanted size, a plan's minutes after a substitute, choosing which
-  plans to break after damage or a new clash, or the replies.
-- They let the search give up, and don't say that it ends or never panics. It can give up even where
-  a plan of four steps would do, as REVIEWS.md shows.
+  plans to break after damage or a new clash, what those then show, or the replies.
+- They let the search give up, and don't say that it ends or never panics.
 
 **Checked as it runs**
 - Every plan goes through the check on a plan when it's found, and again when it's approved. Every
@@ -118,6 +137,8 @@ token ignores the key, so use the token from the last try.
   - Approving a plan with a step that clashes, and a new clash or a substitute that leaves an
     approved plan with such a step to do. If two of those arrive together, that relies on both being
     serializable, as the service is.
+  - A plan that breaks without an account, a time and a reason, any later change to those, and any of
+    them on a plan that isn't broken.
   - Any edit to a clash but lifting it.
 - Most of those rules look at a row as it's written, so they don't go back over older ones.
 - Only the service counts a mold's casts. The database would let another program add a cast from a
@@ -129,10 +150,13 @@ token ignores the key, so use the token from the last try.
   everyday materials. Both comparisons are also made among clashes. On one shelf of up to twenty
   materials, it has to remake 200 pieces from their sculptures, at tolerances from 0 to 0.1%. On the
   same shelf, it has to find a remake of up to six steps at 0.1% with each of 300 sets of thirty clashes.
+  It has to find one at 0.1% to 2% on each of 600 drawn shelves with a slow material among quick ones,
+  from sculptures of up to 30 m, with other relatives surviving. That test lets a plan be of any length.
 - That a valid request is accepted, and any other gets the right refusal. Random requests about
   pieces, stock, clashes and plans, one at a time and three at once, have to get the status and leave
   the rows that a plain model says. That covers counting reservations, a cast using up a mold's use,
-  giving an altered piece a new design, and recording the real caller as the approver.
+  giving an altered piece a new design, and recording the real caller as the approver. It also
+  covers a broken plan naming the right account and reason.
 - That a clash breaks no plan that it needn't, that a refusal gives its reason, and that a clash and
   an approval which race, on one copy of the server or two, never leave the plan approved.
 - That a substitute gets the right refusal, which changes nothing, and that one which races a clash,
@@ -144,6 +168,8 @@ token ignores the key, so use the token from the last try.
   while it was being searched for.
 - That older data gets its replacements, targets and superseded proposals, that its approved plans
   take substitutes, and that no new name is blank.
+- That the health check follows the database as it's lost and comes back, and that a build which lacks
+  the latest migration won't start.
 - Signing in, who may manage accounts, that a replaced token can't finish a request that was still
   arriving, and requests that repeat or meet a crash.
 - That the built server can be stopped or killed between a plan's steps or during one, and carry on
