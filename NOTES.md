@@ -1,7 +1,9 @@
 # Notes
 
 ## Open questions
-None.
+1. Sometimes a piece could be remade in a few steps, but a plan of over 1,000 quick ones would be
+   quicker. Rule 6 rules out the short plan, and the long one is over the limit, so the search gives
+   up. Would you rather be offered the quickest plan of up to 1,000 steps?
 
 ## Rules that must always hold
 1. Every plan alternates molds and positive forms.
