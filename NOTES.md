@@ -1,10 +1,5 @@
 # Notes
 
-## Open questions
-1. Sometimes a piece could be remade in a few steps, but a plan of over 1,000 quick ones would be
-   quicker. Rule 6 rules out the short plan, and the long one is over the limit, so the search gives
-   up. Would you rather be offered the quickest plan of up to 1,000 steps?
-
 ## Rules that must always hold
 1. Every plan alternates molds and positive forms.
 2. What a plan makes is the right size, within the tolerance that I asked for.
@@ -35,6 +30,8 @@ Decided by the owner
   It shouldn't give up on a remake of a few steps at a tolerance of 0.1% or more, with twenty materials
   and thirty clashes. That goes for large pieces, whichever relatives survive, and where a slow material
   that shrinks or expands a lot stands among quick ones that hardly do. It may take a few seconds.
+- If the quickest plan has over 1,000 steps, the search gives up, even when there's a slower short one.
+  The other limits that README.md gives for the search are accepted too.
 - A chain of remakes that had already drifted keeps its saved targets, even in a proposal that's still
   waiting. To bring it back to its first size, give `size_mm` once.
 - A write may get 503 when many callers collide. README.md says what to do then.
