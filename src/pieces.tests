@@ -2,7 +2,8 @@ import keys
 import tasks
 import server/scenarios
 import ./studio {
-  admin, cast, is_conflict, mark, mold, rework, sculpt, set_uses, stock, try_to_take, with_server,
+  admin, cast, is_conflict, mark, mold, readme_example, rework, sculpt, set_uses, stock,
+  try_to_take, with_server,
 }
 
 with scenarios
@@ -121,5 +122,23 @@ test "an altered piece never comes back" {
     expect is_conflict(try_to_take(goblin, "molds", stock("mold", 0)), "not_intact")
     expect is_conflict(mark(goblin, "intact"), "not_intact")
     expect is_conflict(rework(goblin), "not_intact")
+  })
+}
+
+test "an alteration may change the size, and the altered piece can only be renamed" {
+  with_server(() => {
+    shop = readme_example()
+    larger = admin().post("/pieces/1/alterations", `{"name":"Larger goblin","size_mm":320}`)
+    expect larger.int_at("id") == 4 and larger.json_at("size_mm") == "320.000"
+    expect larger.int_at("design_id") == 4 and larger.int_at("parent_id") == 1
+    expect try_to_take(4, "molds", shop.plaster).json_at("size_mm") == "320.256"
+
+    renamed = admin().patch("/pieces/1", `{"name":"Goblin, first look"}`)
+    expect renamed.status() == 200 and renamed.text_at("condition") == "altered"
+    expect renamed.json_at("broken_plan_ids") == "[]"
+
+    refused = admin().patch("/pieces/1", `{"name":"Goblin again","condition":"intact"}`)
+    expect is_conflict(refused, "not_intact")
+    expect admin().get("/pieces/1").text_at("name") == "Goblin, first look"
   })
 }

@@ -3,8 +3,8 @@ import keys
 import server/scenarios { Reply }
 import ./workshop/sizes { Length, Percent }
 import ./studio {
-  admin, ask, cast, clash, is_conflict, mark, mold, rework, sculpt, set_uses, stock, torn_mask,
-  with_server,
+  admin, ask, cast, clash, is_conflict, mark, mold, readme_example, rework, sculpt, set_uses, stock,
+  torn_mask, with_server,
 }
 
 with scenarios
@@ -80,6 +80,43 @@ test "a search that's too large says so, and saves nothing" {
     reply = admin().post("/pieces/{shop.mask}/plans", body)
     expect reply.status() == 422 and reply.text_at("code") == "search_too_large"
     expect admin().get("/plans").int_at("items.size") == 0
+  })
+}
+
+test "the search gives up if the quickest plan has over 1,000 steps, though a short one would do" {
+  with_server(() => {
+    putty = stock("mold", 0, minutes: 1)
+    (resin, clay) = (stock("cast", 0.001, minutes: 1), stock("cast", 1, minutes: 10_080))
+    first_mold = mold(sculpt(100), putty)
+    master = cast(first_mold, clay)
+    second_mold = mold(master, putty)
+    torn = cast(second_mold, resin)
+    expect mark(torn, "damaged").json_at("size_mm") == "98.999"
+    for id in [first_mold, master, second_mold] { _ = mark(id, "lost") }
+
+    // The quickest has 1,806 steps.
+    refused = ask(torn, 0.1)
+    expect refused.status() == 422 and refused.text_at("code") == "search_too_large"
+
+    plan = ask(torn, 0.6)
+    expect plan.status() == 201 and plan.int_at("steps.size") == 816
+    expect plan.int_at("minutes") == 816 and plan.json_at("size_mm") == "99.592"
+  })
+}
+
+test "a piece's plans are listed a hundred at a time" {
+  with_server(() => {
+    shop = readme_example()
+    for _ in 0..101 { _ = ask(shop.mask, 0.5) }
+    expect ask(shop.mold, 0.5).status() == 201
+
+    first = admin().get("/plans?piece_id={shop.mask}")
+    expect first.int_at("items.size") == 100
+    for at in 0..100 { expect first.int_at("items.{at}.id") == at + 1 }
+
+    rest = admin().get("/plans?piece_id={shop.mask}&after={first.text_at("next")}")
+    expect rest.int_at("items.size") == 1 and rest.int_at("items.0.id") == 101
+    expect not rest.contains(`"next"`)
   })
 }
 

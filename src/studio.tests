@@ -138,3 +138,14 @@ pub fn torn_mask() -> Shop {
   _ = mark(mask, "damaged")
   Shop { plaster, foam, sculpture, mold: old_mold, mask }
 }
+
+// The same story with README.md's materials. The plaster expands, so the mask is 270.216 mm, and a
+// mold gives just one cast.
+pub fn readme_example() -> Shop {
+  (plaster, foam) = (stock("mold", -0.08, minutes: 600, uses: 1), stock("cast", 10, minutes: 240))
+  sculpture = sculpt(300)
+  old_mold = mold(sculpture, plaster)
+  mask = cast(old_mold, foam)
+  _ = mark(mask, "damaged")
+  Shop { plaster, foam, sculpture, mold: old_mold, mask }
+}

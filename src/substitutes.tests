@@ -6,8 +6,8 @@ import server/scenarios { Reply, TestClient, set_peer, wait }
 import ./model { saved_lines }
 import ./workshop/sizes { Length, Percent }
 import ./studio {
-  admin, ask, cast, clash, decide, do_step_in, hire, is_conflict, lift, mark, mold, sculpt,
-  set_in_stock, set_uses, stock, try_to_clash, with_server,
+  admin, ask, cast, clash, decide, do_step_in, hire, is_conflict, lift, mark, mold, readme_example,
+  sculpt, set_in_stock, set_uses, stock, try_to_clash, with_server,
 }
 
 with scenarios
@@ -188,6 +188,25 @@ test "a substitute needs an approved plan, but no stock" {
   })
 }
 
+test "a plan whose substitute is lost is broken, and keeps what the substitute changed" {
+  with_server(() => {
+    id = decide(ask(readme_example().mask, 0.5).int_at("id"), "approve").int_at("id")
+    revised = do_step_in(admin(), id, 1, stock("mold", 0.02, minutes: 1_500, uses: 100))
+    expect length_at(revised, "size_mm") == 269.946 and revised.int_at("minutes") == 1_740
+
+    new_mold = revised.int_at("steps.0.made_id")
+    lost = admin().patch("/pieces/{new_mold}", `{"condition":"lost","uses_left":0}`)
+    expect lost.json_at("broken_plan_ids") == "[1]"
+
+    plan = admin().get("/plans/{id}")
+    expect plan.text_at("status") == "broken" and plan.text_at("broken_reason") == "lost"
+    expect not plan.contains("held_id")
+    expect length_at(plan, "size_mm") == 269.946 and plan.int_at("minutes") == 1_740
+    expect plan.int_at("steps.0.planned_material_id") == 1
+    expect is_conflict(decide(id, "cancel"), "wrong_status")
+  })
+}
+
 // ## The right size
 
 test "a substitute that would take the plan outside its tolerance is refused" {
@@ -248,6 +267,26 @@ test "a substitute that the next step clashes with is refused until the clash is
 
     _ = lift(met)
     expect shown(do_step_in(family.ann, id, 1, epoxy)) == with_epoxy()
+  })
+}
+
+test "a clash is reported before a wrong size, and the step's own material is no substitute" {
+  with_server(() => {
+    shop = readme_example()
+    id = decide(ask(shop.mask, 0.5).int_at("id"), "approve").int_at("id")
+    alginate = stock("mold", 3, minutes: 30, uses: 1)
+    met = try_to_clash(shop.foam, from: alginate, reason: "It can't be baked").int_at("id")
+    refused = do_step_in(admin(), id, 1, alginate)
+    expect refused.status() == 409
+    expect refused.body == `{"error":"a step meets clash 1: It can't be baked","code":"clash"}`
+
+    _ = lift(met)
+    expect is_conflict(do_step_in(admin(), id, 1, alginate), "wrong_size")
+
+    plan = do_step_in(admin(), id, 1, shop.plaster)
+    expect plan.status() == 200 and plan.int_at("steps.0.made_id") == 4
+    expect not plan.contains("planned_material_id")
+    expect length_at(plan, "size_mm") == 270.216 and plan.int_at("minutes") == 840
   })
 }
 
