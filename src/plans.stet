@@ -14,6 +14,7 @@ import ./access { Bearer, Materials, Member, Pieces, Plans }
 import ./clashes
 import ./materials
 import ./pieces
+import ./workshop/budget
 import ./workshop/material { Material }
 import ./workshop/piece { Piece, gives }
 import ./workshop/recipe { Order, Recipe }
@@ -139,7 +140,7 @@ fn find_recipe(
     )
   })
 
-  match request.compute(() => search.quickest(order, relatives, stock, search.service_limits)) {
+  match request.compute(() => search.quickest(order, relatives, stock, budget.service_limits)) {
     :found(found) => found
     :impossible =>
       fail error.conflict("no free piece of this design leads to that size", code: "no_plan")

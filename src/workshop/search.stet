@@ -8,10 +8,12 @@
 //
 // Where many quick materials offer too many sizes, it searches again under a deadline, which rules
 // most of them out. It puts the deadline off again and again, until some plan meets it.
+// budget.stet says when it gives up.
 part proofs/search
 
 import server/row_ids { Id }
 import /src/access { Materials }
+import ./budget { Budget, Limits }
 import ./chart { Chart, Move, Start }
 import ./clash { is_clear }
 import ./deadline { Deadline, allows_a_step }
@@ -23,17 +25,6 @@ import ./seen { Seen }
 import ./sizes { Millimeters, Span }
 
 pub type Outcome = found(Recipe) | impossible | gave_up
-
-// The most leads to weigh, and the longest recipe to return. Past either, the search gives up. It
-// may weigh that many leads with no deadline, and as many again in all of its later tries. Those
-// have `extra_leads` as well, if the order `deserves_extra`.
-pub data Limits { leads: Int, extra_leads: Int = 0, steps: Int }
-
-// A million leads take about a quarter of a second, or several seconds with hundreds of clashes.
-pub const service_limits = Limits { leads: 1_000_000, extra_leads: 20_000_000, steps: 1_000 }
-
-// A search also gives up if it has to keep more leads than this at once, which bounds its memory.
-const most_kept = 2_000_000
 
 // Of equally quick recipes, this returns one with the fewest steps.
 pub fn quickest(order: Order, pieces: [Piece], materials: [Material], limits: Limits) -> Outcome {
@@ -72,9 +63,12 @@ pub fn quickest(order: Order, pieces: [Piece], materials: [Material], limits: Li
   }
 
   // Only a search with no deadline can tell that there's no plan.
-  var weighed = 0
-  outcome = search(order, usable, charted, Deadline.unset(), limits, edit weighed)
-  if outcome is :gave_up { search_by_deadlines(order, usable, charted, limits) } else { outcome }
+  var first_round = limits.first_round()
+  outcome = search(order, usable, charted, Deadline.unset(), edit first_round)
+  if outcome is not :gave_up { return outcome }
+
+  var second_round = limits.second_round(order, charted)
+  search_by_deadlines(order, usable, charted, edit second_round)
 }
 
 pub spec fn is_from(materials: [Material], way: [Material]) -> Bool {
@@ -101,16 +95,12 @@ pub spec fn is_as_near(found: Recipe, size: Millimeters) -> Bool {
     <= (other.units - found.order.size.units).abs()
 }
 
-// A deadline takes memory and work for each of its minutes in each group. So it goes no further
-// than about ten weeks, and less far if there are over forty groups.
-fn last_deadline(charted: Chart) -> Int { 4_000_000 / max(charted.groups.size, 40) }
-
-// At a finer tolerance, more leads seldom help. With more groups, each one takes too long.
-fn deserves_extra(order: Order, charted: Chart) -> Bool {
-  order.tolerance >= 0.1 and charted.groups.size <= 40
-}
-
-fn search_by_deadlines(order: Order, usable: [Piece], charted: Chart, limits: Limits) -> Outcome {
+fn search_by_deadlines(
+  order: Order,
+  usable: [Piece],
+  charted: Chart,
+  edit budget: Budget,
+) -> Outcome {
   claim if result is :found(found) {
     starts_nearest(order, usable, found) and is_on(charted.moves, found.way())
   }
@@ -121,27 +111,16 @@ fn search_by_deadlines(order: Order, usable: [Piece], charted: Chart, limits: Li
     }
   }
 
-  extra = if deserves_extra(order, charted) { limits.extra_leads } else { 0 }
-  in_all = Limits { leads: limits.leads + extra, steps: limits.steps }
-  var deadline = Deadline.now(charted), weighed = 0
-  while deadline.minutes() < last_deadline(charted) {
-    // The less time that the quickest plan has to spare, the more sizes are ruled out. But each try
-    // repeats the work of the last, so costly ones are further apart.
-    delay = if weighed <= limits.leads {
-      deadline.minutes() / 16
-    } else {
-      min(deadline.minutes() / 2, last_deadline(charted) - deadline.minutes())
-    }
-
-    for _ in 0..=delay { deadline.put_off(charted) }
-
-    outcome = search(order, usable, charted, deadline, in_all, edit weighed)
+  var deadline = Deadline.now(charted)
+  while budget.next_delay(deadline.minutes(), charted) is some(delay) {
+    for _ in 0..delay { deadline.put_off(charted) }
+    outcome = search(order, usable, charted, deadline, edit budget)
     if outcome is not :impossible { return outcome }
   }
 
-  // Any plan is too slow for a deadline, so the leads that are left go to a search with none.
-  if extra == 0 { return :gave_up }
-  search(order, usable, charted, Deadline.unset(), in_all, edit weighed)
+  // Any plan is too slow for a deadline.
+  if not budget.has_a_last_try() { return :gave_up }
+  search(order, usable, charted, Deadline.unset(), edit budget)
 }
 
 // Here `:impossible` only means that no plan meets the deadline.
@@ -150,8 +129,7 @@ fn search(
   usable: [Piece],
   charted: Chart,
   deadline: Deadline,
-  limits: Limits,
-  edit weighed: Int,
+  edit budget: Budget,
 ) -> Outcome {
   proved require deadline.suits(charted)
   claim if result is :found(found) {
@@ -205,14 +183,14 @@ fn search(
       if followed.last() != lead { followed.push(lead) }
 
       if has_any_in(sources[group], fresh) {
-        if lead.steps > limits.steps { return :gave_up }
+        if not budget.allows_steps(lead.steps) { return :gave_up }
         proof none_is_better(order, before, lead)
         way = materials_of_last(followed, moves)
         return :found(closest(order, sources_for(way, order, usable), way))
       }
 
-      weighed += moves.count(move => move.group == group)
-      if weighed > limits.leads or waiting.size + followed.size > most_kept { return :gave_up }
+      earlier = moves.count(move => move.group == group)
+      if not budget.spend(earlier, kept: waiting.size + followed.size) { return :gave_up }
       add_earlier_leads(edit waiting, followed, moves, group)
       spec after = progress(charted, deadline, waiting.items() + [lead], seen)
       proof all_outlast_a_lead(order, before, lead, group, fresh, after)

@@ -1,4 +1,5 @@
 import random
+import ./budget { ExtraEffort, service_limits }
 import ./clash { Clash }
 import ./material { Product }
 import /src/access { Pieces }
@@ -83,7 +84,7 @@ test "a search that's cut short doesn't say that there's no plan" {
 test "extra leads find a plan however slow it is, but aren't spent on a tolerance under 0.1%" {
   materials = [Material { ..silicone, minutes: each(1_440, 200_000) }, foam, swelling_rubber]
   (order, spare_mask) = (an_order(foam, 269.73, 0.1), a_piece(1, :cast, 270))
-  limits = Limits { ..plenty, leads: 2, extra_leads: 1_000 }
+  limits = Limits { ..plenty, leads: 2, extra: ExtraEffort { leads: 1_000, costly_after: 2 } }
   expect quickest(order, [spare_mask], materials, limits) is :found(found) and found.steps.size == 4
   expect quickest(Order { ..order, tolerance: 0.099 }, [spare_mask], materials, limits) is :gave_up
 }
