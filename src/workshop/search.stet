@@ -179,19 +179,21 @@ fn search(
       seen[group].add(fresh)
 
       // The whole lead is followed, and not just its fresh sizes. Earlier leads would inherit each
-      // cut and add their own, until they were a few micrometers wide.
+      // cut and add their own, until they were a few micrometers wide. So one copy serves all of
+      // its groups, and if one of those has already kept it, it's the last that was kept.
       if followed.last() != lead { followed.push(lead) }
+      place: Size = followed.size - 1
 
       if has_any_in(sources[group], fresh) {
         if not budget.allows_steps(lead.steps) { return :gave_up }
         proof none_is_better(order, before, lead)
-        way = materials_of_last(followed, moves)
+        way = materials_from(followed, place, moves)
         return :found(closest(order, sources_for(way, order, usable), way))
       }
 
       earlier = moves.count(move => move.group == group)
       if not budget.spend(earlier, kept: waiting.size + followed.size) { return :gave_up }
-      add_earlier_leads(edit waiting, followed, moves, group)
+      add_earlier_leads(edit waiting, followed, place, moves, group)
       spec after = progress(charted, deadline, waiting.items() + [lead], seen)
       proof all_outlast_a_lead(order, before, lead, group, fresh, after)
     }
@@ -302,20 +304,26 @@ fn last_leads(order: Order, moves: [Move]) -> Heap<Lead> {
   waiting
 }
 
-// Adds a lead for each move that makes a piece of this group, for the lead that was followed last.
-fn add_earlier_leads(edit waiting: Heap<Lead>, followed: [Lead], moves: [Move], group: Size) {
-  proved require followed.size > 0
+// Adds a lead for each move that makes a piece of this group, for the followed lead at `place`.
+fn add_earlier_leads(
+  edit waiting: Heap<Lead>,
+  followed: [Lead],
+  place: Size,
+  moves: [Move],
+  group: Size,
+) {
+  proved require place < followed.size
   proved require is_heap(waiting.items(), is_quicker)
     and are_linked(waiting.items(), followed, moves)
   claim is_heap(waiting.items(), is_quicker) and are_linked(waiting.items(), followed, moves)
   claim every other in (old waiting).items() { waiting.items().has(other) }
   claim every other in waiting.items() {
-    (old waiting).items().has(other) or other.minutes > followed[followed.size - 1].minutes
+    (old waiting).items().has(other) or other.minutes > followed[place].minutes
   }
 
-  claim has_earlier_leads(waiting.items(), followed[followed.size - 1], moves, group)
+  claim has_earlier_leads(waiting.items(), followed[place], moves, group)
 
-  lead = followed[followed.size - 1]
+  lead = followed[place]
   for index, move in moves {
     invariant every i in 0..index {
       if moves[i].group == group {
@@ -327,7 +335,7 @@ fn add_earlier_leads(edit waiting: Heap<Lead>, followed: [Lead], moves: [Move], 
     earlier = Lead {
       sizes: lead.sizes.before(move.material.shrinkage_percent) else continue,
       move: index,
-      next: followed.size - 1,
+      next: place,
       minutes: lead.minutes + move.material.minutes,
       steps: lead.steps + 1,
     }
@@ -338,18 +346,19 @@ fn add_earlier_leads(edit waiting: Heap<Lead>, followed: [Lead], moves: [Move], 
 
 // ## From a lead to a recipe
 
-fn materials_of_last(followed: [Lead], moves: [Move]) -> List<Material> {
-  proved require followed.size > 0 and are_linked(followed, followed, moves)
+// Returns the steps of the followed lead at `place`, and of those that come next.
+fn materials_from(followed: [Lead], place: Size, moves: [Move]) -> List<Material> {
+  proved require place < followed.size and are_linked(followed, followed, moves)
   claim is_on(moves, result)
-  claim minutes_of(result) == followed[followed.size - 1].minutes
-  claim result.size == followed[followed.size - 1].steps
+  claim minutes_of(result) == followed[place].minutes
+  claim result.size == followed[place].steps
 
-  var materials = List<Material>(), next: Size? = followed.size - 1
+  var materials = List<Material>(), next: Size? = place
   while next is some(at) {
     invariant minutes_of(materials) + (if next is some(n) { followed[n].minutes } else { 0 })
-      == followed[followed.size - 1].minutes
+      == followed[place].minutes
     invariant materials.size + (if next is some(n) { followed[n].steps } else { 0 })
-      == followed[followed.size - 1].steps
+      == followed[place].steps
 
     materials.push(moves[followed[at].move].material)
     next = followed[at].next
