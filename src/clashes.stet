@@ -8,7 +8,8 @@ import server/owned
 import server/row_ids { Id }
 import server/verbs { Verbs }
 import ./access { Bearer, Clashes, Materials, Member, Supervisor }
-import ./materials { Name }
+import ./labels { Label }
+import ./materials
 import ./plans
 import ./workshop/clash { Clash }
 
@@ -39,7 +40,7 @@ pub fn errors(request: http.Request, e: error.Error) -> http.Response {
 data NewClash is Json {
   parent_material_id: Id<Materials>,
   material_id: Id<Materials>?,
-  reason: Name,
+  reason: Label,
 }
 
 data Recorded is Json { clash: format.Flat<Clash>, broken_plan_ids: List<Int> }

@@ -7,6 +7,7 @@ import server/owned
 import server/row_ids { Id }
 import server/verbs { Verbs }
 import ./access { Bearer, Materials, Member }
+import ./labels { Label }
 import ./workshop/material { Material, Minutes, Product, Uses }
 import ./workshop/sizes { Shrinkage }
 
@@ -21,12 +22,8 @@ pub fn named(edit tx: Tx, id: Id<Materials>, field: Str = "material_id") -> Mate
   error.check_field(field, tx.find<Material>(access.materials(), id), "isn't a material")
 }
 
-pub type Name = Text
-  where not it.is_blank() and it.char_count() <= 200,
-    "must have 1 to 200 characters, and not be blank"
-
 data NewMaterial is Json {
-  name: Name,
+  name: Label,
   makes: Product,
   shrinkage_percent: Shrinkage,
   minutes: Minutes,

@@ -10,7 +10,8 @@ import server/row
 import server/row_ids { Id }
 import server/verbs { Verbs }
 import ./access { Bearer, Materials, Member, Pieces }
-import ./materials { Name }
+import ./labels { Label }
+import ./materials
 import ./plans { BrokenReason }
 import ./workshop/material { Material, Product, Uses }
 import ./workshop/piece { Condition, Kind, Obstacle, Piece, gives }
@@ -67,13 +68,13 @@ fn list_pieces(_: Member, filter: Filter, paging: owned.Wanted<100>) -> Page<Pie
 
 // ## Sculptures
 
-data NewSculpture is Json { name: Name, size_mm: Millimeters }
+data NewSculpture is Json { name: Label, size_mm: Millimeters }
 
 fn add_sculpture(_: Member, edit tx: Tx, new: NewSculpture) -> Created<Piece> {
   Created(start_design(edit tx, new, reworked_from: none))
 }
 
-data Alteration is Json { name: Name, size_mm: Millimeters? }
+data Alteration is Json { name: Label, size_mm: Millimeters? }
 
 // The reworked piece gets a new id and a new design. Whatever was taken from it before keeps the
 // earlier design, and nothing more can be taken under the old id.
@@ -103,7 +104,7 @@ fn start_design(edit tx: Tx, new: NewSculpture, reworked_from: Id<Pieces>?) -> P
 
 // ## Molds and casts
 
-data NewPiece is Json { name: Name, material_id: Id<Materials> }
+data NewPiece is Json { name: Label, material_id: Id<Materials> }
 
 fn add_mold(_: Member, edit tx: Tx, id: Id<Pieces>, new: NewPiece) -> Created<Piece> {
   Created(record(edit tx, id, :mold, new))
@@ -144,7 +145,7 @@ pub fn take_from(edit tx: Tx, parent: Piece, material: Material, name: Str) -> P
 
 // ## Damage and wear
 
-data Report { name: Name?, condition: Condition?, uses_left: Uses? }
+data Report { name: Label?, condition: Condition?, uses_left: Uses? }
 Report is Json { null_is_none = false }
 
 data Reported is Json { piece: format.Flat<Piece>, broken_plan_ids: List<Int> }

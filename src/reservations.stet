@@ -8,7 +8,8 @@ import server/row_ids { Id }
 import server/verbs { Verbs }
 import ./access { Bearer, Materials, Member, Plans, Supervisor }
 import ./clashes
-import ./materials { Name }
+import ./labels { Label }
+import ./materials
 import ./pieces
 import ./plans { FullPlan, Plan, Step }
 import ./workshop/piece { Piece }
@@ -72,7 +73,7 @@ fn refusal(flaw: Flaw) -> error.Error {
   }
 }
 
-data Made is Json { name: Name, material_id: Id<Materials>? }
+data Made is Json { name: Label, material_id: Id<Materials>? }
 
 // Records the step's piece, and moves the plan's reservation on to it.
 fn finish_step(_: Member, edit tx: Tx, id: Id<Plans>, number: Int, new: Made) -> FullPlan {
