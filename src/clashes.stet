@@ -8,6 +8,7 @@ import server/owned
 import server/row_ids { Id }
 import server/verbs { Verbs }
 import ./access { Bearer, Clashes, Materials, Member, Supervisor }
+import ./errors
 import ./labels { Label }
 import ./materials
 import ./plans
@@ -23,18 +24,8 @@ pub fn in_force(edit tx: Tx) -> List<Clash> {
   tx.all<Clash>("select * from {access.clashes()} where in_force order by id")
 }
 
-// An error's own words are logged, so it keeps what a person wrote apart from them.
 pub fn refusal(met: Clash) -> error.Error {
-  conflict = error.conflict("a step meets clash {met.id}", code: "clash")
-  error.with_sentence(conflict, `{reason}`, [("reason", met.reason)])
-}
-
-// Replies as `http.json_errors` does, and gives a clash's reason if that's why.
-pub fn errors(request: http.Request, e: error.Error) -> http.Response {
-  if e.client_code() != "clash" { return http.json_errors(request, e) }
-  (_, values) = e.sentence() else panic("the refusal has its reason")
-  message = "{e.public_message()}: {values[0].1}"
-  http.json(e.status, json.object().text("error", message).text("code", "clash").finish())
+  errors.quoting(error.conflict("a step meets clash {met.id}", code: "clash"), met.reason)
 }
 
 data NewClash is Json {

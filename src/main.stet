@@ -16,6 +16,7 @@ import ./access { Bearer, Role }
 import ./accounts
 import ./clashes
 import ./database
+import ./errors
 import ./materials
 import ./pieces
 import ./plans
@@ -66,7 +67,7 @@ pub fn main() {
         port,
         http_config,
         request => access.sign_in(request, admin_token),
-        clashes.errors,
+        errors.reply,
         add_routes,
       )
     }
