@@ -171,27 +171,29 @@ fn report(caller: Member, edit tx: Tx, id: Id<Pieces>, seen: Report) -> Reported
     set name = {after.name}, condition = {after.condition}, uses_left = {after.uses_left}
     where id = {id}
     """)
-  broken_plan_ids = latest_holders(edit tx, id, after.overbooking())
-  if not broken_plan_ids.is_empty() {
-    plans.break_all(edit tx, broken_plan_ids, caller.account_id, why_overbooked(after))
-  }
-
+  broken_plan_ids = break_excess_plans(edit tx, after, caller.account_id)
   Reported { piece: format.Flat(find(edit tx, id)), broken_plan_ids }
 }
 
-fn why_overbooked(held: Piece) -> BrokenReason {
+// Breaks the plans that the piece can no longer serve, the latest approved first. Returns their
+// ids.
+fn break_excess_plans(edit tx: Tx, held: Piece, account_id: Int) -> List<Int> {
+  reason = why_overbooked(held) else return []
+  ids = tx.all<Int>("""
+    select id from {access.plans()} where held_id = {held.id}
+    order by approved_at desc, id desc limit {held.overbooking()}
+    """)
+  plans.break_all(edit tx, ids, account_id, reason)
+  ids
+}
+
+// Returns none if the piece can serve all of its plans, as an altered one always can, having none.
+fn why_overbooked(held: Piece) -> BrokenReason? {
+  if held.overbooking() == 0 { return none }
   match held.condition {
     :damaged => :damaged
     :lost => :lost
     :intact => :worn
     :altered => panic("an altered piece is never reserved")
   }
-}
-
-// Of the plans that hold the piece, returns this many that were approved last.
-fn latest_holders(edit tx: Tx, held_id: Id<Pieces>, count: Int) -> List<Int> {
-  tx.all<Int>("""
-    select id from {access.plans()} where held_id = {held_id}
-    order by approved_at desc, id desc limit {count}
-    """)
 }
