@@ -10,8 +10,8 @@ import server/verbs { Verbs }
 import ./access { Bearer, Clashes, Materials, Member, Supervisor }
 import ./errors
 import ./labels { Label }
+import ./lifecycle
 import ./materials
-import ./plans
 import ./workshop/clash { Clash }
 
 pub fn add_routes(edit router: http.Router<Bearer>) {
@@ -53,7 +53,7 @@ fn record_clash(supervisor: Supervisor, edit tx: Tx, new: NewClash) -> Created<R
     else fail error.conflict("that clash is already in force", code: "already_recorded")
 
   broken_plan_ids = plans_that_meet(edit tx, added)
-  plans.break_all(edit tx, broken_plan_ids, supervisor.account_id, :clash)
+  lifecycle.break_all(edit tx, broken_plan_ids, supervisor.account_id, :clash)
   Created(Recorded { clash: format.Flat(added), broken_plan_ids })
 }
 

@@ -11,8 +11,8 @@ import server/row_ids { Id }
 import server/verbs { Verbs }
 import ./access { Bearer, Materials, Member, Pieces }
 import ./labels { Label }
+import ./lifecycle { BrokenReason }
 import ./materials
-import ./plans { BrokenReason }
 import ./workshop/material { Material, Product, Uses }
 import ./workshop/piece { Condition, Kind, Obstacle, Piece, gives }
 import ./workshop/sizes { Millimeters }
@@ -183,7 +183,7 @@ fn break_excess_plans(edit tx: Tx, held: Piece, account_id: Int) -> List<Int> {
     select id from {access.plans()} where held_id = {held.id}
     order by approved_at desc, id desc limit {held.overbooking()}
     """)
-  plans.break_all(edit tx, ids, account_id, reason)
+  lifecycle.break_all(edit tx, ids, account_id, reason)
   ids
 }
 

@@ -1,5 +1,4 @@
-// The routes that propose and show plans, and the one way to break them. A proposal reserves
-// nothing.
+// The routes that propose and show plans. A proposal reserves nothing.
 import error
 import format
 import json { Json }
@@ -12,6 +11,7 @@ import server/row_ids { Id }
 import server/verbs { Verbs }
 import ./access { Bearer, Materials, Member, Pieces, Plans }
 import ./clashes
+import ./lifecycle { BrokenReason, Status }
 import ./materials
 import ./pieces
 import ./workshop/budget
@@ -32,18 +32,6 @@ pub fn add_routes(edit router: http.Router<Bearer>) {
   router.read("GET /plans", list_plans)
   router.query("GET /plans/:id", show_plan)
 }
-
-// A plan is broken if what it had reserved turned out to be damaged, lost or worn out, or a step
-// that it had left turned out to clash. A proposal is superseded if another plan remade its piece
-// while it was waiting.
-pub type Status = proposed | approved | completed | canceled | broken | superseded
-pub Status is Json
-pub Status is Row
-
-// A mold is worn if it's intact, but has too few uses left.
-pub type BrokenReason = damaged | lost | worn | clash
-pub BrokenReason is Json
-pub BrokenReason is Row
 
 pub data Plan {
   id: Id<Plans>,
@@ -231,21 +219,8 @@ fn propose(caller: Member, edit tx: Tx, found: Recipe) -> Created<FullPlan> {
 
   // If the piece was remade during the search, this is a leftover that the completion couldn't see.
   if pieces.find(edit tx, order.piece.id).replaced_by_id != order.piece.replaced_by_id {
-    tx.must_change("update {access.plans()} set status = 'superseded' where id = {plan_id}")
+    lifecycle.supersede(edit tx, plan_id)
   }
 
   Created(in_full(edit tx, plan_id))
-}
-
-// ## Breaking
-
-// Breaks these approved plans at this account's request, which frees what they had reserved.
-pub fn break_all(edit tx: Tx, ids: [Int], account_id: Int, reason: BrokenReason) {
-  // `now()` is when this transaction began, which may be just before an approval that it can see.
-  tx.execute("""
-    update {access.plans()}
-    set status = 'broken', held_id = null,
-      broken_by = {account_id}, broken_at = greatest(now(), approved_at), broken_reason = {reason}
-    where id = any({ids})
-    """)
 }

@@ -1,5 +1,4 @@
-// The routes that approve a plan, carry it out and cancel it. An approved plan holds the piece that
-// its next step is taken from, and that's all that a reservation is.
+// The routes that approve a plan, carry it out and cancel it.
 import error
 import json { Json }
 import server/db { Tx }
@@ -9,6 +8,7 @@ import server/verbs { Verbs }
 import ./access { Bearer, Materials, Member, Plans, Supervisor }
 import ./clashes
 import ./labels { Label }
+import ./lifecycle
 import ./materials
 import ./pieces
 import ./plans { FullPlan, Plan, Step }
@@ -38,12 +38,7 @@ fn approve(supervisor: Supervisor, edit tx: Tx, id: Id<Plans>) -> FullPlan {
   }
 
   current = vet_again(edit tx, plan)
-  tx.must_change("""
-    update {access.plans()}
-    set status = 'approved', held_id = {current.source.id},
-      approved_by = {supervisor.account_id}, approved_at = now()
-    where id = {id}
-    """)
+  lifecycle.approve(edit tx, id, current.source.id, supervisor)
   plans.in_full(edit tx, id)
 }
 
@@ -101,7 +96,7 @@ fn finish_step(_: Member, edit tx: Tx, id: Id<Plans>, number: Int, new: Made) ->
   if number < steps.size {
     tx.must_change("update {access.plans()} set held_id = {made.id} where id = {id}")
   } else {
-    complete(edit tx, plan)
+    lifecycle.complete(edit tx, id, plan.piece_id)
   }
 
   plans.in_full(edit tx, id)
@@ -166,20 +161,10 @@ fn objection(why: Objection) -> error.Error {
   }
 }
 
-fn complete(edit tx: Tx, plan: Plan) {
-  tx.must_change(
-    "update {access.plans()} set status = 'completed', held_id = null where id = {plan.id}"
-  )
-  tx.execute("""
-    update {access.plans()} set status = 'superseded'
-    where piece_id = {plan.piece_id} and status = 'proposed'
-    """)
-}
-
 fn cancel(_: Supervisor, edit tx: Tx, id: Id<Plans>) -> FullPlan {
   plan = plans.find(edit tx, id)
   if plan.status is not (:proposed | :approved) { fail wrong_status(plan) }
 
-  tx.must_change("update {access.plans()} set status = 'canceled', held_id = null where id = {id}")
+  lifecycle.cancel(edit tx, id)
   plans.in_full(edit tx, id)
 }
