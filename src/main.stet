@@ -14,13 +14,14 @@ import server/db { Db }
 import server/http
 import ./access { Bearer, Role }
 import ./accounts
+import ./approvals
 import ./clashes
 import ./database
 import ./errors
 import ./materials
 import ./pieces
 import ./plans
-import ./reservations
+import ./steps
 
 fn add_routes(edit router: http.Router<Bearer>) {
   accounts.add_routes(edit router)
@@ -28,7 +29,8 @@ fn add_routes(edit router: http.Router<Bearer>) {
   clashes.add_routes(edit router)
   pieces.add_routes(edit router)
   plans.add_routes(edit router)
-  reservations.add_routes(edit router)
+  approvals.add_routes(edit router)
+  steps.add_routes(edit router)
   router.health("/healthz", () => is_database_up())
 }
 

@@ -89,6 +89,10 @@ pub fn in_full(edit tx: Tx, id: Id<Plans>) -> FullPlan {
   FullPlan { plan: format.Flat(find(edit tx, id)), steps: steps_of(edit tx, id) }
 }
 
+pub fn wrong_status(plan: Plan) -> error.Error {
+  error.conflict("the plan is {plan.status}", code: "wrong_status")
+}
+
 fn show_plan(_: Member, edit tx: Tx, id: Id<Plans>) -> FullPlan { in_full(edit tx, id) }
 
 data Filter is http.Query { piece_id: Int?, status: Status? }

@@ -1,11 +1,11 @@
-// The routes that approve a plan, carry it out and cancel it.
+// The route that records a step of an approved plan, in its own material or in a substitute.
 import error
 import json { Json }
 import server/db { Tx }
 import server/http
 import server/row_ids { Id }
 import server/verbs { Verbs }
-import ./access { Bearer, Materials, Member, Plans, Supervisor }
+import ./access { Bearer, Materials, Member, Plans }
 import ./clashes
 import ./labels { Label }
 import ./lifecycle
@@ -13,59 +13,10 @@ import ./materials
 import ./pieces
 import ./plans { FullPlan, Plan, Step }
 import ./workshop/piece { Piece }
-import ./workshop/recipe { Flaw, Order, Recipe }
 import ./workshop/substitute { Objection, Remainder }
 
 pub fn add_routes(edit router: http.Router<Bearer>) {
-  router.change("POST /plans/:id/approve", approve)
   router.change("POST /plans/:id/steps/:number", finish_step)
-  router.change("POST /plans/:id/cancel", cancel)
-}
-
-fn wrong_status(plan: Plan) -> error.Error {
-  error.conflict("the plan is {plan.status}", code: "wrong_status")
-}
-
-fn approve(supervisor: Supervisor, edit tx: Tx, id: Id<Plans>) -> FullPlan {
-  plan = plans.find(edit tx, id)
-  if plan.status != :proposed { fail wrong_status(plan) }
-
-  rival = tx.one<Int>(
-    "select id from {access.plans()} where piece_id = {plan.piece_id} and status = 'approved'"
-  )
-  if rival is some(other) {
-    fail error.conflict("plan {other} is already remaking this piece", code: "already_planned")
-  }
-
-  current = vet_again(edit tx, plan)
-  lifecycle.approve(edit tx, id, current.source.id, supervisor)
-  plans.in_full(edit tx, id)
-}
-
-// Anything may have happened to the pieces, the materials and the clashes since the plan was
-// proposed.
-fn vet_again(edit tx: Tx, plan: Plan) -> Recipe {
-  order = Order {
-    piece: plans.find_damaged(edit tx, plan.piece_id),
-    material_id: plan.material_id,
-    size: plan.target_mm,
-    tolerance: plan.tolerance_percent,
-    clashes: clashes.in_force(edit tx),
-  }
-
-  source = pieces.find(edit tx, plan.source_id)
-  materials = plans.steps_of(edit tx, plan.id).map(step => step.material)
-  recipe.vet(order, source, materials) catch flaw { fail refusal(flaw) }
-}
-
-fn refusal(flaw: Flaw) -> error.Error {
-  match flaw {
-    :clash(met) => clashes.refusal(met)
-    :source(obstacle) => pieces.refusal(obstacle)
-    :out_of_stock => plans.out_of_stock()
-    :other_design | :out_of_turn | :wrong_material | :wrong_size =>
-      panic("designs, sizes and shrinkages never change, but a saved plan has the flaw {flaw}")
-  }
 }
 
 data Made is Json { name: Label, material_id: Id<Materials>? }
@@ -73,7 +24,7 @@ data Made is Json { name: Label, material_id: Id<Materials>? }
 // Records the step's piece, and moves the plan's reservation on to it.
 fn finish_step(_: Member, edit tx: Tx, id: Id<Plans>, number: Int, new: Made) -> FullPlan {
   plan = plans.find(edit tx, id)
-  held_id = plan.held_id else fail wrong_status(plan)
+  held_id = plan.held_id else fail plans.wrong_status(plan)
   steps = plans.steps_of(edit tx, id)
   step =
     steps.first_where(each => each.made_id is none) else panic("an approved plan has a step left")
@@ -121,7 +72,7 @@ fn record_substitute(
   }
 
   in_force = clashes.in_force(edit tx)
-  revised = substitute.vet(remainder, used, in_force) catch why { fail objection(why) }
+  revised = substitute.vet(remainder, used, in_force) catch why { fail refusal(why) }
   made = pieces.take_from(edit tx, held, used, name)
   tx.must_change("""
     update {access.steps()}
@@ -143,7 +94,7 @@ fn record_substitute(
     """)
 }
 
-fn objection(why: Objection) -> error.Error {
+fn refusal(why: Objection) -> error.Error {
   match why {
     :wrong_kind => error.with_field(
       error.bad_request("that's the wrong kind of material for this step"),
@@ -159,12 +110,4 @@ fn objection(why: Objection) -> error.Error {
       code: "wrong_size",
     )
   }
-}
-
-fn cancel(_: Supervisor, edit tx: Tx, id: Id<Plans>) -> FullPlan {
-  plan = plans.find(edit tx, id)
-  if plan.status is not (:proposed | :approved) { fail wrong_status(plan) }
-
-  lifecycle.cancel(edit tx, id)
-  plans.in_full(edit tx, id)
 }

@@ -1,3 +1,4 @@
+// A plan from its approval to its end, and what it reserves on the way.
 import keys
 import tasks
 import server/scenarios { wait }
