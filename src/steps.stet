@@ -21,31 +21,36 @@ pub fn add_routes(edit router: http.Router<Bearer>) {
 
 data Made is Json { name: Label, material_id: Id<Materials>? }
 
-// Records the step's piece, and moves the plan's reservation on to it.
+// Records the step's piece, and moves the plan's reservation on to it. A substitute revises the
+// steps first, and is then recorded like any other.
 fn finish_step(_: Member, edit tx: Tx, id: Id<Plans>, number: Int, new: Made) -> FullPlan {
   plan = plans.find(edit tx, id)
   held_id = plan.held_id else fail plans.wrong_status(plan)
-  steps = plans.steps_of(edit tx, id)
-  step =
-    steps.first_where(each => each.made_id is none) else panic("an approved plan has a step left")
-  if number != step.number {
-    fail error.conflict("the next step is number {step.number}", code: "out_of_order")
+  var steps = plans.steps_of(edit tx, id)
+  at = steps.find_where(each => each.made_id is none) else panic("an approved plan has a step left")
+  if number != steps[at].number {
+    fail error.conflict("the next step is number {steps[at].number}", code: "out_of_order")
+  }
+
+  held = pieces.find(edit tx, held_id)
+  if new.material_id is some(used_id) and used_id != steps[at].material.id {
+    revise(edit tx, plan, held, edit steps[at..], used_id)
   }
 
   // The plan's own reservation isn't in its way.
-  held = pieces.find(edit tx, held_id)
   released = Piece { ..copy held, reservations: held.reservations - 1 }
-  if new.material_id is some(used_id) and used_id != step.material.id {
-    record_substitute(edit tx, plan, released, steps[number - 1..], used_id, new.name)
-    return plans.in_full(edit tx, id)
-  }
-
+  step = steps[at]
   made = pieces.take_from(edit tx, released, step.material, new.name)
-  tx.must_change(
-    "update {access.steps()} set made_id = {made.id} where plan_id = {id} and number = {number}"
-  )
+  tx.must_change("""
+    update {access.steps()}
+    set made_id = {made.id}, material_id = {step.material.id}, size_mm = {step.size_mm},
+      planned_material_id = {step.planned_material_id}
+    where plan_id = {id} and number = {number}
+    """)
+  if step.planned_material_id is not none { save_sizes_after(edit tx, id, number, steps) }
+
   if number < steps.size {
-    tx.must_change("update {access.plans()} set held_id = {made.id} where id = {id}")
+    move_on(edit tx, id, made, steps)
   } else {
     lifecycle.complete(edit tx, id, plan.piece_id)
   }
@@ -53,49 +58,47 @@ fn finish_step(_: Member, edit tx: Tx, id: Id<Plans>, number: Int, new: Made) ->
   plans.in_full(edit tx, id)
 }
 
-// Records the first of the steps that are `left` in another material, and resizes the rest.
-fn record_substitute(
-  edit tx: Tx,
-  plan: Plan,
-  held: Piece,
-  left: [Step],
-  used_id: Id<Materials>,
-  name: Str,
-) {
-  (step, used) = (left[0], materials.named(edit tx, used_id))
+// Reserves the piece that was just made, and keeps the plan's totals those of its steps.
+fn move_on(edit tx: Tx, id: Id<Plans>, made: Piece, steps: [Step]) {
+  tx.must_change("""
+    update {access.plans()}
+    set held_id = {made.id}, size_mm = {steps[steps.size - 1].size_mm},
+      minutes = {steps.sum(step => step.material.minutes)}
+    where id = {id}
+    """)
+}
+
+// ## Substitutes
+
+// Changes the first of the steps that are `left` to another material, and resizes them all. It
+// fails if the plan couldn't carry on from that.
+fn revise(edit tx: Tx, plan: Plan, held: Piece, edit left: [Step], used_id: Id<Materials>) {
+  used = materials.named(edit tx, used_id)
   remainder = Remainder {
     held_size: held.size_mm,
-    next: step.material,
-    later: left[1..].map(each => each.material),
+    next: left[0].material,
+    later: left[1..].map(step => step.material),
     target: plan.target_mm,
     tolerance: plan.tolerance_percent,
   }
 
   in_force = clashes.in_force(edit tx)
-  revised = substitute.vet(remainder, used, in_force) catch why { fail refusal(why) }
-  made = pieces.take_from(edit tx, held, used, name)
-  tx.must_change("""
-    update {access.steps()}
-    set made_id = {made.id}, material_id = {used.id}, size_mm = {made.size_mm},
-      planned_material_id = {step.material.id}
-    where plan_id = {plan.id} and number = {step.number}
-    """)
+  revised = substitute.vet(remainder, used, in_force) catch objection { fail refusal(objection) }
+  left[0].planned_material_id = left[0].material.id
+  left[0].material = used
+  for at, step in revised { left[at].size_mm = step.size }
+}
 
-  later_sizes = revised[1..].map(each => each.size)
+fn save_sizes_after(edit tx: Tx, id: Id<Plans>, number: Int, steps: [Step]) {
+  by_number = steps.map(step => step.size_mm)
   tx.must_change("""
-    update {access.steps()} set size_mm = ({later_sizes}::numeric[])[number - {step.number}]
-    where plan_id = {plan.id} and number > {step.number}
-    """)
-  tx.must_change("""
-    update {access.plans()}
-    set held_id = {made.id}, size_mm = {revised[revised.size - 1].size},
-      minutes = {plan.minutes - step.material.minutes + used.minutes}
-    where id = {plan.id}
+    update {access.steps()} set size_mm = ({by_number}::numeric[])[number]
+    where plan_id = {id} and number > {number}
     """)
 }
 
-fn refusal(why: Objection) -> error.Error {
-  match why {
+fn refusal(objection: Objection) -> error.Error {
+  match objection {
     :wrong_kind => error.with_field(
       error.bad_request("that's the wrong kind of material for this step"),
       "material_id",
