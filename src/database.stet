@@ -249,6 +249,9 @@ pub Migrations is db.Schema {
         end
         """,
     ),
+
+    // This is dropped below. `plan_changes_only_with_its_steps` took its place, and
+    // `steps_come_before_approval` now stops a step being added to an approved plan.
     db_rules.on_update(
       "plan_terms_are_final",
       "plan",
@@ -259,6 +262,10 @@ pub Migrations is db.Schema {
             old.size_mm, old.minutes, old.proposed_by)
         """,
     ),
+
+    // This is dropped below. `step_changes_only_by_a_substitute` took its place, along with
+    // `changed_step_follows_in_size`, `substitute_changes_the_totals` and
+    // `substitute_leaves_no_clashing_step`.
     db_rules.on_update(
       "step_terms_are_final",
       "plan_step",
@@ -267,6 +274,7 @@ pub Migrations is db.Schema {
           = (old.plan_id, old.number, old.material_id, old.size_mm)
         """,
     ),
+
     db_rules.on_delete("steps_are_kept", "plan_step", "false"),
 
     // A plan is proposed, then approved by a supervisor, and then carried out step by step.
@@ -275,6 +283,9 @@ pub Migrations is db.Schema {
       "plan",
       "new.status = 'proposed' and new.approved_by is null and new.approved_at is null",
     ),
+
+    // This is dropped below. `status_only_moves_forward` took its place, and also lets a proposal
+    // be superseded.
     db_rules.on_update(
       "status_moves_forward",
       "plan",
@@ -284,6 +295,7 @@ pub Migrations is db.Schema {
           or (old.status = 'approved' and new.status in ('completed', 'canceled', 'broken'))
         """,
     ),
+
     db_rules.on_update(
       "only_a_supervisor_approves",
       "plan",
