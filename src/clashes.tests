@@ -1,13 +1,11 @@
-import json
 import keys
 import tasks
 import server/scenarios { Reply, anonymous, set_peer, wait }
 import ./studio {
-  admin, ask, carry_out, do_step, cast, clash, decide, status_of, hire, is_conflict, lift, mark,
-  mold, sculpt, set_in_stock, set_uses, stock, try_to_clash, try_to_take, rework, with_server,
+  PlanView, StepView, a_step, admin, ask, carry_out, cast, clash, decide, do_step, hire,
+  is_conflict, lift, mark, mold, rework, sculpt, set_in_stock, set_uses, status_of, stock,
+  try_to_clash, try_to_take, view, with_server,
 }
-
-import ./workshop/sizes { Length }
 
 with scenarios
 with Keys, keys.KeyChecks = studio.test_keys()
@@ -131,34 +129,28 @@ test "clashes are listed a hundred at a time" {
 
 // ## Searching
 
-data Offer { source: Int, way: List<Int>, minutes: Int, size: Length }
-
-fn offer(plan: Reply) -> Offer {
-  Offer {
-    source: plan.int_at("source_id"),
-    way: List.filled_by(plan.int_at("steps.size"), at => plan.int_at("steps.{at}.material.id")),
-    minutes: plan.int_at("minutes"),
-    size: json.decode<Length>(plan.json_at("size_mm")),
-  }
+// A plan for the mask, which was 276.221 mm.
+fn remake(source: Int, minutes: Int, steps: [StepView]) -> PlanView {
+  PlanView { source, target: 276.221, minutes, steps }
 }
 
-fn by_alginate(source: Int) -> Offer {
-  Offer { source, way: [alginate, foam], minutes: 390, size: 272.092 }
+fn by_alginate(master: Int) -> PlanView {
+  remake(master, 390, [a_step(alginate, 295.752), a_step(foam, 272.092)])
 }
 
-fn by_ultracal(source: Int) -> Offer {
-  Offer { source, way: [ultracal, foam], minutes: 1_080, size: 275.06 }
+fn by_ultracal(master: Int) -> PlanView {
+  remake(master, 1_080, [a_step(ultracal, 298.978), a_step(foam, 275.06)])
 }
 
 test "once foam can't be cast in alginate, a slower plan is offered and the first is refused" {
   with_server(() => {
     family = mask_and_master()
     first = ask(family.mask, 2)
-    expect offer(first) == by_alginate(family.master)
+    expect view(first) == by_alginate(family.master)
 
     recorded = try_to_clash(foam, from: alginate, reason: "can't be baked")
     expect recorded.json_at("broken_plan_ids") == "[]"
-    expect offer(ask(family.mask, 2)) == by_ultracal(family.master)
+    expect view(ask(family.mask, 2)) == by_ultracal(family.master)
 
     id = first.int_at("id")
     refused = decide(id, "approve")
@@ -175,11 +167,11 @@ test "a clash goes one way, and one with every material covers those that are ad
   with_server(() => {
     family = mask_and_master()
     _ = clash(alginate, from: foam)
-    expect offer(ask(family.mask, 2)) == by_alginate(family.master)
+    expect view(ask(family.mask, 2)) == by_alginate(family.master)
 
     _ = mark(family.master, "lost")
-    expect offer(ask(family.mask, 10))
-      == Offer { source: family.spare, way: [ultracal, foam], minutes: 1_080, size: 254.327 }
+    expect view(ask(family.mask, 10))
+      == remake(family.spare, 1_080, [a_step(ultracal, 276.442), a_step(foam, 254.327)])
 
     _ = clash(ultracal, from: foam)
     expect is_conflict(ask(family.mask, 10), "no_plan")
@@ -190,8 +182,8 @@ test "a clash goes one way, and one with every material covers those that are ad
     expect is_conflict(ask(family.mask, 10), "no_plan")
 
     _ = lift(blanket)
-    expect offer(ask(family.mask, 10))
-      == Offer { source: family.spare, way: [silicone, foam], minutes: 1_320, size: 253.869 }
+    expect view(ask(family.mask, 10))
+      == remake(family.spare, 1_320, [a_step(silicone, 275.945), a_step(foam, 253.869)])
   })
 }
 
@@ -200,15 +192,14 @@ test "a material clashes when it's out of stock, but never stops a piece being r
     family = mask_and_master()
     set_in_stock(resin, false)
     _ = clash(alginate, from: resin)
-    expect offer(ask(family.mask, 2)) == by_ultracal(family.master)
+    expect view(ask(family.mask, 2)) == by_ultracal(family.master)
 
     by_hand = try_to_take(family.master, "molds", alginate)
     expect by_hand.status() == 201 and by_hand.json_at("size_mm") == "295.752"
-    expect offer(ask(family.mask, 2))
-      == Offer { source: by_hand.int_at("id"), way: [foam], minutes: 360, size: 272.092 }
+    expect view(ask(family.mask, 2)) == remake(by_hand.int_at("id"), 360, [a_step(foam, 272.092)])
 
     _ = clash(foam, from: alginate)
-    expect offer(ask(family.mask, 2)) == by_ultracal(family.master)
+    expect view(ask(family.mask, 2)) == by_ultracal(family.master)
     expect try_to_take(by_hand.int_at("id"), "casts", foam).status() == 201
   })
 }
@@ -218,10 +209,11 @@ test "if the nearest master clashes, the same steps start from another" {
     family = mask_and_master()
     _ = set_uses(family.mold, 1)
     nearer = cast(family.mold, plaster)
-    expect offer(ask(family.mask, 2)) == Offer { ..by_alginate(nearer), size: 273.868 }
+    expect view(ask(family.mask, 2))
+      == remake(nearer, 390, [a_step(alginate, 297.683), a_step(foam, 273.868)])
 
     _ = clash(alginate, from: plaster)
-    expect offer(ask(family.mask, 2)) == by_alginate(family.master)
+    expect view(ask(family.mask, 2)) == by_alginate(family.master)
   })
 }
 
@@ -248,8 +240,13 @@ test "a plan goes the long way round, and only a clash with a step that's left b
     _ = clash(foam, from: alginate)
     _ = clash(ultracal, from: resin)
     plan = ask(family.mask, 2)
-    way: List<Int> = [alginate, plaster, ultracal, foam]
-    expect offer(plan) == Offer { source: family.master, way, minutes: 1_200, size: 272.718 }
+    steps: List<StepView> = [
+      a_step(alginate, 295.752),
+      a_step(plaster, 296.196),
+      a_step(ultracal, 296.433),
+      a_step(foam, 272.718),
+    ]
+    expect view(plan) == remake(family.master, 1_200, steps)
 
     id = plan.int_at("id")
     _ = decide(id, "approve")
@@ -264,8 +261,7 @@ test "a plan goes the long way round, and only a clash with a step that's left b
 
     _ = lift(recorded.int_at("id"))
     expect status_of(id) == "broken" and is_conflict(do_step(id, 2), "wrong_status")
-    expect offer(ask(family.mask, 2))
-      == Offer { source: new_mold, way: [plaster, ultracal, foam], minutes: 1_170, size: 272.718 }
+    expect view(ask(family.mask, 2)) == remake(new_mold, 1_170, steps[1..])
   })
 }
 

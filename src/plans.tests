@@ -1,10 +1,10 @@
 import json
 import keys
-import server/scenarios { Reply }
+import server/scenarios
 import ./workshop/sizes { Length, Percent }
 import ./studio {
-  admin, ask, cast, clash, is_conflict, mark, mold, readme_example, rework, sculpt, set_uses, stock,
-  torn_mask, with_server,
+  PlanView, a_step, admin, ask, cast, clash, is_conflict, length_at, mark, mold, readme_example,
+  rework, sculpt, set_uses, stock, torn_mask, view, with_server,
 }
 
 with scenarios
@@ -187,28 +187,30 @@ fn Shelf.family(self, size: Length, names: [Str]) -> List<Int> {
   family
 }
 
-fn Shelf.describe(self, plan: Reply) -> Text {
-  if plan.status() != 201 { return plan.text_at("code") }
-  names = List.filled_by(plan.int_at("steps.size"), at => {
-    id = plan.int_at("steps.{at}.material.id")
-    @ids.keys().first_where(name => @ids[name] == id) else panic("it's on the shelf")
-  })
+data Torn { id: Int, size: Length, sculpture: Int }
 
-  "{names.join(" ")}: {plan.int_at("minutes")} minutes, {plan.json_at("size_mm")} mm"
+fn tear(id: Int, sculpture: Int) -> Torn {
+  Torn { id, size: length_at(mark(id, "damaged"), "size_mm"), sculpture }
 }
 
 // Returns a damaged cast, whose only surviving relative is its sculpture.
-fn Shelf.shrunken_cast(self, sculpture_size: Length) -> Int {
+fn Shelf.shrunken_cast(self, sculpture_size: Length) -> Torn {
   family = @family(sculpture_size, ["M1", "C1", "M2", "C2"])
   for id in family[1..4] { _ = mark(id, "lost") }
-  mark(family[4], "damaged").int_at("id")
+  tear(family[4], sculpture: family[0])
 }
 
 // Returns a damaged cast. Its sculpture survives, and so does a cast that was enlarged from it.
-fn Shelf.enlarged_cast(self, sculpture_size: Length) -> Int {
+fn Shelf.enlarged_cast(self, sculpture_size: Length) -> Torn {
   family = @family(sculpture_size, ["M1", "C1", "M1", "C1"])
   for id in [family[1], family[3]] { _ = mark(id, "lost") }
-  mark(family[2], "damaged").int_at("id")
+  tear(family[2], sculpture: family[0])
+}
+
+// A plan from the sculpture. Each step is given by its material's name and its size.
+fn Shelf.remake(self, torn: Torn, minutes: Int, way: [(Str, Length)]) -> PlanView {
+  steps = way.map(((name, size)) => a_step(@ids[name], size))
+  PlanView { source: torn.sculpture, target: torn.size, minutes, steps }
 }
 
 const tolerances: [Percent] = [0.1, 0.25, 0.5, 1, 2]
@@ -218,8 +220,11 @@ test "a cast is remade in four steps, by way of a slow material that shrinks" {
   with_server(() => {
     shelf = shelf_with_a_slow_cast()
     torn = shelf.shrunken_cast(300)
+    quickest =
+      shelf.remake(torn, 10_153, [("M3", 299.97), ("C1", 254.975), ("M3", 254.95), ("C2", 254.95)])
     for tolerance in tolerances[..4] {
-      expect shelf.describe(ask(torn, tolerance)) == "M3 C1 M3 C2: 10153 minutes, 254.950 mm"
+      plan = ask(torn.id, tolerance)
+      expect plan.status() == 201 and view(plan) == quickest
     }
   })
 }
@@ -230,7 +235,14 @@ test "a larger cast is remade in four steps, round a clash with the slow materia
     shelf = shelf_with_a_slow_cast()
     torn = shelf.shrunken_cast(900)
     _ = clash(shelf.ids["C1"], from: shelf.ids["M3"])
-    expect shelf.describe(ask(torn, 0.1)) == "M1 C1 M3 C2: 10184 minutes, 764.695 mm"
+    quickest = shelf.remake(torn, 10_184, [
+      ("M1", 899.73),
+      ("C1", 764.771),
+      ("M3", 764.695),
+      ("C2", 764.695),
+    ])
+    plan = ask(torn.id, 0.1)
+    expect plan.status() == 201 and view(plan) == quickest
   })
 }
 
@@ -239,9 +251,13 @@ test "a cast is remade in its own two steps though a larger relative survives" {
   with_server(() => {
     shelf = shelf_with_a_slow_mold()
     (small, large) = (shelf.enlarged_cast(300), shelf.enlarged_cast(900))
+    expect small.size == 471 and large.size == 1_413
     for tolerance in tolerances {
-      expect shelf.describe(ask(small, tolerance)) == "M1 C1: 10219 minutes, 471.000 mm"
-      expect shelf.describe(ask(large, tolerance)) == "M1 C1: 10219 minutes, 1413.000 mm"
+      for torn in [small, large] {
+        plan = ask(torn.id, tolerance)
+        expect plan.status() == 201
+        expect view(plan) == shelf.remake(torn, 10_219, [("M1", torn.size), ("C1", torn.size)])
+      }
     }
   })
 }
@@ -249,7 +265,7 @@ test "a cast is remade in its own two steps though a larger relative survives" {
 test "a long plan in quick materials is offered where it beats the slow one" {
   set_time_limit(120s)
   with_server(() => {
-    plan = ask(shelf_with_a_slow_mold().enlarged_cast(300), 5)
+    plan = ask(shelf_with_a_slow_mold().enlarged_cast(300).id, 5)
     expect plan.int_at("steps.size") == 62 and plan.int_at("minutes") == 6_989
   })
 }

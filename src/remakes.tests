@@ -6,8 +6,8 @@ import tasks
 import server/scenarios { Reply, set_peer, wait }
 import ./workshop/sizes { Length }
 import ./studio {
-  admin, ask, carry_out, cast, decide, do_step, is_conflict, mark, mold, sculpt, set_uses,
-  status_of, stock, torn_mask, with_server,
+  PlanView, a_step, admin, ask, carry_out, cast, decide, do_step, is_conflict, length_at, mark,
+  mold, sculpt, set_uses, status_of, stock, torn_mask, view, with_server,
 }
 
 with scenarios
@@ -29,17 +29,12 @@ fn two_casts() -> Pair {
 
 // ## The wanted size
 
-fn length_at(reply: Reply, path: Str) -> Length { json.decode<Length>(reply.json_at(path)) }
+fn Pair.by_one_cast(self, source: Int, target: Length, size: Length) -> PlanView {
+  PlanView { source, target, minutes: 60, steps: [a_step(@resin, size)] }
+}
 
-data Offer { steps: Int, source: Int, target: Length, size: Length }
-
-fn offer(plan: Reply) -> Offer {
-  Offer {
-    steps: plan.int_at("steps.size"),
-    source: plan.int_at("source_id"),
-    target: length_at(plan, "target_mm"),
-    size: length_at(plan, "size_mm"),
-  }
+fn Pair.by_one_mold(self, source: Int, target: Length, size: Length) -> PlanView {
+  PlanView { source, target, minutes: 600, steps: [a_step(@plaster, size)] }
 }
 
 fn ask_for_size(id: Int, tolerance: Int, size: Length) -> Reply {
@@ -56,28 +51,33 @@ test "a remake of a remake is measured against the first piece" {
     _ = mark(c, "damaged")
     expect is_conflict(ask(c, 3), "no_plan")
     second = ask(c, 4)
-    expect offer(second) == Offer { steps: 2, source: d, target: 294, size: 282.358 }
+    expect view(second) == PlanView {
+      source: d,
+      target: 294,
+      minutes: 660,
+      steps: [a_step(shop.plaster, 288.12), a_step(shop.resin, 282.358)],
+    }
 
     [n, e] = carry_out(second) else panic("it takes a mold and a cast")
     _ = mark(e, "damaged")
-    expect offer(ask(e, 4)) == Offer { steps: 1, source: n, target: 294, size: 282.358 }
-    expect offer(ask_for_size(e, 0, 282.358))
-      == Offer { steps: 1, source: n, target: 282.358, size: 282.358 }
+    expect view(ask(e, 4)) == shop.by_one_cast(n, target: 294, size: 282.358)
+    expect view(ask_for_size(e, 0, 282.358)) == shop.by_one_cast(n, target: 282.358, size: 282.358)
 
     // N was only made on the way, and D was recorded by hand.
     _ = mark(n, "damaged")
-    expect offer(ask(n, 0)) == Offer { steps: 1, source: d, target: 288.12, size: 288.12 }
+    expect view(ask(n, 0)) == shop.by_one_mold(d, target: 288.12, size: 288.12)
     _ = set_uses(m, 1)
     _ = mark(d, "damaged")
-    expect offer(ask(d, 0)) == Offer { steps: 1, source: m, target: 288.12, size: 288.12 }
+    expect view(ask(d, 0)) == shop.by_one_cast(m, target: 288.12, size: 288.12)
   })
 }
 
 test "a size that was named is wanted of later remakes too" {
   with_server(() => {
-    [m, c] = carry_out(ask_for_size(two_casts().a, 1, 290)) else panic("it takes a mold and a cast")
+    shop = two_casts()
+    [m, c] = carry_out(ask_for_size(shop.a, 1, 290)) else panic("it takes a mold and a cast")
     expect length_at(mark(c, "damaged"), "size_mm") == 288.12
-    expect offer(ask(c, 1)) == Offer { steps: 1, source: m, target: 290, size: 288.12 }
+    expect view(ask(c, 1)) == shop.by_one_cast(m, target: 290, size: 288.12)
   })
 }
 
@@ -87,7 +87,7 @@ test "a mold's remake is measured against the first mold" {
     [m] = carry_out(ask(shop.mold, 2)) else panic("it takes just a mold")
     expect length_at(mark(m, "damaged"), "size_mm") == 294
     expect is_conflict(ask(m, 1), "no_plan")
-    expect offer(ask(m, 2)) == Offer { steps: 1, source: shop.b, target: 300, size: 294 }
+    expect view(ask(m, 2)) == shop.by_one_mold(shop.b, target: 300, size: 294)
   })
 }
 
@@ -98,7 +98,7 @@ test "the last piece that an unfinished plan made isn't a replacement" {
     _ = decide(id, "approve")
     m = do_step(id, 1).int_at("held_id")
     _ = mark(m, "damaged")
-    expect offer(ask(m, 0)) == Offer { steps: 1, source: shop.b, target: 294, size: 294 }
+    expect view(ask(m, 0)) == shop.by_one_mold(shop.b, target: 294, size: 294)
   })
 }
 
@@ -167,7 +167,7 @@ test "a proposal that was waiting when its piece was remade is never approved" {
 
     // It can still be remade again on purpose.
     again = ask(shop.a, 3)
-    expect offer(again) == Offer { steps: 1, source: new_mold, target: 294, size: 288.12 }
+    expect view(again) == shop.by_one_cast(new_mold, target: 294, size: 288.12)
     _ = carry_out(again)
     expect status_of(again.int_at("id")) == "completed"
   })

@@ -124,6 +124,44 @@ pub fn carry_out(proposal: Reply) -> List<Int> {
 
 pub fn status_of(plan_id: Int) -> Text { admin().get("/plans/{plan_id}").text_at("status") }
 
+// ## Reading a reply
+
+pub fn length_at(reply: Reply, path: Str) -> Length { json.decode<Length>(reply.json_at(path)) }
+
+pub data StepView { material: Int, size: Length, planned: Int? }
+
+pub data PlanView {
+  status: Text = "proposed",
+  source: Int,
+  target: Length,
+  minutes: Int,
+  steps: List<StepView>,
+}
+
+pub fn a_step(material: Int, size: Length, planned: Int? = none) -> StepView {
+  StepView { material, size, planned }
+}
+
+// A view has no size of its own, since this checks that the plan's is its last step's.
+pub fn view(plan: Reply) -> PlanView {
+  body = json.parse(plan.body)
+  steps = List.filled_by(plan.int_at("steps.size"), at => StepView {
+    material: plan.int_at("steps.{at}.material.id"),
+    size: length_at(plan, "steps.{at}.size_mm"),
+    planned: body.at("steps").item(at).at("planned_material_id").opt_int(),
+  })
+
+  expect length_at(plan, "size_mm") == steps.last()?.size
+  expect not plan.contains("null")
+  PlanView {
+    status: plan.text_at("status"),
+    source: plan.int_at("source_id"),
+    target: length_at(plan, "target_mm"),
+    minutes: plan.int_at("minutes"),
+    steps,
+  }
+}
+
 // ## The story in SPEC.md
 
 pub data Shop { plaster: Int, foam: Int, sculpture: Int, mold: Int, mask: Int }

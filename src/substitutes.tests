@@ -1,13 +1,13 @@
 // Steps that are recorded in another material than the plan's.
-import json
 import keys
 import tasks
 import server/scenarios { Reply, TestClient, set_peer, wait }
 import ./model { saved_lines }
 import ./workshop/sizes { Length, Percent }
 import ./studio {
-  admin, ask, cast, clash, decide, do_step_in, hire, is_conflict, lift, mark, mold, readme_example,
-  sculpt, set_in_stock, set_uses, stock, try_to_clash, with_server,
+  PlanView, StepView, a_step, admin, ask, cast, clash, decide, do_step_in, hire, is_conflict,
+  length_at, lift, mark, mold, readme_example, sculpt, set_in_stock, set_uses, stock, try_to_clash,
+  view, with_server,
 }
 
 with scenarios
@@ -47,45 +47,21 @@ fn approved_plan(family: Family, tolerance: Percent) -> Int {
   id
 }
 
-fn length_at(reply: Reply, path: Str) -> Length { json.decode<Length>(reply.json_at(path)) }
-
-data Row { material: Int, size: Length, planned: Int? = none }
-data Shown { status: Text = "approved", minutes: Int, size: Length, steps: List<Row> }
-
-fn shown(plan: Reply) -> Shown {
-  expect length_at(plan, "target_mm") == 276.221 and not plan.contains("null")
-  body = json.parse(plan.body)
-  Shown {
-    status: plan.text_at("status"),
-    minutes: plan.int_at("minutes"),
-    size: length_at(plan, "size_mm"),
-    steps: List.filled_by(plan.int_at("steps.size"), at => Row {
-      material: plan.int_at("steps.{at}.material.id"),
-      size: length_at(plan, "steps.{at}.size_mm"),
-      planned: body.at("steps").item(at).at("planned_material_id").opt_int(),
-    }),
-  }
-}
-
 fn made_by(plan: Reply, number: Int) -> Reply {
   admin().get("/pieces/{plan.int_at("steps.{number - 1}.made_id")}")
 }
 
-fn as_planned() -> Shown {
-  steps: List<Row> = [
-    Row { material: ultracal, size: 298.978 },
-    Row { material: foam, size: 275.06 },
-  ]
-  Shown { minutes: 1_080, size: 275.06, steps }
+// An approved plan to remake the mask from the master.
+fn Family.plan(self, minutes: Int, steps: [StepView]) -> PlanView {
+  PlanView { status: "approved", source: @master, target: 276.221, minutes, steps }
 }
 
-fn with_epoxy() -> Shown {
-  steps: List<Row> = [
-    Row { material: epoxy, size: 298.679, planned: ultracal },
-    Row { material: foam, size: 274.785 },
-  ]
+fn Family.as_planned(self) -> PlanView {
+  @plan(1_080, [a_step(ultracal, 298.978), a_step(foam, 275.06)])
+}
 
-  Shown { minutes: 1_860, size: 274.785, steps }
+fn Family.with_epoxy(self) -> PlanView {
+  @plan(1_860, [a_step(epoxy, 298.679, planned: ultracal), a_step(foam, 274.785)])
 }
 
 test "a step is recorded in a substitute, and the plan carries on to its own material" {
@@ -94,7 +70,7 @@ test "a step is recorded in a substitute, and the plan carries on to its own mat
     id = approved_plan(family, 1)
     set_in_stock(ultracal, false)
     first = do_step_in(family.ann, id, 1, epoxy)
-    expect first.status() == 200 and shown(first) == with_epoxy()
+    expect first.status() == 200 and view(first) == family.with_epoxy()
     expect admin().get("/plans/{id}").body == first.body
 
     new_mold = made_by(first, 1)
@@ -107,7 +83,8 @@ test "a step is recorded in a substitute, and the plan carries on to its own mat
     expect saved_lines() == before
 
     last = do_step_in(family.ann, id, 2, foam)
-    expect last.status() == 200 and shown(last) == Shown { ..with_epoxy(), status: "completed" }
+    expect last.status() == 200
+      and view(last) == PlanView { ..family.with_epoxy(), status: "completed" }
     expect made_by(last, 1).int_at("uses_left") == 99
 
     new_mask = made_by(last, 2).int_at("id")
@@ -121,29 +98,28 @@ test "a plan takes substitutes at more than one step" {
   with_server(() => {
     family = mask_and_master()
     id = approved_plan(family, 0.25)
-    var expected = shown(family.ann.post("/plans/{id}/steps/1", `{"name":"Mold"}`))
-    expect expected.steps.map(step => step.material) == [ultracal, plaster, ultracal, foam]
-    expect expected.minutes == 1_890 and expected.size == 275.693
+    var steps: List<StepView> = [
+      a_step(ultracal, 298.978),
+      a_step(plaster, 299.426),
+      a_step(ultracal, 299.666),
+      a_step(foam, 275.693),
+    ]
+
+    expect view(family.ann.post("/plans/{id}/steps/1", `{"name":"Mold"}`))
+      == family.plan(1_890, steps)
 
     second = do_step_in(family.ann, id, 2, stone)
-    expected = Shown {
-      minutes: 1_920,
-      size: 275.831,
-      steps: [
-        Row { material: ultracal, size: 298.978 },
-        Row { material: stone, size: 299.576, planned: plaster },
-        Row { material: ultracal, size: 299.816 },
-        Row { material: foam, size: 275.831 },
-      ],
-    }
-
-    expect shown(second) == expected and made_by(second, 1).int_at("uses_left") == 11
+    steps[1] = a_step(stone, 299.576, planned: plaster)
+    steps[2].size = 299.816
+    steps[3].size = 275.831
+    expect view(second) == family.plan(1_920, steps)
+    expect made_by(second, 1).int_at("uses_left") == 11
 
     expect length_at(made_by(do_step_in(family.ann, id, 3, epoxy), 3), "size_mm") == 299.516
-    expected.steps[2] = Row { material: epoxy, size: 299.516, planned: ultracal }
-    expected.steps[3].size = 275.555
-    expect shown(family.ann.post("/plans/{id}/steps/4", `{"name":"Mask"}`))
-      == Shown { ..expected, status: "completed", minutes: 2_700, size: 275.555 }
+    steps[2] = a_step(epoxy, 299.516, planned: ultracal)
+    steps[3].size = 275.555
+    expect view(family.ann.post("/plans/{id}/steps/4", `{"name":"Mask"}`))
+      == PlanView { ..family.plan(2_700, steps), status: "completed" }
   })
 }
 
@@ -162,7 +138,7 @@ test "an unknown material or one of the wrong kind is refused, and a null is the
     expect admin().get("/pieces/{family.master}").int_at("reservations") == 1
 
     first = do_step_in(family.ann, id, 1, none)
-    expect shown(first) == as_planned()
+    expect view(first) == family.as_planned()
     expect made_by(first, 1).int_at("material_id") == ultracal
     expect length_at(made_by(first, 1), "size_mm") == 298.978
 
@@ -184,7 +160,7 @@ test "a substitute needs an approved plan, but no stock" {
     // Nor does the later step's stock matter, or that the mask has been patched.
     set_in_stock(foam, false)
     _ = mark(family.mask, "intact")
-    expect shown(do_step_in(family.ann, id, 1, epoxy)) == with_epoxy()
+    expect view(do_step_in(family.ann, id, 1, epoxy)) == family.with_epoxy()
   })
 }
 
@@ -224,7 +200,8 @@ test "a substitute that would take the plan outside its tolerance is refused" {
     expect (saved_lines(), admin().get("/plans/{id}").body) == before
     fits: List<(Percent, Length)> = [(0.502, 273.46), (-1.507, 278.982)]
     (shrinkage, size) = each(fits)
-    expect shown(do_step_in(family.ann, id, 1, stock("mold", shrinkage))).size == size
+    plan = view(do_step_in(family.ann, id, 1, stock("mold", shrinkage)))
+    expect plan.target == 276.221 and plan.steps.last()?.size == size
   })
 }
 
@@ -233,7 +210,8 @@ test "substitutes that would each fit can't add up to a miss" {
     family = mask_and_master()
     id = approved_plan(family, 0.25)
     silicone = stock("mold", -0.04)
-    expect shown(do_step_in(family.ann, id, 1, silicone)).size == 275.581
+    plan = view(do_step_in(family.ann, id, 1, silicone))
+    expect plan.target == 276.221 and plan.steps.last()?.size == 275.581
     _ = do_step_in(family.ann, id, 2, plaster)
     expect is_conflict(do_step_in(family.ann, id, 3, silicone), "wrong_size")
   })
@@ -263,10 +241,10 @@ test "a substitute that the next step clashes with is refused until the clash is
     before = saved_lines()
     refused = do_step_in(family.ann, id, 1, epoxy)
     expect is_conflict(refused, "clash") and refused.text_at("error").contains("it sticks")
-    expect saved_lines() == before and shown(admin().get("/plans/{id}")) == as_planned()
+    expect saved_lines() == before and view(admin().get("/plans/{id}")) == family.as_planned()
 
     _ = lift(met)
-    expect shown(do_step_in(family.ann, id, 1, epoxy)) == with_epoxy()
+    expect view(do_step_in(family.ann, id, 1, epoxy)) == family.with_epoxy()
   })
 }
 
@@ -295,7 +273,7 @@ test "a clash with the piece that a substitute was taken from doesn't refuse it"
     family = mask_and_master()
     id = approved_plan(family, 1)
     _ = clash(epoxy, from: resin)
-    expect shown(do_step_in(family.ann, id, 1, epoxy)) == with_epoxy()
+    expect view(do_step_in(family.ann, id, 1, epoxy)) == family.with_epoxy()
   })
 }
 
@@ -306,7 +284,7 @@ test "a later clash goes by the material that was used, and not the one that was
     _ = do_step_in(family.ann, id, 1, epoxy)
     expect try_to_clash(foam, from: ultracal).json_at("broken_plan_ids") == "[]"
     expect try_to_clash(foam, from: epoxy).json_at("broken_plan_ids") == "[{id}]"
-    expect shown(admin().get("/plans/{id}")) == Shown { ..with_epoxy(), status: "broken" }
+    expect view(admin().get("/plans/{id}")) == PlanView { ..family.with_epoxy(), status: "broken" }
   })
 }
 
@@ -325,13 +303,13 @@ test "a clash and a substitute that arrive together never leave a clashing step 
         if at == 0 { do_step_in(family.ann, id, 1, epoxy) } else { try_to_clash(foam, from: epoxy) }
       })
 
-      plan = shown(admin().get("/plans/{id}"))
+      plan = view(admin().get("/plans/{id}"))
       if replies[0].status() == 200 {
-        expect plan == Shown { ..with_epoxy(), status: "broken" }
+        expect plan == PlanView { ..family.with_epoxy(), status: "broken" }
         expect replies[1].json_at("broken_plan_ids") == "[{id}]"
         _ = mark(made_by(replies[0], 1).int_at("id"), "lost")
       } else {
-        expect is_conflict(replies[0], "clash") and plan == as_planned()
+        expect is_conflict(replies[0], "clash") and plan == family.as_planned()
         _ = decide(id, "cancel")
       }
 
@@ -351,8 +329,8 @@ test "a step that two technicians record at once in different materials shows th
     replies = tasks.map_index(2, at => do_step_in(family.ann, id, 1, materials[at]))
     won = replies.find_where(reply => reply.status() == 200) else panic("one is recorded")
     expect is_conflict(replies[1 - won], "out_of_order")
-    expect shown(admin().get("/plans/{id}"))
-      == if materials[won] == epoxy { with_epoxy() } else { as_planned() }
+    expect view(admin().get("/plans/{id}"))
+      == if materials[won] == epoxy { family.with_epoxy() } else { family.as_planned() }
     expect admin().get("/pieces?kind=mold").int_at("items.size") == 2
   })
 }
@@ -368,7 +346,7 @@ test "whatever fails, a substitute is recorded whole or not at all" {
       1m,
       () => do_step_in(family.ann, id, 1, epoxy).end is :status(200 | 409),
     )
-    expect shown(admin().get("/plans/{id}")) == with_epoxy()
+    expect view(admin().get("/plans/{id}")) == family.with_epoxy()
     expect admin().get("/pieces?kind=mold").int_at("items.size") == 2
   })
 }
