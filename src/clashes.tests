@@ -2,46 +2,36 @@ import keys
 import tasks
 import server/scenarios { Reply, anonymous, set_peer, wait }
 import ./studio {
-  PlanView, StepView, a_step, admin, ask, carry_out, cast, clash, decide, do_step, hire,
-  is_conflict, lift, mark, mold, rework, sculpt, set_in_stock, set_uses, status_of, stock,
+  Family, PlanView, StepView, a_step, admin, ask, carry_out, cast, clash, decide, do_step, hire,
+  is_conflict, lift, mark, mask_and_master, mold, rework, set_in_stock, set_uses, status_of, stock,
   try_to_clash, try_to_take, view, with_server,
 }
 
 with scenarios
 with Keys, keys.KeyChecks = studio.test_keys()
 
-// Each material's id, in the order that `mask_and_master` adds them.
+// Each material's id, in the order that `shop_with_alginate` adds them.
 const ultracal = 1
 const alginate = 2
 const foam = 3
 const resin = 4
 const plaster = 5
 
-data Family { master: Int, mask: Int, spare: Int, mold: Int }
-
-// A foam mask has torn. Its sculpture is lost and its mold is worn out, but a resin master and a
-// foam spare survive.
-fn mask_and_master() -> Family {
+// Alginate is the quickest for a mold. The mask has a master and one spare.
+fn shop_with_alginate() -> Family {
   expect stock("mold", -0.08, minutes: 720, uses: 12) == ultracal
   expect stock("mold", 1, minutes: 30, uses: 1) == alginate
   expect stock("cast", 8, minutes: 360) == foam
   expect stock("cast", 0.5, minutes: 45) == resin
   expect stock("cast", -0.15, minutes: 90) == plaster
-
-  sculpture = sculpt(300)
-  old_mold = mold(sculpture, ultracal)
-  (master, mask, spare) = (cast(old_mold, resin), cast(old_mold, foam), cast(old_mold, foam))
-  _ = mark(sculpture, "lost")
-  _ = set_uses(old_mold, 0)
-  _ = mark(mask, "damaged")
-  Family { master, mask, spare, mold: old_mold }
+  mask_and_master(ultracal, resin, foam, spare_count: 1)
 }
 
 // ## Recording and lifting
 
 test "only a supervisor records or lifts a clash, and everyone can list them" {
   with_server(() => {
-    _ = mask_and_master()
+    _ = shop_with_alginate()
     (ann, sue) = (hire("ann"), hire("sue", "supervisor"))
     body = `{"parent_material_id":2,"material_id":3,"reason":"can't be baked"}`
     expect ann.post("/clashes", body).status() == 403
@@ -70,7 +60,7 @@ test "only a supervisor records or lifts a clash, and everyone can list them" {
 
 test "a clash that makes no sense is refused, and the reply names the field" {
   with_server(() => {
-    _ = mask_and_master()
+    _ = shop_with_alginate()
     for (reply, field) in [
       (try_to_clash(alginate, from: ultracal), "material_id"),
       (try_to_clash(foam, from: resin), "material_id"),
@@ -90,7 +80,7 @@ test "a clash that makes no sense is refused, and the reply names the field" {
 
 test "a clash with every material stands beside particular ones, whatever is in stock" {
   with_server(() => {
-    _ = mask_and_master()
+    _ = shop_with_alginate()
     for id in [foam, alginate] { set_in_stock(id, false) }
     particular = clash(alginate, from: foam)
     blanket = try_to_clash(none, from: foam)
@@ -107,7 +97,7 @@ test "a clash with every material stands beside particular ones, whatever is in 
 
 test "a clash that two supervisors record or lift at once is recorded or lifted once" {
   with_server(() => {
-    _ = mask_and_master()
+    _ = shop_with_alginate()
     material = each(some(foam), none)
     replies = tasks.map_index(2, _ => try_to_clash(material, from: alginate))
     expect replies.map(reply => reply.status()).sorted() == [201, 409]
@@ -119,7 +109,7 @@ test "a clash that two supervisors record or lift at once is recorded or lifted 
 
 test "clashes are listed a hundred at a time" {
   with_server(() => {
-    _ = mask_and_master()
+    _ = shop_with_alginate()
     for _ in 0..101 { _ = lift(clash(foam, from: alginate)) }
     first = admin().get("/clashes")
     expect first.int_at("items.size") == 100
@@ -144,7 +134,7 @@ fn by_ultracal(master: Int) -> PlanView {
 
 test "once foam can't be cast in alginate, a slower plan is offered and the first is refused" {
   with_server(() => {
-    family = mask_and_master()
+    family = shop_with_alginate()
     first = ask(family.mask, 2)
     expect view(first) == by_alginate(family.master)
 
@@ -165,13 +155,13 @@ test "once foam can't be cast in alginate, a slower plan is offered and the firs
 
 test "a clash goes one way, and one with every material covers those that are added later" {
   with_server(() => {
-    family = mask_and_master()
+    family = shop_with_alginate()
     _ = clash(alginate, from: foam)
     expect view(ask(family.mask, 2)) == by_alginate(family.master)
 
     _ = mark(family.master, "lost")
     expect view(ask(family.mask, 10))
-      == remake(family.spare, 1_080, [a_step(ultracal, 276.442), a_step(foam, 254.327)])
+      == remake(family.spares[0], 1_080, [a_step(ultracal, 276.442), a_step(foam, 254.327)])
 
     _ = clash(ultracal, from: foam)
     expect is_conflict(ask(family.mask, 10), "no_plan")
@@ -183,13 +173,13 @@ test "a clash goes one way, and one with every material covers those that are ad
 
     _ = lift(blanket)
     expect view(ask(family.mask, 10))
-      == remake(family.spare, 1_320, [a_step(silicone, 275.945), a_step(foam, 253.869)])
+      == remake(family.spares[0], 1_320, [a_step(silicone, 275.945), a_step(foam, 253.869)])
   })
 }
 
 test "a material clashes when it's out of stock, but never stops a piece being recorded by hand" {
   with_server(() => {
-    family = mask_and_master()
+    family = shop_with_alginate()
     set_in_stock(resin, false)
     _ = clash(alginate, from: resin)
     expect view(ask(family.mask, 2)) == by_ultracal(family.master)
@@ -206,7 +196,7 @@ test "a material clashes when it's out of stock, but never stops a piece being r
 
 test "if the nearest master clashes, the same steps start from another" {
   with_server(() => {
-    family = mask_and_master()
+    family = shop_with_alginate()
     _ = set_uses(family.mold, 1)
     nearer = cast(family.mold, plaster)
     expect view(ask(family.mask, 2))
@@ -219,7 +209,7 @@ test "if the nearest master clashes, the same steps start from another" {
 
 test "nothing clashes with a sculpture that was reworked from a cast" {
   with_server(() => {
-    sculpture = rework(mask_and_master().master).int_at("id")
+    sculpture = rework(shop_with_alginate().master).int_at("id")
     first_mold = mold(sculpture, alginate)
     _ = cast(first_mold, foam)
     id = ask(first_mold, 0).int_at("id")
@@ -236,7 +226,7 @@ test "nothing clashes with a sculpture that was reworked from a cast" {
 
 test "a plan goes the long way round, and only a clash with a step that's left breaks it" {
   with_server(() => {
-    family = mask_and_master()
+    family = shop_with_alginate()
     _ = clash(foam, from: alginate)
     _ = clash(ultracal, from: resin)
     plan = ask(family.mask, 2)
@@ -267,7 +257,7 @@ test "a plan goes the long way round, and only a clash with a step that's left b
 
 test "a proposal with a step that now clashes isn't approved until nothing clashes" {
   with_server(() => {
-    family = mask_and_master()
+    family = shop_with_alginate()
     id = ask(family.mask, 2).int_at("id")
     with_source = try_to_clash(none, from: resin, reason: "too brittle").int_at("id")
     between_steps = try_to_clash(foam, from: alginate, reason: "can't be baked").int_at("id")
@@ -287,7 +277,7 @@ test "a proposal with a step that now clashes isn't approved until nothing clash
 
 test "a refusal has the clash's reason just as it was written" {
   with_server(() => {
-    id = ask(mask_and_master().mask, 2).int_at("id")
+    id = ask(shop_with_alginate().mask, 2).int_at("id")
     for reason in [`"wet" \ {reason} <b>`, "two\nlines", "👺".repeat(200)] {
       met = try_to_clash(foam, from: alginate, reason).int_at("id")
       keyed = admin().with_header("idempotency-key", "approval {met}")
@@ -307,11 +297,11 @@ fn plans_broken_by(material: Int?, from: Int) -> Text {
 
 test "a clash breaks the approved plans with such a step still to do, and no others" {
   with_server(() => {
-    family = mask_and_master()
+    family = shop_with_alginate()
     _ = set_uses(family.mold, 8)
     masks = List.filled_by(4, _ => cast(family.mold, foam))
     for _ in 0..4 { _ = cast(family.mold, resin) }
-    _ = mark(family.spare, "lost")
+    _ = mark(family.spares[0], "lost")
     for mask in masks { _ = mark(mask, "damaged") }
 
     // Each is Alginate and Foam, from a resin master of its own.
@@ -337,7 +327,7 @@ test "a clash breaks the approved plans with such a step still to do, and no oth
 
 test "a clash and an approval that arrive together never leave the plan approved" {
   with_server(() => {
-    family = mask_and_master()
+    family = shop_with_alginate()
     set_peer("sql", :slow(10ms))
 
     var endings = Set<Text>()

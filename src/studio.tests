@@ -187,3 +187,20 @@ pub fn readme_example() -> Shop {
   _ = mark(mask, "damaged")
   Shop { plaster, foam, sculpture, mold: old_mold, mask }
 }
+
+// ## A mask that has to be remade from a master
+
+pub data Family { mold: Int, master: Int, mask: Int, spares: List<Int> }
+
+// A foam mask has torn. Its 300 mm sculpture is lost and its mold is worn out, but a resin master
+// survives, and so do any foam spares.
+pub fn mask_and_master(ultracal: Int, resin: Int, foam: Int, spare_count: Size) -> Family {
+  sculpture = sculpt(300)
+  old_mold = mold(sculpture, ultracal)
+  (master, mask) = (cast(old_mold, resin), cast(old_mold, foam))
+  spares = List.filled_by(spare_count, _ => cast(old_mold, foam))
+  _ = mark(sculpture, "lost")
+  _ = set_uses(old_mold, 0)
+  _ = mark(mask, "damaged")
+  Family { mold: old_mold, master, mask, spares }
+}

@@ -1,19 +1,19 @@
 // Steps that are recorded in another material than the plan's.
 import keys
 import tasks
-import server/scenarios { Reply, TestClient, set_peer, wait }
+import server/scenarios { Reply, set_peer, wait }
 import ./model { saved_lines }
 import ./workshop/sizes { Length, Percent }
 import ./studio {
-  PlanView, StepView, a_step, admin, ask, cast, clash, decide, do_step_in, hire, is_conflict,
-  length_at, lift, mark, mold, readme_example, sculpt, set_in_stock, set_uses, stock, try_to_clash,
-  view, with_server,
+  Family, PlanView, StepView, a_step, admin, ask, clash, decide, do_step_in, hire, is_conflict,
+  length_at, lift, mark, mask_and_master, readme_example, set_in_stock, stock, try_to_clash, view,
+  with_server,
 }
 
 with scenarios
 with Keys, keys.KeyChecks = studio.test_keys()
 
-// Each material's id, in the order that `mask_and_master` adds them.
+// Each material's id, in the order that `shop_with_epoxy` adds them.
 const ultracal = 1
 const epoxy = 2
 const foam = 3
@@ -21,24 +21,16 @@ const resin = 4
 const plaster = 5
 const stone = 6
 
-data Family { master: Int, mask: Int, ann: TestClient }
-
-// A 276.221 mm foam mask has torn, and only a resin master survives. Ann is a technician.
-fn mask_and_master() -> Family {
+// Epoxy and stone are slower than ultracal and plaster, so no plan has them unless they're
+// substituted. The mask was 276.221 mm, and has just a master.
+fn shop_with_epoxy() -> Family {
   expect stock("mold", -0.08, minutes: 720, uses: 12) == ultracal
   expect stock("mold", 0.02, minutes: 1_500, uses: 100) == epoxy
   expect stock("cast", 8, minutes: 360) == foam
   expect stock("cast", 0.5, minutes: 45) == resin
   expect stock("cast", -0.15, minutes: 90) == plaster
   expect stock("cast", -0.2, minutes: 120) == stone
-
-  sculpture = sculpt(300)
-  old_mold = mold(sculpture, ultracal)
-  (master, mask) = (cast(old_mold, resin), cast(old_mold, foam))
-  _ = mark(sculpture, "lost")
-  _ = set_uses(old_mold, 0)
-  _ = mark(mask, "damaged")
-  Family { master, mask, ann: hire("ann") }
+  mask_and_master(ultracal, resin, foam, spare_count: 0)
 }
 
 fn approved_plan(family: Family, tolerance: Percent) -> Int {
@@ -66,10 +58,10 @@ fn Family.with_epoxy(self) -> PlanView {
 
 test "a step is recorded in a substitute, and the plan carries on to its own material" {
   with_server(() => {
-    family = mask_and_master()
+    (family, ann) = (shop_with_epoxy(), hire("ann"))
     id = approved_plan(family, 1)
     set_in_stock(ultracal, false)
-    first = do_step_in(family.ann, id, 1, epoxy)
+    first = do_step_in(ann, id, 1, epoxy)
     expect first.status() == 200 and view(first) == family.with_epoxy()
     expect admin().get("/plans/{id}").body == first.body
 
@@ -79,10 +71,10 @@ test "a step is recorded in a substitute, and the plan carries on to its own mat
     expect admin().get("/pieces/{family.master}").int_at("reservations") == 0
 
     before = saved_lines()
-    expect is_conflict(do_step_in(family.ann, id, 2, resin), "wrong_material")
+    expect is_conflict(do_step_in(ann, id, 2, resin), "wrong_material")
     expect saved_lines() == before
 
-    last = do_step_in(family.ann, id, 2, foam)
+    last = do_step_in(ann, id, 2, foam)
     expect last.status() == 200
       and view(last) == PlanView { ..family.with_epoxy(), status: "completed" }
     expect made_by(last, 1).int_at("uses_left") == 99
@@ -96,7 +88,7 @@ test "a step is recorded in a substitute, and the plan carries on to its own mat
 
 test "a plan takes substitutes at more than one step" {
   with_server(() => {
-    family = mask_and_master()
+    (family, ann) = (shop_with_epoxy(), hire("ann"))
     id = approved_plan(family, 0.25)
     var steps: List<StepView> = [
       a_step(ultracal, 298.978),
@@ -105,45 +97,44 @@ test "a plan takes substitutes at more than one step" {
       a_step(foam, 275.693),
     ]
 
-    expect view(family.ann.post("/plans/{id}/steps/1", `{"name":"Mold"}`))
-      == family.plan(1_890, steps)
+    expect view(ann.post("/plans/{id}/steps/1", `{"name":"Mold"}`)) == family.plan(1_890, steps)
 
-    second = do_step_in(family.ann, id, 2, stone)
+    second = do_step_in(ann, id, 2, stone)
     steps[1] = a_step(stone, 299.576, planned: plaster)
     steps[2].size = 299.816
     steps[3].size = 275.831
     expect view(second) == family.plan(1_920, steps)
     expect made_by(second, 1).int_at("uses_left") == 11
 
-    expect length_at(made_by(do_step_in(family.ann, id, 3, epoxy), 3), "size_mm") == 299.516
+    expect length_at(made_by(do_step_in(ann, id, 3, epoxy), 3), "size_mm") == 299.516
     steps[2] = a_step(epoxy, 299.516, planned: ultracal)
     steps[3].size = 275.555
-    expect view(family.ann.post("/plans/{id}/steps/4", `{"name":"Mask"}`))
+    expect view(ann.post("/plans/{id}/steps/4", `{"name":"Mask"}`))
       == PlanView { ..family.plan(2_700, steps), status: "completed" }
   })
 }
 
 test "an unknown material or one of the wrong kind is refused, and a null is the step's own" {
   with_server(() => {
-    family = mask_and_master()
+    (family, ann) = (shop_with_epoxy(), hire("ann"))
     id = approved_plan(family, 1)
     before = saved_lines()
     for material in [foam, 99, 0, -1] {
-      refused = do_step_in(family.ann, id, 1, material)
+      refused = do_step_in(ann, id, 1, material)
       expect (refused.status(), refused.text_at("field")) == (400, "material_id")
     }
 
-    expect is_conflict(do_step_in(family.ann, id, 2, resin), "out_of_order")
+    expect is_conflict(do_step_in(ann, id, 2, resin), "out_of_order")
     expect saved_lines() == before
     expect admin().get("/pieces/{family.master}").int_at("reservations") == 1
 
-    first = do_step_in(family.ann, id, 1, none)
+    first = do_step_in(ann, id, 1, none)
     expect view(first) == family.as_planned()
     expect made_by(first, 1).int_at("material_id") == ultracal
     expect length_at(made_by(first, 1), "size_mm") == 298.978
 
     for material in [epoxy, 99] {
-      refused = do_step_in(family.ann, id, 2, material)
+      refused = do_step_in(ann, id, 2, material)
       expect (refused.status(), refused.text_at("field")) == (400, "material_id")
     }
   })
@@ -151,16 +142,16 @@ test "an unknown material or one of the wrong kind is refused, and a null is the
 
 test "a substitute needs an approved plan, but no stock" {
   with_server(() => {
-    family = mask_and_master()
+    (family, ann) = (shop_with_epoxy(), hire("ann"))
     set_in_stock(epoxy, false)
     id = ask(family.mask, 1).int_at("id")
-    expect is_conflict(do_step_in(family.ann, id, 1, epoxy), "wrong_status")
+    expect is_conflict(do_step_in(ann, id, 1, epoxy), "wrong_status")
     _ = decide(id, "approve")
 
     // Nor does the later step's stock matter, or that the mask has been patched.
     set_in_stock(foam, false)
     _ = mark(family.mask, "intact")
-    expect view(do_step_in(family.ann, id, 1, epoxy)) == family.with_epoxy()
+    expect view(do_step_in(ann, id, 1, epoxy)) == family.with_epoxy()
   })
 }
 
@@ -187,47 +178,47 @@ test "a plan whose substitute is lost is broken, and keeps what the substitute c
 
 test "a substitute that would take the plan outside its tolerance is refused" {
   with_server(() => {
-    family = mask_and_master()
+    (family, ann) = (shop_with_epoxy(), hire("ann"))
     id = approved_plan(family, 1)
     before = (saved_lines(), admin().get("/plans/{id}").body)
 
     // The mask may be from 273.459 to 278.983 mm.
     misses: List<Percent> = [0.503, 99.999, -1.508, -100]
     for shrinkage in misses {
-      expect is_conflict(do_step_in(family.ann, id, 1, stock("mold", shrinkage)), "wrong_size")
+      expect is_conflict(do_step_in(ann, id, 1, stock("mold", shrinkage)), "wrong_size")
     }
 
     expect (saved_lines(), admin().get("/plans/{id}").body) == before
     fits: List<(Percent, Length)> = [(0.502, 273.46), (-1.507, 278.982)]
     (shrinkage, size) = each(fits)
-    plan = view(do_step_in(family.ann, id, 1, stock("mold", shrinkage)))
+    plan = view(do_step_in(ann, id, 1, stock("mold", shrinkage)))
     expect plan.target == 276.221 and plan.steps.last()?.size == size
   })
 }
 
 test "substitutes that would each fit can't add up to a miss" {
   with_server(() => {
-    family = mask_and_master()
+    (family, ann) = (shop_with_epoxy(), hire("ann"))
     id = approved_plan(family, 0.25)
     silicone = stock("mold", -0.04)
-    plan = view(do_step_in(family.ann, id, 1, silicone))
+    plan = view(do_step_in(ann, id, 1, silicone))
     expect plan.target == 276.221 and plan.steps.last()?.size == 275.581
-    _ = do_step_in(family.ann, id, 2, plaster)
-    expect is_conflict(do_step_in(family.ann, id, 3, silicone), "wrong_size")
+    _ = do_step_in(ann, id, 2, plaster)
+    expect is_conflict(do_step_in(ann, id, 3, silicone), "wrong_size")
   })
 }
 
 test "a remake's substitute is measured against the first size" {
   with_server(() => {
-    family = mask_and_master()
+    (family, ann) = (shop_with_epoxy(), hire("ann"))
     id = approved_plan(family, 1)
-    new_mold = made_by(do_step_in(family.ann, id, 1, epoxy), 1).int_at("id")
-    new_mask = made_by(do_step_in(family.ann, id, 2, foam), 2).int_at("id")
+    new_mold = made_by(do_step_in(ann, id, 1, epoxy), 1).int_at("id")
+    new_mask = made_by(do_step_in(ann, id, 2, foam), 2).int_at("id")
     for piece in [new_mold, new_mask] { _ = mark(piece, "damaged") }
 
     // This gives 273.191 mm, which is within 1% of the new mask but not of the first.
     again = approved_plan(Family { ..copy family, mask: new_mask }, 1)
-    expect is_conflict(do_step_in(family.ann, again, 1, stock("mold", 0.6)), "wrong_size")
+    expect is_conflict(do_step_in(ann, again, 1, stock("mold", 0.6)), "wrong_size")
   })
 }
 
@@ -235,16 +226,16 @@ test "a remake's substitute is measured against the first size" {
 
 test "a substitute that the next step clashes with is refused until the clash is lifted" {
   with_server(() => {
-    family = mask_and_master()
+    (family, ann) = (shop_with_epoxy(), hire("ann"))
     id = approved_plan(family, 1)
     met = try_to_clash(each(some(foam), none), from: epoxy, reason: "it sticks").int_at("id")
     before = saved_lines()
-    refused = do_step_in(family.ann, id, 1, epoxy)
+    refused = do_step_in(ann, id, 1, epoxy)
     expect is_conflict(refused, "clash") and refused.text_at("error").contains("it sticks")
     expect saved_lines() == before and view(admin().get("/plans/{id}")) == family.as_planned()
 
     _ = lift(met)
-    expect view(do_step_in(family.ann, id, 1, epoxy)) == family.with_epoxy()
+    expect view(do_step_in(ann, id, 1, epoxy)) == family.with_epoxy()
   })
 }
 
@@ -270,18 +261,18 @@ test "a clash is reported before a wrong size, and the step's own material is no
 
 test "a clash with the piece that a substitute was taken from doesn't refuse it" {
   with_server(() => {
-    family = mask_and_master()
+    (family, ann) = (shop_with_epoxy(), hire("ann"))
     id = approved_plan(family, 1)
     _ = clash(epoxy, from: resin)
-    expect view(do_step_in(family.ann, id, 1, epoxy)) == family.with_epoxy()
+    expect view(do_step_in(ann, id, 1, epoxy)) == family.with_epoxy()
   })
 }
 
 test "a later clash goes by the material that was used, and not the one that was planned" {
   with_server(() => {
-    family = mask_and_master()
+    (family, ann) = (shop_with_epoxy(), hire("ann"))
     id = approved_plan(family, 1)
-    _ = do_step_in(family.ann, id, 1, epoxy)
+    _ = do_step_in(ann, id, 1, epoxy)
     expect try_to_clash(foam, from: ultracal).json_at("broken_plan_ids") == "[]"
     expect try_to_clash(foam, from: epoxy).json_at("broken_plan_ids") == "[{id}]"
     expect view(admin().get("/plans/{id}")) == PlanView { ..family.with_epoxy(), status: "broken" }
@@ -292,7 +283,7 @@ test "a later clash goes by the material that was used, and not the one that was
 
 test "a clash and a substitute that arrive together never leave a clashing step to do" {
   with_server(() => {
-    family = mask_and_master()
+    (family, ann) = (shop_with_epoxy(), hire("ann"))
     set_peer("sql", :slow(10ms))
 
     var endings = Set<Text>()
@@ -300,7 +291,7 @@ test "a clash and a substitute that arrive together never leave a clashing step 
       id = approved_plan(family, 1)
       replies = tasks.map_index(2, at => {
         wait(if at == 0 { 300ms } else { 300ms + 20ms * lead })
-        if at == 0 { do_step_in(family.ann, id, 1, epoxy) } else { try_to_clash(foam, from: epoxy) }
+        if at == 0 { do_step_in(ann, id, 1, epoxy) } else { try_to_clash(foam, from: epoxy) }
       })
 
       plan = view(admin().get("/plans/{id}"))
@@ -323,10 +314,10 @@ test "a clash and a substitute that arrive together never leave a clashing step 
 
 test "a step that two technicians record at once in different materials shows the winner's" {
   with_server(() => {
-    family = mask_and_master()
+    (family, ann) = (shop_with_epoxy(), hire("ann"))
     id = approved_plan(family, 1)
     materials = each([epoxy, ultracal], [ultracal, epoxy])
-    replies = tasks.map_index(2, at => do_step_in(family.ann, id, 1, materials[at]))
+    replies = tasks.map_index(2, at => do_step_in(ann, id, 1, materials[at]))
     won = replies.find_where(reply => reply.status() == 200) else panic("one is recorded")
     expect is_conflict(replies[1 - won], "out_of_order")
     expect view(admin().get("/plans/{id}"))
@@ -338,14 +329,11 @@ test "a step that two technicians record at once in different materials shows th
 test "whatever fails, a substitute is recorded whole or not at all" {
   set_time_limit(5m)
   with_server(() => {
-    family = mask_and_master()
+    (family, ann) = (shop_with_epoxy(), hire("ann"))
     id = approved_plan(family, 1)
-    _ = simulate(() => do_step_in(family.ann, id, 1, epoxy))
+    _ = simulate(() => do_step_in(ann, id, 1, epoxy))
 
-    expect scenarios.becomes_true(
-      1m,
-      () => do_step_in(family.ann, id, 1, epoxy).end is :status(200 | 409),
-    )
+    expect scenarios.becomes_true(1m, () => do_step_in(ann, id, 1, epoxy).end is :status(200 | 409))
     expect view(admin().get("/plans/{id}")) == family.with_epoxy()
     expect admin().get("/pieces?kind=mold").int_at("items.size") == 2
   })
