@@ -3,8 +3,8 @@ import keys
 import tasks
 import server/scenarios { wait }
 import ./studio {
-  Shop, admin, ask, cast, decide, do_step, hire, stock, is_conflict, mark, rework, set_uses,
-  status_of, torn_mask, try_to_take, with_server,
+  Shop, admin, ask, cast, decide, do_step, hire, is_conflict, mark, rework, set_in_stock, set_uses,
+  status_of, stock, torn_mask, try_to_take, with_server,
 }
 
 with scenarios
@@ -62,9 +62,9 @@ test "a plan that has gone stale isn't approved" {
     expect is_conflict(decide(id, "approve"), "not_damaged")
     _ = mark(shop.mask, "damaged")
 
-    _ = admin().patch("/materials/{shop.plaster}", `{"in_stock":false}`)
+    set_in_stock(shop.plaster, false)
     expect is_conflict(decide(id, "approve"), "out_of_stock")
-    _ = admin().patch("/materials/{shop.plaster}", `{"in_stock":true}`)
+    set_in_stock(shop.plaster, true)
 
     _ = rework(shop.sculpture)
     expect is_conflict(decide(id, "approve"), "not_intact")

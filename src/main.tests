@@ -224,6 +224,16 @@ fn explain(before: Model, people: [Person], actions: [Action], replies: [Reply])
   none
 }
 
+// Has each of the three people send their action at the same moment. Their replies and the saved
+// rows have to be as if they took turns, and show none of the harms.
+fn Model.act_at_once(edit self, people: [Person], actions: [Action]) -> List<Reply> {
+  replies = tasks.map_index(3, at => @send(people[at].client, actions[at]))
+  self = explain(self, people, actions, replies)
+    else panic("no order of {actions} gives {replies.map(reply => outcome(reply))}")
+  for harm in harms { expect test_db.rows(harm).is_empty() }
+  replies
+}
+
 test "three people working at once are answered as if they took turns, and do none of the harms" {
   set_time_limit(5m)
   with_server(() => {
@@ -231,10 +241,7 @@ test "three people working at once are answered as if they took turns, and do no
     var rng = random.new(each(100, 101))
     for _ in 0..200 {
       actions = List.filled_by(3, _ => some_action(edit rng, model))
-      replies = tasks.map_index(3, at => model.send(people[at].client, actions[at]))
-      model = explain(model, people, actions, replies)
-        else panic("no order of {actions} gives {replies.map(reply => outcome(reply))}")
-      for harm in harms { expect test_db.rows(harm).is_empty() }
+      _ = model.act_at_once(people, actions)
       wait(1s)
     }
 
@@ -295,10 +302,7 @@ test "three people who record substitutes and clashes at once take turns, and do
       plan = model.start_a_long_plan(people[0])
       while model.jobs[plan].status == "approved" {
         actions = List.filled_by(3, _ => some_substitute(edit rng, model, plan))
-        replies = tasks.map_index(3, at => model.send(people[at].client, actions[at]))
-        model = explain(model, people, actions, replies)
-          else panic("no order of {actions} gives {replies.map(reply => outcome(reply))}")
-        for harm in harms { expect test_db.rows(harm).is_empty() }
+        replies = model.act_at_once(people, actions)
         for at, action in actions {
           if action is :do_step_in(_, _, _) { outcomes.add(outcome(replies[at])) }
         }

@@ -4,7 +4,7 @@ import server/scenarios
 import ./workshop/sizes { Length, Percent }
 import ./studio {
   PlanView, a_step, admin, ask, cast, clash, is_conflict, length_at, mark, mold, readme_example,
-  rework, sculpt, set_uses, stock, torn_mask, view, with_server,
+  rework, sculpt, set_in_stock, set_uses, stock, torn_mask, view, with_server,
 }
 
 with scenarios
@@ -32,9 +32,9 @@ test "a wider tolerance lets in a quicker material, while it's in stock" {
     expect ask(shop.mask, 2.999).int_at("minutes") == 840
     expect ask(shop.mask, 3).int_at("minutes") == 270
 
-    _ = admin().patch("/materials/{alginate}", `{"in_stock":false}`)
+    set_in_stock(alginate, false)
     expect ask(shop.mask, 3).int_at("minutes") == 840
-    _ = admin().patch("/materials/{shop.foam}", `{"in_stock":false}`)
+    set_in_stock(shop.foam, false)
     expect is_conflict(ask(shop.mask, 3), "out_of_stock")
   })
 }
