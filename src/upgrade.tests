@@ -14,8 +14,19 @@ import ./studio {
 with scenarios
 with Keys, keys.KeyChecks = studio.test_keys()
 
-// How many migrations there were before proposals could be superseded.
-const earlier_steps = 36
+// Each earlier release is named for the first thing that it lacked.
+table Release        | migrations: Int {
+  before_superseding | 36
+  before_clashes     | 41
+  before_breakages   | 54
+}
+
+// Runs the scene on a database that has this release's migrations and these rows.
+fn upgrade_from(release: Release, rows: [Sql], scene: fn()) {
+  test_db.run(main.main, database.Migrations.steps[..release.migrations], inserts: rows, scene)
+}
+
+// ## Saved rows
 
 // A plan to cast the piece from mold 2, which gives 294 mm.
 fn proposal(piece: Int, target: Int) -> Sql {
@@ -40,7 +51,7 @@ fn completion(plan: Int, made: Int) -> Sql {
 }
 
 // Sculpture 1, its mold 2, and casts 3 to 6.
-fn earlier_pieces() -> List<Sql> {
+fn saved_pieces() -> List<Sql> {
   [
     "insert into account (name, role) values ('  ', 'supervisor')",
     """
@@ -61,8 +72,8 @@ fn earlier_pieces() -> List<Sql> {
 
 // Casts 3 and 4 are damaged. Cast 3 was remade by plan 2 and then by plan 1, which made 5 and 6.
 // Plan 3 was left waiting for it, and plan 4 was approved. Cast 4 has plans 5, canceled, and 6.
-fn earlier_rows() -> List<Sql> {
-  earlier_pieces() + [
+fn a_cast_remade_twice() -> List<Sql> {
+  saved_pieces() + [
     proposal(3, target: 290),
     proposal(3, target: 294),
     proposal(3, target: 294),
@@ -76,49 +87,6 @@ fn earlier_rows() -> List<Sql> {
     approval(4),
     "update plan set status = 'canceled' where id = 5",
   ]
-}
-
-fn after_upgrade(scene: fn()) {
-  test_db.run(main.main, database.Migrations.steps[..earlier_steps], inserts: earlier_rows(), scene)
-}
-
-test "saved proposals for a piece that has been remade are superseded, and no other plan changes" {
-  after_upgrade(() => {
-    expect [1, 2, 3, 4, 5, 6].map(id => status_of(id))
-      == ["completed", "completed", "superseded", "approved", "canceled", "proposed"]
-    expect is_conflict(decide(3, "approve"), "wrong_status")
-    expect decide(6, "approve").status() == 200
-  })
-}
-
-test "a replacement that was made before the upgrade is remade at its plan's target" {
-  after_upgrade(() => {
-    _ = mark(6, "damaged")
-    expect ask(6, 3).json_at("target_mm") == "290.000"
-  })
-}
-
-test "a saved piece shows the replacement that was made last, though its plan was proposed first" {
-  after_upgrade(() => {
-    expect admin().get("/pieces/3").int_at("replaced_by_id") == 6
-    expect admin().get("/pieces").body.count("replaced_by_id") == 1
-  })
-}
-
-test "a saved account with a blank name goes on working" {
-  after_upgrade(() => {
-    nameless = new_token_for("nameless", 2)
-    expect nameless.get("/accounts").text_at("items.1.name") == "  "
-    expect nameless.post("/plans/6/approve", "").int_at("approved_by") == 2
-  })
-}
-
-test "saved data starts with no clashes, and a new one breaks a plan that was approved earlier" {
-  after_upgrade(() => {
-    expect admin().get("/clashes").int_at("items.size") == 0
-    expect try_to_clash(2, from: 1).json_at("broken_plan_ids") == "[4]"
-    expect is_conflict(decide(6, "approve"), "clash")
-  })
 }
 
 // Plan 7 is approved, to remake cast 4 by a plaster mold of the sculpture.
@@ -135,23 +103,9 @@ fn an_approved_plan_of_two_steps() -> List<Sql> {
   ]
 }
 
-test "a plan that was approved before the upgrade takes a substitute" {
-  rows = earlier_rows() + an_approved_plan_of_two_steps()
-  test_db.run(main.main, database.Migrations.steps[..earlier_steps], inserts: rows, () => {
-    expect not admin().get("/plans/1").contains("planned_material_id")
-    plan = do_step_in(admin(), 7, 1, stock("mold", 1, minutes: 30))
-    expect plan.int_at("steps.0.planned_material_id") == 1
-    expect plan.int_at("minutes") == 90 and plan.json_at("size_mm") == "291.060"
-    expect do_step(7, 2).text_at("status") == "completed"
-  })
-}
-
-// How many migrations there were before a broken plan showed why.
-const steps_before_breakages = 54
-
 // Plan 1 is broken, and plans 2 and 3 are approved.
-fn after_adding_breakages(scene: fn()) {
-  plans: List<Sql> = [
+fn a_broken_plan_among_others() -> List<Sql> {
+  saved_pieces() + [
     "update piece set condition = 'damaged' where id = 5",
     proposal(3, target: 294),
     proposal(4, target: 294),
@@ -161,13 +115,62 @@ fn after_adding_breakages(scene: fn()) {
     approval(3),
     "update plan set status = 'broken', held_id = null where id = 1",
   ]
+}
 
-  migrations = database.Migrations.steps[..steps_before_breakages]
-  test_db.run(main.main, migrations, inserts: earlier_pieces() + plans, scene)
+// ## Upgrading
+
+test "saved proposals for a piece that has been remade are superseded, and no other plan changes" {
+  upgrade_from(:before_superseding, a_cast_remade_twice(), () => {
+    expect [1, 2, 3, 4, 5, 6].map(id => status_of(id))
+      == ["completed", "completed", "superseded", "approved", "canceled", "proposed"]
+    expect is_conflict(decide(3, "approve"), "wrong_status")
+    expect decide(6, "approve").status() == 200
+  })
+}
+
+test "a replacement that was made before the upgrade is remade at its plan's target" {
+  upgrade_from(:before_superseding, a_cast_remade_twice(), () => {
+    _ = mark(6, "damaged")
+    expect ask(6, 3).json_at("target_mm") == "290.000"
+  })
+}
+
+test "a saved piece shows the replacement that was made last, though its plan was proposed first" {
+  upgrade_from(:before_superseding, a_cast_remade_twice(), () => {
+    expect admin().get("/pieces/3").int_at("replaced_by_id") == 6
+    expect admin().get("/pieces").body.count("replaced_by_id") == 1
+  })
+}
+
+test "a saved account with a blank name goes on working" {
+  upgrade_from(:before_superseding, a_cast_remade_twice(), () => {
+    nameless = new_token_for("nameless", 2)
+    expect nameless.get("/accounts").text_at("items.1.name") == "  "
+    expect nameless.post("/plans/6/approve", "").int_at("approved_by") == 2
+  })
+}
+
+test "saved data starts with no clashes, and a new one breaks a plan that was approved earlier" {
+  upgrade_from(:before_superseding, a_cast_remade_twice(), () => {
+    expect admin().get("/clashes").int_at("items.size") == 0
+    expect try_to_clash(2, from: 1).json_at("broken_plan_ids") == "[4]"
+    expect is_conflict(decide(6, "approve"), "clash")
+  })
+}
+
+test "a plan that was approved before the upgrade takes a substitute" {
+  rows = a_cast_remade_twice() + an_approved_plan_of_two_steps()
+  upgrade_from(:before_superseding, rows, () => {
+    expect not admin().get("/plans/1").contains("planned_material_id")
+    plan = do_step_in(admin(), 7, 1, stock("mold", 1, minutes: 30))
+    expect plan.int_at("steps.0.planned_material_id") == 1
+    expect plan.int_at("minutes") == 90 and plan.json_at("size_mm") == "291.060"
+    expect do_step(7, 2).text_at("status") == "completed"
+  })
 }
 
 test "a plan that broke before the upgrade doesn't say why, but one that breaks after it does" {
-  after_adding_breakages(() => {
+  upgrade_from(:before_breakages, a_broken_plan_among_others(), () => {
     expect do_step(2, 1).text_at("status") == "completed"
     _ = mark(2, "lost")
     expect status_of(1) == "broken" and not admin().get("/plans/1").contains("broken_")
@@ -187,13 +190,19 @@ fn is_shut_out<Build: Schema>() -> Bool {
 }
 
 type BeforeClashes {}
-BeforeClashes is Schema { steps = database.Migrations.steps[..41] }
+
+BeforeClashes is Schema {
+  steps = database.Migrations.steps[..Release.before_clashes.migrations]
+}
 
 type BeforeBreakages {}
-BeforeBreakages is Schema { steps = database.Migrations.steps[..steps_before_breakages] }
+
+BeforeBreakages is Schema {
+  steps = database.Migrations.steps[..Release.before_breakages.migrations]
+}
 
 test "once this build has started, an earlier one won't, and this one still does" {
-  after_adding_breakages(() => {
+  upgrade_from(:before_breakages, a_broken_plan_among_others(), () => {
     before = admin().get("/plans").body
     expect is_shut_out<BeforeClashes>() and is_shut_out<BeforeBreakages>()
     scenarios.start([])
