@@ -4,7 +4,7 @@ import os
 import random
 from concurrent.futures import ThreadPoolExecutor
 
-from studio import ask, call, clash, material, new_mold, ok, take, torn_cast, two_copies
+from studio import ask, call, clash, material, new_mold, ok, running, take, torn_cast
 
 RELATIVES = int(os.environ.get("RELATIVES", 2000))
 MATERIALS = int(os.environ.get("MATERIALS", 60))
@@ -112,7 +112,7 @@ def a_shelf_full_of_clashes():
     assert ask(mask, tolerance_percent=0, size_mm=90_000)[0] == 422
 
 
-with two_copies():
+with running(copies=2):
     basics = material("mold", 0, 600), material("cast", 0.001, 240)
     two_copies_approve_nothing_that_clashes(*basics)  # First, while there are no other plans to break.
     two_copies_never_overbook(*basics)

@@ -1,58 +1,15 @@
 #!/usr/bin/env python3
 """Stops the built server, gently and then by force, and starts it again with a plan half done."""
 import http.client
-import json
-import os
-import secrets
 import signal
-import subprocess
 import threading
-import time
 
-PORT = int(os.environ["PORT"])
-TOKEN = secrets.token_hex(16)
-server = None
-
-
-def call(method, path, body=None, token=TOKEN, key=None):
-    connection = http.client.HTTPConnection("127.0.0.1", PORT, timeout=60)
-    headers = {"Authorization": f"Bearer {token}", "Content-Type": "application/json"}
-    if key:
-        headers["Idempotency-Key"] = key
-    try:
-        connection.request(method, path, None if body is None else json.dumps(body), headers)
-        reply = connection.getresponse()
-        return reply.status, json.loads(reply.read())
-    finally:
-        connection.close()
-
-
-def ok(method, path, body=None, **options):
-    status, answer = call(method, path, body, **options)
-    assert status < 300, (path, status, answer)
-    return answer
+from studio import call, ok, running
 
 
 def refusal(method, path, body=None, **options):
     status, answer = call(method, path, body, **options)
     return answer["code"] if status == 409 else status
-
-
-def start():
-    global server
-    server = subprocess.Popen([os.environ["PROGRAM"]], stderr=log, stdout=log,
-                              env=os.environ | {"ADMIN_TOKEN": TOKEN})
-    for _ in range(3000):
-        try:
-            return ok("GET", "/materials")
-        except OSError:
-            time.sleep(0.02)
-    raise SystemExit("the server didn't start")
-
-
-def stop(how):
-    server.send_signal(how)
-    server.wait()
 
 
 def everything(plan):
@@ -74,12 +31,12 @@ def approve_a_long_plan():
     return f"/plans/{plan['id']}"
 
 
-def a_restart_loses_nothing(plan, ann, number, how):
+def a_restart_loses_nothing(server, plan, ann, number, how):
     step = f"{plan}/steps/{number}"
     done = ok("POST", step, {"name": "Copy"}, token=ann, key=f"step-{number}")
     before = everything(plan)
-    stop(how)
-    start()
+    server.stop(how)
+    server.start()
 
     # The step isn't done again, and its piece is still kept for the plan.
     assert ok("POST", step, {"name": "Copy"}, token=ann, key=f"step-{number}") == done
@@ -91,11 +48,11 @@ def a_restart_loses_nothing(plan, ann, number, how):
     assert everything(plan) == before
 
 
-def a_step_that_is_cut_off_is_done_once(plan, ann, number, delay):
+def a_step_that_is_cut_off_is_done_once(server, plan, ann, number, delay):
     def send():
         return call("POST", f"{plan}/steps/{number}", {"name": "Copy"}, token=ann, key=f"step-{number}")
 
-    killer = threading.Timer(delay, stop, [signal.SIGKILL])
+    killer = threading.Timer(delay, server.stop, [signal.SIGKILL])
     killer.start()
     try:
         first = send()
@@ -103,24 +60,22 @@ def a_step_that_is_cut_off_is_done_once(plan, ann, number, delay):
         first = None
     finally:
         killer.join()
-    start()
+    server.start()
 
     status, done = send()
     assert status == 200 and first in (None, (status, done)), (first, status, done)
     assert len(ok("GET", "/pieces")["items"]) == 3 + number
 
 
-log = open("server.log", "w")
-try:
-    start()
+with running(copies=1) as [server]:
     plan = approve_a_long_plan()
     account = ok("POST", "/accounts", {"name": "Ann", "role": "technician"})["id"]
     ann = ok("POST", f"/accounts/{account}/token")["token"]
 
     for number, how in enumerate([signal.SIGTERM, signal.SIGKILL, signal.SIGKILL, signal.SIGTERM], 1):
-        a_restart_loses_nothing(plan, ann, number, how)
+        a_restart_loses_nothing(server, plan, ann, number, how)
     for number in range(5, 21):
-        a_step_that_is_cut_off_is_done_once(plan, ann, number, delay=(number - 5) * 0.003)
+        a_step_that_is_cut_off_is_done_once(server, plan, ann, number, delay=(number - 5) * 0.003)
 
     finished = ok("GET", plan)
     assert finished["status"] == "completed" and "held_id" not in finished, finished
@@ -130,9 +85,3 @@ try:
         assert (made["parent_id"], made["size_mm"], made["reservations"]) == (parent, step["size_mm"], 0), made
         assert made.get("uses_left", 0) == 0, made
         parent = made["id"]
-except BaseException:
-    print("".join(open("server.log").readlines()[-20:]))
-    raise
-finally:
-    if server:
-        stop(signal.SIGKILL)

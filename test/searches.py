@@ -2,7 +2,7 @@
 """Gives the built server its hardest searches, which mustn't meet its limits on CPU time or memory."""
 from concurrent.futures import ThreadPoolExecutor
 
-from studio import ask, clash, material, new_mold, ok, take, torn_cast, two_copies
+from studio import ask, clash, material, new_mold, ok, running, take, torn_cast
 
 # Each is a parent's place on the shelf, and that of a material that can't be taken from it.
 CLASHES = [(12, 7), (4, 12), (19, 6), (10, 6), (1, 12), (2, 17), (18, 7), (12, 3), (4, 11), (9, 4),
@@ -50,6 +50,6 @@ def a_search_that_keeps_all_that_it_may():
     assert status == 422, (status, answer)
 
 
-with two_copies():
+with running(copies=2):
     a_search_that_keeps_all_that_it_may()
     eight_hard_searches_at_once()

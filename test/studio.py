@@ -1,39 +1,84 @@
-"""Helpers for scripts that run two copies of the built server on one database."""
+"""Helpers for scripts that run copies of the built server on one database."""
 import contextlib
 import http.client
 import json
 import os
 import secrets
+import signal
 import subprocess
 import time
 
-PORTS = [int(os.environ["PORT"]), int(os.environ["PORT"]) + 1]
+FIRST_PORT = int(os.environ["PORT"])
 TOKEN = secrets.token_hex(16)
+LOG = "servers.log"
 
 
-def call(method, path, body=None, copy=0):
-    connection = http.client.HTTPConnection("127.0.0.1", PORTS[copy], timeout=60)
-    headers = {"Authorization": f"Bearer {TOKEN}", "Content-Type": "application/json"}
-    connection.request(method, path, None if body is None else json.dumps(body), headers)
-    reply = connection.getresponse()
-    answer = reply.status, json.loads(reply.read())
-    connection.close()
-    return answer
+class Server:
+    """Copies are numbered from 0, and each has its own port."""
+
+    def __init__(self, copy):
+        self.copy = copy
+        self.process = None
+
+    def launch(self):
+        settings = {"PORT": str(FIRST_PORT + self.copy), "ADMIN_TOKEN": TOKEN}
+        with open(LOG, "a") as log:
+            self.process = subprocess.Popen([os.environ["PROGRAM"]], stderr=log, stdout=log,
+                                            env=os.environ | settings)
+
+    def wait_until_up(self):
+        for _ in range(3000):
+            try:
+                return ok("GET", "/materials", copy=self.copy)
+            except OSError:
+                time.sleep(0.02)
+        raise SystemExit("the server didn't start")
+
+    def start(self):
+        self.launch()
+        self.wait_until_up()
+
+    def stop(self, how):
+        if self.process:
+            self.process.send_signal(how)
+            self.process.wait()
 
 
-def ok(method, path, body=None):
-    status, answer = call(method, path, body)
+@contextlib.contextmanager
+def running(copies):
+    """Starts this many copies at once, and shows the end of their log if the script fails."""
+    servers = [Server(copy) for copy in range(copies)]
+    try:
+        for server in servers:
+            server.launch()
+        for server in servers:
+            server.wait_until_up()
+        yield servers
+    except BaseException:
+        print("".join(open(LOG).readlines()[-20:]))
+        raise
+    finally:
+        for server in servers:
+            server.stop(signal.SIGTERM)
+
+
+def call(method, path, body=None, copy=0, token=TOKEN, key=None):
+    connection = http.client.HTTPConnection("127.0.0.1", FIRST_PORT + copy, timeout=60)
+    headers = {"Authorization": f"Bearer {token}", "Content-Type": "application/json"}
+    if key:
+        headers["Idempotency-Key"] = key
+    try:
+        connection.request(method, path, None if body is None else json.dumps(body), headers)
+        reply = connection.getresponse()
+        return reply.status, json.loads(reply.read())
+    finally:
+        connection.close()
+
+
+def ok(method, path, body=None, **options):
+    status, answer = call(method, path, body, **options)
     assert status < 300, (path, status, answer)
     return answer
-
-
-def wait_until_up(copy):
-    for _ in range(600):
-        try:
-            return call("GET", "/materials", copy=copy)
-        except OSError:
-            time.sleep(0.1)
-    raise SystemExit("the server didn't start")
 
 
 def material(makes, shrinkage, minutes):
@@ -68,24 +113,3 @@ def ask(piece, **wanted):
     status, answer = call("POST", f"/pieces/{piece}/plans", wanted)
     print(f"{wanted}: {status} in {time.monotonic() - began:.2f} s")
     return status, answer
-
-
-@contextlib.contextmanager
-def two_copies():
-    log = open("servers.log", "w")
-    servers = [
-        subprocess.Popen([os.environ["PROGRAM"]], stderr=log, stdout=log,
-                         env=os.environ | {"PORT": str(port), "ADMIN_TOKEN": TOKEN})
-        for port in PORTS
-    ]
-    try:
-        for copy in range(2):
-            wait_until_up(copy)
-        yield
-    except BaseException:
-        print("".join(open("servers.log").readlines()[-20:]))
-        raise
-    finally:
-        for server in servers:
-            server.terminate()
-            server.wait()

@@ -3,7 +3,7 @@
 import time
 from concurrent.futures import ThreadPoolExecutor
 
-from studio import ask, call, clash, material, new_mold, ok, torn_cast, two_copies
+from studio import ask, call, clash, material, new_mold, ok, running, torn_cast
 
 
 def stand_in(makes, shrinkage, minutes):
@@ -56,7 +56,7 @@ def substitutes_in_the_longest_plan(plaster, resin):
     ok("POST", f"{path}/cancel")
 
 
-with two_copies():
+with running(copies=2):
     basics = material("mold", 0, 600), material("cast", 0.001, 240)
     two_copies_leave_no_clash_after_a_substitute(*basics)
     substitutes_in_the_longest_plan(*basics)
