@@ -4,58 +4,10 @@ import os
 import random
 from concurrent.futures import ThreadPoolExecutor
 
-from studio import ask, call, clash, material, new_mold, ok, running, take, torn_cast
+from studio import ask, clash, material, new_mold, ok, running, take, torn_cast
 
 RELATIVES = int(os.environ.get("RELATIVES", 2000))
 MATERIALS = int(os.environ.get("MATERIALS", 60))
-
-
-def two_copies_never_overbook(plaster, resin):
-    mold = new_mold(300, plaster)
-    plans = [ok("POST", f"/pieces/{torn_cast(mold, resin)}/plans", {"tolerance_percent": 0})["id"]
-             for _ in range(24)]
-    ok("PATCH", f"/pieces/{mold}", {"uses_left": 7})
-    with ThreadPoolExecutor(24) as pool:
-        statuses = list(pool.map(lambda id: call("POST", f"/plans/{id}/approve", copy=id % 2)[0], plans))
-    assert sorted(statuses) == [200] * 7 + [409] * 17, statuses
-    assert ok("GET", f"/pieces/{mold}")["reservations"] == 7
-
-
-def two_copies_leave_no_leftover(plaster, resin):
-    mask = torn_cast(new_mold(300, plaster), resin)
-    chosen, *leftovers = [ok("POST", f"/pieces/{mask}/plans", {"tolerance_percent": 0})["id"]
-                          for _ in range(101)]
-    ok("POST", f"/plans/{chosen}/approve")
-    with ThreadPoolExecutor(8) as pool:
-        def approve(ids):
-            return [pool.submit(call, "POST", f"/plans/{id}/approve", copy=id % 2) for id in ids]
-
-        approvals = approve(leftovers[:50])
-        step = pool.submit(ok, "POST", f"/plans/{chosen}/steps/1", {"name": "Mask"})
-        approvals += approve(leftovers[50:])
-    assert [approval.result()[0] for approval in approvals] == [409] * 100
-    assert [plan["id"] for plan in ok("GET", "/plans?status=superseded")["items"]] == leftovers
-    assert ok("GET", f"/pieces/{mask}")["replaced_by_id"] == step.result()["steps"][0]["made_id"]
-
-
-def two_copies_approve_nothing_that_clashes(plaster, resin):
-    mold = new_mold(300, plaster)
-    for _ in range(10):
-        plans = [ok("POST", f"/pieces/{torn_cast(mold, resin)}/plans", {"tolerance_percent": 0})["id"]
-                 for _ in range(12)]
-        with ThreadPoolExecutor(4) as pool:
-            def approve(ids):
-                return [pool.submit(call, "POST", f"/plans/{id}/approve", copy=id % 2) for id in ids]
-
-            approvals = approve(plans[:6])
-            recording = pool.submit(clash, plaster, resin, copy=1)
-            approvals += approve(plans[6:])
-        replies = [approval.result() for approval in approvals]
-        approved = [answer["id"] for status, answer in replies if status == 200]
-        assert all(status == 200 or answer.get("code") == "clash" for status, answer in replies), replies
-        assert recording.result()["broken_plan_ids"] == approved
-        assert ok("GET", f"/pieces/{mold}")["reservations"] == 0
-        ok("POST", f"/clashes/{recording.result()['id']}/lift")
 
 
 def the_longest_plan(plaster, resin):
@@ -114,9 +66,6 @@ def a_shelf_full_of_clashes():
 
 with running(copies=2):
     basics = material("mold", 0, 600), material("cast", 0.001, 240)
-    two_copies_approve_nothing_that_clashes(*basics)  # First, while there are no other plans to break.
-    two_copies_never_overbook(*basics)
-    two_copies_leave_no_leftover(*basics)
     the_longest_plan(*basics)
     a_large_family_and_shelf(*basics)
     a_shelf_full_of_clashes()

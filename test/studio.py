@@ -87,6 +87,11 @@ def material(makes, shrinkage, minutes):
     return ok("POST", "/materials", body | ({"uses": 1_000_000} if makes == "mold" else {}))["id"]
 
 
+def stand_in(makes, shrinkage, minutes):
+    """It's out of stock, so that no search chooses it."""
+    return ok("PATCH", f"/materials/{material(makes, shrinkage, minutes)}", {"in_stock": False})["id"]
+
+
 def take(parent, products, material_id):
     return ok("POST", f"/pieces/{parent}/{products}", {"name": "Mask", "material_id": material_id})["id"]
 

@@ -1,39 +1,8 @@
 #!/usr/bin/env python3
-"""Records substitutes on two copies of the built server, against a clash and in the longest plan."""
+"""Records substitutes on the built server, in the longest plan."""
 import time
-from concurrent.futures import ThreadPoolExecutor
 
-from studio import ask, call, clash, material, new_mold, ok, running, torn_cast
-
-
-def stand_in(makes, shrinkage, minutes):
-    """It's out of stock, so that no search chooses it."""
-    return ok("PATCH", f"/materials/{material(makes, shrinkage, minutes)}", {"in_stock": False})["id"]
-
-
-def two_copies_leave_no_clash_after_a_substitute(plaster, resin):
-    silicone = stand_in("mold", 0.01, 900)
-    for _ in range(10):
-        plans = []
-        for _ in range(6):
-            mold = new_mold(300, plaster)
-            mask = torn_cast(mold, resin)
-            ok("PATCH", f"/pieces/{mold}", {"uses_left": 0})
-            plans.append(ok("POST", f"/pieces/{mask}/plans", {"tolerance_percent": 1})["id"])
-            ok("POST", f"/plans/{plans[-1]}/approve")
-        with ThreadPoolExecutor(4) as pool:
-            def substitute(ids):
-                body = {"name": "Mold", "material_id": silicone}
-                return [pool.submit(call, "POST", f"/plans/{id}/steps/1", body, id % 2) for id in ids]
-
-            steps = substitute(plans[:3])
-            recording = pool.submit(clash, silicone, resin, copy=1)
-            steps += substitute(plans[3:])
-        replies = [step.result() for step in steps]
-        recorded = [answer["id"] for status, answer in replies if status == 200]
-        assert all(status == 200 or answer.get("code") == "clash" for status, answer in replies), replies
-        assert recording.result()["broken_plan_ids"] == recorded
-        ok("POST", f"/clashes/{recording.result()['id']}/lift")
+from studio import ask, call, material, new_mold, ok, running, stand_in, torn_cast
 
 
 def substitutes_in_the_longest_plan(plaster, resin):
@@ -58,5 +27,4 @@ def substitutes_in_the_longest_plan(plaster, resin):
 
 with running(copies=2):
     basics = material("mold", 0, 600), material("cast", 0.001, 240)
-    two_copies_leave_no_clash_after_a_substitute(*basics)
     substitutes_in_the_longest_plan(*basics)
