@@ -1,8 +1,13 @@
 #!/usr/bin/env python3
 """Gives the built server its hardest searches, which mustn't meet its limits on CPU time or memory."""
+import os
+import random
 from concurrent.futures import ThreadPoolExecutor
 
 from studio import ask, clash, material, new_mold, ok, running, take, torn_cast
+
+RELATIVES = int(os.environ.get("RELATIVES", 2000))
+MATERIALS = int(os.environ.get("MATERIALS", 60))
 
 # Each is a parent's place on the shelf, and that of a material that can't be taken from it.
 CLASHES = [(12, 7), (4, 12), (19, 6), (10, 6), (1, 12), (2, 17), (18, 7), (12, 3), (4, 11), (9, 4),
@@ -11,10 +16,23 @@ CLASHES = [(12, 7), (4, 12), (19, 6), (10, 6), (1, 12), (2, 17), (18, 7), (12, 3
 SLOW = 16
 
 
+def empty_the_shelf():
+    page = ok("GET", "/materials")
+    while True:
+        for old in page["items"]:
+            ok("PATCH", f"/materials/{old['id']}", {"in_stock": False})
+        if "next" not in page:
+            return
+        page = ok("GET", f"/materials?after={page['next']}")
+
+
+def ask_eight_at_once(piece, **wanted):
+    with ThreadPoolExecutor(8) as pool:
+        return list(pool.map(lambda _: ask(piece, **wanted), range(8)))
+
+
 def stock_shelf():
     """Eight materials for molds and twelve for casts, each with its shrinkage and its minutes."""
-    for old in ok("GET", "/materials")["items"]:
-        ok("PATCH", f"/materials/{old['id']}", {"in_stock": False})
     terms = [(-0.05, 122), (-0.02, 84), (-0.01, 30), (0.02, 95), (0.01, 125), (-0.04, 48), (-0.03, 108),
              (16, 30), (-0.04, 116), (-0.01, 51), (-0.01, 117), (-0.1, 148), (-0.07, 135), (-0.07, 17),
              (0.01, 18), (0.05, 143), (-20, 4320), (-0.09, 28), (0.07, 104), (-0.01, 23)]
@@ -36,20 +54,63 @@ def cracked_mold(shelf):
 
 def eight_hard_searches_at_once():
     mold = cracked_mold(stock_shelf())
-    with ThreadPoolExecutor(8) as pool:
-        replies = list(pool.map(lambda _: ask(mold, tolerance_percent=0.1), range(8)))
-    for status, plan in replies:
+    for status, plan in ask_eight_at_once(mold, tolerance_percent=0.1):
         assert status == 201, (status, plan)
         assert (plan["minutes"], len(plan["steps"])) == (4475, 3), plan["minutes"]
 
 
+def a_search_that_runs_out_of_leads():
+    # It keeps every lead that it weighs, but at this tolerance it may only weigh a million a round.
+    plaster, resin = material("mold", 0, 600), material("cast", 0.001, 240)
+    giant = torn_cast(new_mold(100_000, plaster), resin)
+    assert ask(giant, tolerance_percent=0, size_mm=100)[0] == 422
+
+
 def a_search_that_keeps_all_that_it_may():
-    # Each copy is a millionth smaller, so this would take millions of steps.
+    # Each copy is a millionth smaller, so this would take millions of steps. It gets extra leads,
+    # and so goes on to the limit of two million kept at once, which is what bounds its memory.
     rubber, plaster = material("mold", 1, 600), material("cast", -1.01, 240)
     status, answer = ask(torn_cast(new_mold(100_000, rubber), plaster), tolerance_percent=0.1, size_mm=2000)
     assert status == 422, (status, answer)
 
 
-with running(copies=2):
-    a_search_that_keeps_all_that_it_may()
-    eight_hard_searches_at_once()
+def a_large_family_and_shelf():
+    plaster, resin = material("mold", 0, 600), material("cast", 0.001, 240)
+    mold = new_mold(3000, plaster)
+    mask = torn_cast(mold, resin)
+    for _ in range(RELATIVES):
+        take(mold, "casts", resin)
+    for n in range(1, 21):
+        material("mold", (7 * n * n + 31 * n - 118) / 1000, 30 + 3 * n * n)
+        material("cast", (41 * n * n + 113) / 1000, 20 + 5 * n * n)
+
+    assert ask(mask, tolerance_percent=0.1)[0] == 201
+    assert ask(mask, tolerance_percent=0.1, size_mm=1500)[0] == 201
+    statuses = [status for status, _ in ask_eight_at_once(mask, tolerance_percent=0, size_mm=1500)]
+    assert statuses == [422] * 8, statuses
+    assert len(ok("GET", "/pieces?kind=cast")["items"]) == 100
+
+
+def a_shelf_full_of_clashes():
+    """No two of these materials clash alike, so each is a group of its own to the search."""
+    rng = random.Random(1)
+    molds, casts = [[material(makes, (37 * n - 100) / 1000, rng.randrange(20, 2000)) for n in range(MATERIALS // 2)]
+                    for makes in ["mold", "cast"]]
+    for parents, products in [(molds, casts), (casts, molds)]:
+        for parent in parents:
+            for product in rng.sample(products[1:], len(products) // 3):
+                clash(parent, product)
+
+    mask = torn_cast(new_mold(3000, molds[0]), casts[0])
+    status, plan = ask(mask, tolerance_percent=0.1, size_mm=2900)
+    assert status == 201, status
+    ok("POST", f"/plans/{plan['id']}/approve")
+    assert ask(mask, tolerance_percent=0, size_mm=1500)[0] == 422
+    assert ask(mask, tolerance_percent=0, size_mm=90_000)[0] == 422
+
+
+with running(copies=1):
+    for search in [a_search_that_runs_out_of_leads, a_search_that_keeps_all_that_it_may,
+                   eight_hard_searches_at_once, a_large_family_and_shelf, a_shelf_full_of_clashes]:
+        empty_the_shelf()
+        search()

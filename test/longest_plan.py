@@ -1,8 +1,21 @@
 #!/usr/bin/env python3
-"""Records substitutes on the built server, in the longest plan."""
+"""Has the built server propose, break and revise a plan of 999 steps, which is about the most."""
 import time
 
-from studio import ask, call, material, new_mold, ok, running, stand_in, torn_cast
+from studio import ask, call, clash, material, new_mold, ok, running, stand_in, torn_cast
+
+
+def the_longest_plan(plaster, resin):
+    # Each cast loses a micrometer, so 500 of them lose half a millimeter.
+    mask = torn_cast(new_mold(100, plaster), resin)
+    status, plan = ask(mask, tolerance_percent=0, size_mm=99.5)
+    assert status == 201 and len(plan["steps"]) == 999, status
+    ok("POST", f"/plans/{plan['id']}/approve")
+    ok("POST", f"/plans/{plan['id']}/steps/1", {"name": "First of many"})
+    assert ask(mask, tolerance_percent=0, size_mm=99.499)[0] == 422
+    recorded = clash(resin, plaster)
+    assert recorded["broken_plan_ids"] == [plan["id"]]
+    ok("POST", f"/clashes/{recorded['id']}/lift")
 
 
 def substitutes_in_the_longest_plan(plaster, resin):
@@ -25,6 +38,7 @@ def substitutes_in_the_longest_plan(plaster, resin):
     ok("POST", f"{path}/cancel")
 
 
-with running(copies=2):
+with running(copies=1):
     basics = material("mold", 0, 600), material("cast", 0.001, 240)
+    the_longest_plan(*basics)
     substitutes_in_the_longest_plan(*basics)
