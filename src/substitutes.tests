@@ -21,8 +21,8 @@ const resin = 4
 const plaster = 5
 const stone = 6
 
-// Epoxy and stone are slower than ultracal and plaster, so no plan has them unless they're
-// substituted. The mask was 276.221 mm, and has just a master.
+// Epoxy and stone are slower, and are there to stand in for ultracal and plaster. The mask was
+// 276.221 mm, and has a master but no spare.
 fn shop_with_epoxy() -> Family {
   expect stock("mold", -0.08, minutes: 720, uses: 12) == ultracal
   expect stock("mold", 0.02, minutes: 1_500, uses: 100) == epoxy
