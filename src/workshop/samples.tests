@@ -36,6 +36,14 @@ pub fn a_piece(id: Int, kind: Kind, size: Millimeters) -> Piece {
   }
 }
 
+// An intact mold or cast of design 1.
+pub fn made_in(material: Material, id: Int, size: Millimeters) -> Piece {
+  Piece {
+    ..a_piece(id, if material.makes == :mold { :mold } else { :cast }, size),
+    material_id: material.id,
+  }
+}
+
 // An order to replace a damaged cast of design 1.
 pub fn an_order(wanted: Material, size: Millimeters, tolerance: Tolerance) -> Order {
   torn = Piece { ..a_piece(99, :cast, size), condition: :damaged }
