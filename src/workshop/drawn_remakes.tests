@@ -12,42 +12,72 @@ import ./recipe { Order }
 import ./samples { a_clash, a_material, a_piece, an_order, made_in }
 import ./search { quickest }
 import ./shelves { everyday_shelf, full_shelf, plenty, some_clashes }
-import ./sizes { Length, Percent }
+import ./sizes { Length, Percent, Tolerance }
 
-// ## Remaking a piece the way that it was made
+// Takes up to this many random steps from a piece, mostly in any `favorite` where it can. Returns
+// the last piece, and the minutes that it took.
+fn some_descendant(
+  edit rng: random.Rng,
+  from: Piece,
+  steps: Int,
+  materials: [Material],
+  clashes: [Clash],
+  favorite: Material? = none,
+) -> (Piece, Int) {
+  var last = copy from, minutes = 0
+  for _ in 0..steps {
+    suitable = materials.filter(material => {
+      (material.makes == :mold) != (last.kind == :mold)
+        and not is_clashing(clashes, last.material_id, material)
+        and made_from(last.size_mm.units, material) <= sizes.largest
+    })
 
-// Makes a piece in up to four steps, and asks for another like it. That there's a plan is known
-// beforehand, so giving up is no answer.
+    var used = rng.choice(suitable) else break
+    if favorite is some(material) and suitable.has(material) and rng.below(3) > 0 {
+      used = material
+    }
+
+    last = made_in(used, 2, Length.units(made_from(last.size_mm.units, used)))
+    minutes += used.minutes
+  }
+
+  (last, minutes)
+}
+
+// An order for a piece of the same material and size.
+fn another_like(
+  torn: Piece,
+  materials: [Material],
+  tolerance: Tolerance,
+  clashes: [Clash],
+) -> Order {
+  wanted =
+    materials.first_where(material => material.id == torn.material_id) else panic("it was made")
+  Order { ..an_order(wanted, torn.size_mm, tolerance), clashes }
+}
+
+// ## Everyday materials
+
+// Makes a piece in up to four steps from a sculpture.
 fn is_remade(seed: Int) -> Bool {
   var rng = random.new(seed)
   materials = full_shelf.filter(material => everyday_shelf.has(material) or rng.below(4) > 0)
   sculpture = a_piece(1, :sculpture, Length.units(20_000 + rng.below(480_000)))
-  var size = sculpture.size_mm.units, way = List<Material>()
-  for step in 0..1 + rng.below(4) {
-    suitable = materials.filter(material => material.makes == Product.all[step % 2])
-    way.push(suitable[rng.below(suitable.size)])
-    size = made_from(size, way[step])
-  }
+  steps = 1 + rng.below(4)
+  (torn, minutes) = some_descendant(edit rng, sculpture, steps, materials, clashes: [])
 
-  tolerance = Percent.units([0, 1, 10, 100][rng.below(4)])
-  order = an_order(way[way.size - 1], Length.units(size), tolerance)
-  quickest(order, [sculpture], materials, plenty) is :found(found)
-    and found.minutes() <= way.sum(material => material.minutes)
+  order = another_like(torn, materials, Percent.units([0, 1, 10, 100][rng.below(4)]), clashes: [])
+  quickest(order, [sculpture], materials, plenty) is :found(found) and found.minutes() <= minutes
 }
 
 test "in 200 workshops, what was made from a sculpture can be made again, however exactly" {
   set_time_limit(5m)
-  var missed = List<Int>()
-  for seed in 0..200 {
-    if not is_remade(seed) { missed.push(seed) }
-  }
-
-  expect missed == []
+  expect List.filled_by(200, seed => seed).filter(seed => not is_remade(seed)) == []
 }
 
-// As above, on the full shelf with thirty clashes, from a mold or a cast of up to 3 m. In every
-// other workshop, only the slowest material can be taken from that piece. So the quick ones have
-// days in which to offer sizes that lead nowhere.
+// Makes a piece in up to six steps, on the full shelf with thirty clashes, from a mold or a cast of
+// up to 3 m. In every other workshop, only the slowest material can be taken from that piece. So
+// the quick ones have days in which to offer sizes that lead nowhere.
 fn is_remade_among_clashes(seed: Int) -> Bool {
   var rng = random.new(seed), clashes = List<Clash>()
   first = full_shelf[rng.below(20)]
@@ -63,17 +93,10 @@ fn is_remade_among_clashes(seed: Int) -> Bool {
   }
 
   source = made_in(first, 1, Length.units(20_000 + rng.below(2_980_000)))
-  var size = source.size_mm.units, last = first, minutes = 0
-  for _ in 0..1 + rng.below(6) {
-    suitable = full_shelf.filter(
-      material => material.makes != last.makes and not is_clashing(clashes, last.id, material)
-    )
-    last = rng.choice(suitable) else break
-    size = made_from(size, last)
-    minutes += last.minutes
-  }
+  steps = 1 + rng.below(6)
+  (torn, minutes) = some_descendant(edit rng, source, steps, full_shelf, clashes)
 
-  order = Order { ..an_order(last, Length.units(size), 0.1), clashes }
+  order = another_like(torn, full_shelf, 0.1, clashes)
   outcome = quickest(order, [source], full_shelf, Limits { leads: 1_000_000, steps: 1_000 })
   if minutes == 0 { return outcome is :impossible }
   outcome is :found(found) and found.minutes() <= minutes
@@ -112,53 +135,26 @@ fn some_lopsided_shelf(edit rng: random.Rng) -> List<Material> {
   materials
 }
 
-// Takes up to this many steps from a piece, mostly in the shelf's slow material where it can.
-// Returns the last piece, and the minutes that it took.
-fn some_descendant(
-  edit rng: random.Rng,
-  from: Piece,
-  steps: Int,
-  materials: [Material],
-  clashes: [Clash],
-) -> (Piece, Int) {
-  var last = copy from, minutes = 0
-  for _ in 0..steps {
-    suitable = materials.filter(material => {
-      (material.makes == :mold) != (last.kind == :mold)
-        and not is_clashing(clashes, last.material_id, material)
-        and made_from(last.size_mm.units, material) <= sizes.largest
-    })
-
-    drawn = rng.choice(suitable) else break
-    used = if suitable.has(materials[0]) and rng.below(3) > 0 { materials[0] } else { drawn }
-    last = made_in(used, 2, Length.units(made_from(last.size_mm.units, used)))
-    minutes += used.minutes
-  }
-
-  (last, minutes)
-}
-
-// Makes a piece in up to six steps from a sculpture of up to 30 m, and asks for another like it. Up
+// Makes a piece in up to six steps from a sculpture of up to 30 m, mostly in the slow material. Up
 // to three descendants of either survive too.
 fn is_remade_on_a_lopsided_shelf(seed: Int) -> Bool {
   var rng = random.new(seed)
   materials = some_lopsided_shelf(edit rng)
+  slow = materials[0]
   clashes = some_clashes(edit rng, materials, if seed % 3 == 0 { 0 } else { 30 })
   sculpture = a_piece(1, :sculpture, Length.units(300_000 * one_of(edit rng, [1, 3, 10, 100])))
   steps = 2 + rng.below(5)
-  (torn, minutes) = some_descendant(edit rng, sculpture, steps, materials, clashes)
+  (torn, minutes) = some_descendant(edit rng, sculpture, steps, materials, clashes, slow)
 
   var survivors: List<Piece> = [sculpture]
   for id in 2..2 + rng.below(4) {
     (ancestor, distance) = (if rng.below(2) == 0 { sculpture } else { torn }, 1 + rng.below(6))
-    (relative, _) = some_descendant(edit rng, ancestor, distance, materials, clashes)
+    (relative, _) = some_descendant(edit rng, ancestor, distance, materials, clashes, slow)
     survivors.push(Piece { ..relative, id: Id<Pieces>(id) })
   }
 
-  wanted =
-    materials.first_where(material => material.id == torn.material_id) else panic("it was made")
   tolerance = Percent.units(one_of(edit rng, [100, 100, 250, 2_000]))
-  order = Order { ..an_order(wanted, torn.size_mm, tolerance), clashes }
+  order = another_like(torn, materials, tolerance, clashes)
 
   // Thousands of quick steps may beat a slow one. The search has to find that out too, though the
   // service wouldn't offer them.
