@@ -10,7 +10,7 @@ import ./piece { Kind, Piece }
 import ./recipe { Order }
 import ./samples { a_material, a_piece, an_order, made_in }
 import ./search { quickest }
-import ./shelves { everyday_shelf, plenty, some_clashes }
+import ./shelves { everyday_shelf, plenty, some_clashes, strict_limits }
 import ./sizes { Length, Percent }
 
 // ## Short answers
@@ -114,7 +114,7 @@ fn compare_going_forward(
   materials: [Material],
   largest: Int = sizes.largest,
 ) -> Int? {
-  outcome = quickest(order, pieces, materials, Limits { leads: 1_000_000, steps: 1_000 })
+  outcome = quickest(order, pieces, materials, strict_limits)
   best = best_forward(order, pieces, materials, largest)
   match outcome {
     :found(found) => {
@@ -148,11 +148,10 @@ test "with eight everyday materials, a long plan is found and is the quickest" {
   expect steps_to_resin(31.2, 0.1) == 36
 }
 
+// The test above finds this plan, in 36 steps.
 test "a plan that's too hard to find isn't said to be impossible" {
   set_time_limit(120s)
   order = an_order(everyday_shelf[1], 31.2, 0.1)
-  expect best_forward(order, [small_sculpture], everyday_shelf) is not none
-  expect quickest(order, [small_sculpture], everyday_shelf, plenty) is not :impossible
   expect quickest(order, [small_sculpture], everyday_shelf, Limits { ..plenty, leads: 100 })
     is :gave_up
 }

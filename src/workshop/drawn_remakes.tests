@@ -11,7 +11,7 @@ import ./piece { Piece }
 import ./recipe { Order }
 import ./samples { a_clash, a_material, a_piece, an_order, made_in }
 import ./search { quickest }
-import ./shelves { everyday_shelf, full_shelf, plenty, some_clashes }
+import ./shelves { everyday_shelf, full_shelf, plenty, some_clashes, strict_limits }
 import ./sizes { Length, Percent, Tolerance }
 
 // Takes up to this many random steps from a piece, mostly in any `favorite` where it can. Returns
@@ -97,7 +97,7 @@ fn is_remade_among_clashes(seed: Int) -> Bool {
   (torn, minutes) = some_descendant(edit rng, source, steps, full_shelf, clashes)
 
   order = another_like(torn, full_shelf, 0.1, clashes)
-  outcome = quickest(order, [source], full_shelf, Limits { leads: 1_000_000, steps: 1_000 })
+  outcome = quickest(order, [source], full_shelf, strict_limits)
   if minutes == 0 { return outcome is :impossible }
   outcome is :found(found) and found.minutes() <= minutes
 }

@@ -7,6 +7,10 @@ import ./samples { a_clash, a_material }
 
 pub const plenty = Limits { leads: 1_000_000, steps: 1_000_000 }
 
+// These are stricter than the service's limits on purpose, since they allow no extra effort. So a
+// test that uses them fails if an everyday search comes to need it.
+pub const strict_limits = Limits { leads: 1_000_000, steps: 1_000 }
+
 pub const everyday_shelf = [
   a_material(1, :cast, 10, 240),     // foam latex
   a_material(2, :cast, 0.8, 45),     // urethane resin
